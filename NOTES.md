@@ -1,0 +1,17 @@
+# Notes
+
+## Open questions
+SPEC.md is silent on these. Each says what the program does for now.
+- **What happens at the deadline?** The notice becomes overdue and the organizer gets its report, but it stays open until everyone has confirmed it or been excused.
+- **Who excuses a household?** Only an organizer. An absence never does, however long it is.
+- **Which comments does a household see after a split?** All that have been made so far, on any copy.
+- **May a household confirm after it was skipped?** Yes, if it was ever offered the notice, since it may have been reading as its turn ran out.
+
+## Rules that must always hold
+1. A notice is complete only when every listed household has confirmed it or been excused.
+2. Each household that has yet to read a notice is on exactly one copy, however often the round is split.
+3. Being skipped never counts as having read it. Only a household itself can confirm.
+4. A confirmation or a comment that the server has acknowledged is never lost, changed or counted twice.
+5. An absent household never holds up its neighbors, and the notice comes back to it.
+6. If everyone reads at their usual pace, and the slowest has time to, the notice meets its deadline. It isn't split if one round would do.
+7. Only organizers and the households that a notice has reached can see it and its comments.
