@@ -1,0 +1,5 @@
+// Why a request was rejected. The client gets the case's name and its message.
+pub table Rejection | message: Str {
+  past              | "that time has already passed"
+  full              | "there are too many notices"
+}

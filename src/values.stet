@@ -1,0 +1,17 @@
+// Names and texts. Each one's limits are part of its type, so they're checked as a request is read.
+
+pub type NoticeId = Int where it >= 1
+
+// Sizes are in bytes of UTF-8, where most Japanese characters take three.
+pub type Title = Text
+  where it.size <= 300 and is_readable(it) and not it.has('\n'),
+    "must be one line of text, of at most 300 bytes"
+
+pub type Body = Text
+  where it.size <= 16_000 and is_readable(it), "must be text of at most 16000 bytes"
+
+// Neighbors' tablets show this text, so it mustn't be blank or able to control a display.
+fn is_readable(text: Str) -> Bool {
+  not text.chars.all(c => c.is_space())
+    and text.chars.all(c => c == '\n' or not c.is_unsafe_to_print())
+}
