@@ -1,15 +1,17 @@
-// Handles one connection: it reads each line, parses it, and sends the reply.
+// Handles one connection: it signs the caller in, and then answers each line.
 import error
 import json
 import net
 import tasks
 import server/listener
-import ./protocol { problem, Reply, Request }
+import ./protocol { Greeting, problem, Reply, Request, Welcome }
 import ./rejection { Rejection }
 import ./requests
+import ./roster { Caller, Roster }
 
 // The largest notice fits, even if every character of its text is written as an escape.
 const max_line_size = 128 << 10
+const max_greeting_size = 1_024
 
 pub const options: listener.Options = listener.Options {
   idle_timeout: 5m,
@@ -20,17 +22,41 @@ pub const options: listener.Options = listener.Options {
   limits: tasks.Limits { cpu: :per_slice(10s), memory: 64 << 20 },
 }
 
-pub fn handle_connection(edit connection: listener.Connection) {
+pub fn handle_connection(edit connection: listener.Connection, roster: Roster) {
+  caller = sign_in(edit connection, roster) else return
   loop {
     connection.mark_idle()  // A shutdown doesn't wait for a connection that is between requests.
     line = connection.read_line(max_line_size)
-    connection.send(line_of(reply_to(line)))
+    connection.send(line_of(reply_to(caller, line)))
   }
 }
 
-fn reply_to(line: [u8]) -> Reply {
+// Reads and answers the first line. If this returns none, the connection has to end, since the
+// client may be guessing tokens or speaking another protocol.
+fn sign_in(edit connection: listener.Connection, roster: Roster) -> Caller? {
+  connection.mark_idle()
+  line = connection.read_line(max_greeting_size)
+  :sign_in(credentials) = json.decode_strict<Greeting>(line) catch _ {
+    connection.send(line_of(problem("not_signed_in", "the first request must be sign_in")))
+    return none
+  }
+
+  refusal = match roster.sign_in(connection.socket, credentials.token) {
+    :valid(caller) => {
+      connection.send(line_of(:welcome(Welcome { name: caller.name, role: caller.role })))
+      return caller
+    }
+    :invalid => problem("not_signed_in", "that token isn't known")
+    :try_later => problem("try_later", "too many wrong tokens have come from this address")
+  }
+
+  connection.send(line_of(refusal))
+  none
+}
+
+fn reply_to(caller: Caller, line: [u8]) -> Reply {
   request = json.decode_strict<Request>(line) catch e { return problem("bad_request", "{e}") }
-  requests.respond(request) catch e {
+  requests.respond(caller, request) catch e {
     match e {
       Rejection(reason) => problem(reason.name, reason.message)
       error.Error(failure) => {

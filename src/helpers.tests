@@ -1,0 +1,34 @@
+// What the scenario tests share. Each connection is named after whoever signs in on it.
+import server/scenarios { close, write_bytes }
+
+pub const households = ["101", "102", "103", "104", "105", "106"]
+
+pub fn token_of(name: Str) -> Text { "the-secret-token-of-{name}" }
+
+pub fn server_settings() -> List<Text> {
+  tokens = households.map(name => "{name}:{token_of(name)}").join(",")
+  ["--listen", "127.0.0.1:8090", "HOUSEHOLDS={tokens}", "ORGANIZERS=sato:{token_of("sato")}"]
+}
+
+// Sends a line on the named connection, which stays open. Returns the reply, which is empty if
+// there wasn't one. A single quote in the line stands for a double one, and likewise in the reply.
+pub fn send(connection: Str, line: Str) -> Text {
+  reply = write_bytes(connection, "{line.replace("'", "\"")}\n", 10s)
+  reply.bytes().utf8_lossy().trim_end().replace("\"", "'")
+}
+
+pub fn sign_in(connection: Str, name: Str) -> Text {
+  _ = write_bytes(connection, "", 1ms)  // Only a connection that has been used can be closed.
+  close(connection)
+  send(connection, "\{'op':'sign_in','token':'{token_of(name)}'}")
+}
+
+// Sends one request on a new connection.
+pub fn ask(name: Str, line: Str) -> Text {
+  _ = sign_in(name, name)
+  send(name, line)
+}
+
+pub fn is_error(reply: Str, code: Str) -> Bool {
+  reply.starts_with("\{'reply':'error','code':'{code}',")
+}
