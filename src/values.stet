@@ -2,6 +2,14 @@
 
 pub type NoticeId = Int where it >= 1
 
+// The households that a notice is for, in the order that it visits them.
+pub type Route = List<Text>
+  where 1 <= it.size <= 500 and has_no_repeats(it), "must name 1 to 500 households, each once"
+
+fn has_no_repeats(names: [Text]) -> Bool {
+  names.all(name => names.count(other => other == name) == 1)
+}
+
 // Sizes are in bytes of UTF-8, where most Japanese characters take three.
 pub type Title = Text
   where it.size <= 300 and is_readable(it) and not it.has('\n'),

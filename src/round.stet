@@ -1,0 +1,123 @@
+// One notice's way around the building: who has marked it, and which copy each of the others is on.
+// Nothing here waits or reads the clock.
+import server/store
+import ./folder { Folder, Reader }
+import ./rejection { Rejection }
+import ./values { Route }
+
+pub type Outcome = confirmed | excused
+
+// `copy_number` says which copy the household was on, counting from 1.
+pub data Mark { household: Text, outcome: Outcome, at: Moment, copy_number: Int }
+
+// The marks are in the order that they were made.
+pub type Round {
+  pub readonly listed: Route,
+  pub readonly deadline: Moment,
+  pub readonly folders: List<Folder>,
+  pub readonly marks: List<Mark> = [],
+}
+  // A listed household either has one mark or waits on exactly one copy. Nobody else does either.
+  claim every household in @listed {
+    mark_count(@marks, household) + place_count(@folders, household) == 1
+  }
+  claim every mark in @marks { @listed.has(mark.household) }
+  claim every folder in @folders {
+    every reader in folder.queue { @listed.has(reader.household) }
+  }
+
+pub Round is store.Row
+
+spec fn mark_count(marks: [Mark], household: Str) -> Int {
+  marks.count(mark => mark.household == household)
+}
+
+spec fn place_count(folders: [Folder], household: Str) -> Int {
+  folders.sum(folder => folder.places_of(household))
+}
+
+pub fn Round.new(listed: Route, deadline: Moment, now: Moment) -> Round {
+  claim result.listed == listed and result.marks.is_empty()
+
+  queue = listed.map(household => Reader { household })
+  var round = Round { listed, deadline, folders: [Folder(queue)] }
+  round.review(now)
+  round
+}
+
+// ## Reading
+
+pub fn Round.is_complete(self) -> Bool {
+  claim result == every household in @listed {
+    any mark in @marks { mark.household == household }
+  }
+
+  busy = @folders.find_where(folder => not folder.queue.is_empty()) else return true
+  spec waiting = @folders[busy].queue[0].household
+  prove @folders[busy].places_of(waiting) >= 1
+  prove place_count(@folders, waiting) >= 1
+  prove @listed.has(waiting) and mark_count(@marks, waiting) == 0
+  false
+}
+
+// Where a household waits: which folder, and how far along its queue.
+data Place { folder: Size, position: Size }
+
+fn Round.place_of(self, household: Str) -> Place? {
+  for index, folder in @folders {
+    if folder.position_of(household) is some(position) { return Place { folder: index, position } }
+  }
+
+  none
+}
+
+// Like `place_of`, but says why a household isn't waiting.
+fn Round.waiting_place(self, household: Str) -> Place {
+  if @place_of(household) is some(place) { return place }
+  mark = @marks.first_where(mark => mark.household == household) else fail Rejection.not_listed
+  fail match mark.outcome {
+    :confirmed => Rejection.already_confirmed
+    :excused => Rejection.already_excused
+  }
+}
+
+// ## Marking
+
+pub fn Round.confirm(edit self, household: Str, now: Moment) {
+  claim if succeeds { adds_mark(old @marks, @marks, household, :confirmed) }
+  claim if fails { identical(self, old self) }
+
+  place = @waiting_place(household)
+  if not @folders[place.folder].queue[place.position].was_offered { fail Rejection.not_offered }
+  @mark(place, :confirmed, now)
+}
+
+pub fn Round.excuse(edit self, household: Str, now: Moment) {
+  claim if succeeds { adds_mark(old @marks, @marks, household, :excused) }
+  claim if fails { identical(self, old self) }
+
+  @mark(@waiting_place(household), :excused, now)
+}
+
+spec fn adds_mark(before: [Mark], after: [Mark], household: Str, outcome: Outcome) -> Bool {
+  after.size == before.size + 1
+    and after[..before.size] == before
+    and after[before.size].household == household
+    and after[before.size].outcome == outcome
+}
+
+fn Round.mark(edit self, place: Place, outcome: Outcome, now: Moment) {
+  household = @folders[place.folder].queue[place.position].household
+  @marks.push(Mark { household, outcome, at: now, copy_number: place.folder + 1 })
+  @folders[place.folder].remove(place.position)
+  @review(now)
+}
+
+// ## Moving on
+
+// Brings the round up to date.
+pub fn Round.review(edit self, now: Moment) {
+  claim @marks == old @marks and @listed == old @listed
+
+  for edit folder in @folders { folder.pass_on(now) }
+}
