@@ -1,7 +1,8 @@
 // What the scenario tests share. Each connection is named after whoever signs in on it.
+import json
 import server/scenarios { close, write_bytes }
 
-pub const households = ["101", "102", "103", "104", "105", "106"]
+pub const households: List<Text> = ["101", "102", "103", "104", "105", "106"]
 
 pub fn token_of(name: Str) -> Text { "the-secret-token-of-{name}" }
 
@@ -31,4 +32,32 @@ pub fn ask(name: Str, line: Str) -> Text {
 
 pub fn is_error(reply: Str, code: Str) -> Bool {
   reply.starts_with("\{'reply':'error','code':'{code}',")
+}
+
+pub const ok = `{'reply':'ok'}`
+
+pub fn post_line(route: [Str], time_allowed: Duration) -> Text {
+  deadline = Clock.now() + time_allowed
+  names = route.map(name => "'{name}'").join(",")
+  "\{'op':'post','title':'断水','body':'No water on Monday.','deadline':'{deadline}','households':[{names}]}"
+}
+
+pub fn post(route: [Str], time_allowed: Duration = 1_000h) {
+  expect ask("sato", post_line(route, time_allowed)).starts_with(`{'reply':'posted'`)
+}
+
+pub fn confirm(household: Str, comment: Str = "", notice: Int = 1) -> Text {
+  extra: Text = if comment.is_empty() { "" } else { ",'comment':'{comment}'" }
+  ask(household, "\{'op':'confirm','notice':{notice}{extra}}")
+}
+
+// Returns one field of each item in one of a reply's lists.
+pub fn column(reply: Str, list: Str, field: Str) -> List<Text> {
+  message = json.parse(reply.replace("'", "\""))
+  message.at(list).items().map(item => item.at(field).json().replace("\"", ""))
+}
+
+// The households whose tablets show a notice.
+pub fn holders() -> List<Text> {
+  copy households.filter(name => ask(name, `{'op':'inbox'}`) != `{'reply':'inbox','notices':[]}`)
 }

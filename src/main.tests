@@ -1,14 +1,14 @@
 // These tests run the real main on a simulated network, disk and clock.
+import tasks
 import server/scenarios { checkpoint, power_loss, send_sigterm, start, write_bytes }
-import ./helpers { ask, is_error, send, server_settings, sign_in, token_of }
+import ./helpers {
+  ask, column, confirm, holders, is_error, ok, post, post_line, send, server_settings, sign_in,
+  token_of,
+}
 
 with scenarios
 
 fn with_server(scenario: fn()) { scenarios.run(main, settings: server_settings(), scenario) }
-
-fn post_line(time_allowed: Duration) -> Text {
-  "\{'op':'post','title':'断水','body':'No water on Monday.','deadline':'{Clock.now() + time_allowed}'}"
-}
 
 // ## Connections
 
@@ -16,7 +16,7 @@ test "a token says who is calling" {
   with_server(() => {
     expect sign_in("a", "101") == `{'reply':'welcome','name':'101','role':'household'}`
     expect sign_in("b", "sato") == `{'reply':'welcome','name':'sato','role':'organizer'}`
-    expect is_error(ask("101", post_line(24h)), "forbidden")
+    expect is_error(ask("101", post_line(["101"], 24h)), "forbidden")
   })
 }
 
@@ -50,23 +50,88 @@ test "a line that's too long closes the connection" {
 
 test "notices are numbered in order, even across a power failure" {
   with_server(() => {
-    expect ask("sato", post_line(24h)) == `{'reply':'posted','notice':1}`
+    expect ask("sato", post_line(["101"], 24h)) == `{'reply':'posted','notice':1}`
     power_loss()
     start([])
-    expect ask("sato", post_line(24h)) == `{'reply':'posted','notice':2}`
+    expect ask("sato", post_line(["101"], 24h)) == `{'reply':'posted','notice':2}`
   })
 }
 
 test "a bad notice is rejected, and the connection carries on" {
   with_server(() => {
-    expect ask("sato", post_line(-1s))
+    expect ask("sato", post_line(["101"], -1s))
       == `{'reply':'error','code':'past','message':'that time has already passed'}`
     for title in ["", "\u{3000}", `a\nb`, `\u001b[2J`, "x".repeat(301)] {
-      reply = send("sato", post_line(24h).replace("断水", title))
+      reply = send("sato", post_line(["101"], 24h).replace("断水", title))
       expect is_error(reply, "bad_request") and reply.contains("must be one line of text")
     }
 
     expect is_error(send("sato", "hello"), "bad_request")
-    expect send("sato", post_line(24h)) == `{'reply':'posted','notice':1}`
+    expect send("sato", post_line(["101"], 24h)) == `{'reply':'posted','notice':1}`
+  })
+}
+
+test "a notice has to list known households, each once" {
+  with_server(() => {
+    expect is_error(ask("sato", post_line(["101", "999"], 24h)), "unknown_household")
+    expect is_error(ask("sato", post_line(["101", "102", "101"], 24h)), "bad_request")
+    expect is_error(ask("sato", post_line([], 24h)), "bad_request")
+  })
+}
+
+test "only fifty notices can be open at once" {
+  with_server(() => {
+    for _ in 0..50 { post(["101"]) }
+    expect is_error(ask("sato", post_line(["101"], 24h)), "full")
+    expect confirm("101") == ok
+    post(["101"])
+  })
+}
+
+// ## Passing it on
+
+const read_line = `{'op':'read','notice':1}`
+
+test "each household gets the notice in turn, with the earlier comments" {
+  with_server(() => {
+    post(["103", "101", "102", "104"])
+    expect holders() == ["103"]
+    expect column(ask("103", `{'op':'inbox'}`), "notices", "title") == ["断水"]
+    expect confirm("103", "何時からですか") == ok
+    expect confirm("101") == ok
+    expect confirm("102", "From nine.") == ok
+    expect holders() == ["104"]
+
+    notice = ask("104", read_line)
+    expect notice.contains(`'body':'No water on Monday.','organizer':'sato'`)
+    expect column(notice, "comments", "household") == ["103", "102"]
+    expect column(notice, "comments", "text") == ["何時からですか", "From nine."]
+  })
+}
+
+test "a household can't read or confirm a notice that isn't for it, or hasn't reached it" {
+  with_server(() => {
+    post(["101", "102"])
+    expect is_error(ask("102", read_line), "not_offered")
+      and is_error(confirm("102"), "not_offered")
+    expect is_error(ask("103", read_line), "missing") and is_error(confirm("103"), "missing")
+    expect is_error(confirm("101", notice: 2), "missing")
+    expect is_error(confirm("sato"), "forbidden")
+    expect holders() == ["101"]
+  })
+}
+
+test "when a household confirms on three tablets at once, it counts once" {
+  with_server(() => {
+    post(["101", "102", "103"])
+    for i in 0..3 { _ = sign_in("tablet-{i}", "101") }
+    replies = simulate(only: [], () => tasks.map_index(3, i => {
+      send("tablet-{i}", "\{'op':'confirm','notice':1,'comment':'{i}'}")
+    }))
+
+    expect replies.count(reply => is_error(reply, "already_confirmed")) == 2
+    winner = replies.find(ok) else panic("none of them was accepted")
+    expect column(ask("102", read_line), "comments", "text") == ["{winner}"]
+    expect holders() == ["102"]
   })
 }

@@ -3,6 +3,8 @@ pub table Rejection | message: Str {
   forbidden         | "that request is for another role"
   past              | "that time has already passed"
   full              | "there are too many notices"
+  missing           | "there's no such notice"
+  unknown_household | "one of those households has no tablet"
   not_listed        | "the notice isn't for that household"
   not_offered       | "the notice hasn't reached that household yet"
   already_confirmed | "that household has already confirmed the notice"

@@ -1,24 +1,46 @@
 // Carries out requests. A write is answered only once it's on disk, and a read sees only what's on
 // disk.
 import server/rules
-import ./protocol { NoticeRef, Reply, Request }
+import ./protocol { NoticeRef, Post, Reply, Request }
 import ./rejection { Rejection }
-import ./roster { Caller, Role }
-import ./state { database, Notice }
+import ./roster { Caller, Role, Roster }
+import ./state { database, Notice, State }
+import ./views
 
 table may_send(role: Role, request: Request) -> Bool {
-  :organizer | :post(_) => true
-  _          | _        => false
+  :organizer | :post(_)                          => true
+  :household | :inbox or :read(_) or :confirm(_) => true
+  _          | _                                 => false
 }
 
-pub fn respond(caller: Caller, request: Request) -> Reply {
+pub fn respond(roster: Roster, caller: Caller, request: Request) -> Reply {
   if not may_send(caller.role, request) { fail Rejection.forbidden }
 
   match request {
-    :post(post) => {
-      notice = Notice { title: post.title, body: post.body, deadline: post.deadline }
-      id = database.change(rules.no_caller(), (state, tx) => state.post(notice, tx.now))
-      :posted(NoticeRef { notice: id })
-    }
+    :post(draft) => post(roster, caller, draft)
+    :inbox => :inbox(views.inbox(database.state(), caller.name))
+    :read(target) => :notice(views.offer(database.state(), target.notice, caller.name))
+    :confirm(mark) =>
+      change((state, now) => { state.confirm(mark.notice, caller.name, mark.comment, now) })
   }
+}
+
+fn post(roster: Roster, organizer: Caller, draft: Post) -> Reply {
+  // A mistyped name would make a notice that nobody could complete.
+  if not draft.households.all(name => roster.has_household(name)) {
+    fail Rejection.unknown_household
+  }
+
+  notice = Notice { title: draft.title, body: draft.body, organizer: organizer.name }
+  id = database.change(rules.no_caller(), (state, tx) => {
+    state.post(notice, draft.households, draft.deadline, tx.now)
+  })
+
+  :posted(NoticeRef { notice: id })
+}
+
+// Makes a change that has nothing to report but its success.
+fn change(apply: pure fn(edit State, Moment) fails Rejection uses nothing) -> Reply {
+  database.change(rules.no_caller(), (state, tx) => apply(edit state, tx.now))
+  :ok
 }

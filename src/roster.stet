@@ -22,6 +22,8 @@ pub fn from_env() -> Roster {
   Roster { households, organizers }
 }
 
+pub fn Roster.has_household(self, name: Str) -> Bool { @households.has(name) }
+
 pub fn Roster.sign_in(self, socket: net.Conn, token: Str) -> auth_throttle.Outcome<Caller> {
   match auth_throttle.verify_token_text(socket, token, @households) {
     :valid(name) => return :valid(Caller { name, role: :household })

@@ -60,6 +60,18 @@ pub fn Round.is_complete(self) -> Bool {
   false
 }
 
+pub fn Round.holders(self) -> List<Text> {
+  @folders.filter_map(folder => folder.holder()?.household)
+}
+
+// Whether a household has been offered the notice, or has been excused and so never will be.
+pub fn Round.has_reached(self, household: Str) -> Bool {
+  claim if result { @listed.has(household) }
+
+  place = @place_of(household) else return @marks.any(mark => mark.household == household)
+  @folders[place.folder].queue[place.position].was_offered
+}
+
 // Where a household waits: which folder, and how far along its queue.
 data Place { folder: Size, position: Size }
 

@@ -2,8 +2,6 @@ const start = Moment.epoch()
 
 fn round_of(listed: List<Text>) -> Round { Round(listed, start + 100h, start) }
 
-fn Round.holders(self) -> List<Text> { @folders.filter_map(folder => folder.holder()?.household) }
-
 test "the notice goes to each household in turn" {
   var round = round_of(["a", "b", "c"])
   for household in ["a", "b", "c"] {

@@ -1,14 +1,35 @@
-// The stored data, and the rules that every change to it has to follow.
+// The stored data, and the rules that every change to it has to follow. A change edits a draft,
+// which is discarded if it fails, so the methods here don't undo their earlier edits.
 import server/saved_state
 import server/store
 import ./rejection { Rejection }
-import ./values { Body, NoticeId, Title }
+import ./round { Round }
+import ./values { Body, CommentText, NoticeId, Route, Title }
 
 const max_notices = 2_000
+const max_open_notices = 50
 
-pub data Notice { title: Title, body: Body, deadline: Moment }
+// A notice's text is kept apart from its round, which is rewritten at every step.
+pub data Notice { title: Title, body: Body, organizer: Text }
 
-pub type State { next_id: NoticeId = 1, notices: store.Table<NoticeId, Notice> = store.Table() }
+data RoundIndexes {
+  is_open: store.Index<Int>,  // The key is always 0.
+  holder: store.Index<Text>,
+}
+
+RoundIndexes is store.Indexes<NoticeId, Round> {
+  fn add_keys(edit self, _id: NoticeId, round: Round) {
+    if not round.is_complete() { @is_open.add(0) }
+    for household in round.holders() { @holder.add(household) }
+  }
+}
+
+pub type State {
+  next_id: NoticeId = 1,
+  notices: store.Table<NoticeId, Notice> = store.Table(),
+  rounds: store.Table<NoticeId, Round, store.InMemory, RoundIndexes> = store.Table(),
+  comments: store.Table<(NoticeId, Text), CommentText> = store.Table(),  // by household
+}
 
 pub State is store.Tables
 
@@ -20,15 +41,64 @@ pub State is saved_state.Stored {
     is_unedited =
       after.notices.all_changes(before.notices, (_, was, now) => was is none or now is none)
     tx.guard_rule("a notice isn't edited once it's posted", is_unedited)
+
+    keeps_marks = after.rounds.all_changes(before.rounds, (id, was, now) => {
+      earlier = was else return true
+      later = now else return not after.notices.has(id)
+      later.listed == earlier.listed
+        and later.marks.first_items(earlier.marks.size) == earlier.marks
+    })
+
+    tx.guard_rule("a notice keeps its households and their marks", keeps_marks)
+
+    keeps_comments = after.comments.all_changes(
+      before.comments,
+      ((id, _), was, _) => was is none or not after.notices.has(id),
+    )
+    tx.guard_rule("a notice keeps its comments", keeps_comments)
   }
 }
 
-pub fn State.post(edit self, notice: Notice, now: Moment) -> NoticeId {
-  if notice.deadline <= now { fail Rejection.past }
-  if @notices.size() >= max_notices { fail Rejection.full }
+// ## Reading
+
+pub fn State.notice(self, id: NoticeId) -> Notice { @notices.get(id) else fail Rejection.missing }
+
+pub fn State.round(self, id: NoticeId) -> Round { @rounds.get(id) else fail Rejection.missing }
+
+pub fn State.comment(self, id: NoticeId, household: Str) -> CommentText? {
+  @comments.get((id, household))
+}
+
+// The notices that a household holds, oldest first.
+pub fn State.held_by(self, household: Str) -> List<NoticeId> {
+  @rounds.all_with_key(it => it.holder, household).keys()
+}
+
+// ## Changing
+
+pub fn State.post(
+  edit self,
+  notice: Notice,
+  route: Route,
+  deadline: Moment,
+  now: Moment,
+) -> NoticeId {
+  if deadline <= now { fail Rejection.past }
+  open_count = @rounds.count_by(it => it.is_open, 0)
+  if @notices.size() >= max_notices or open_count >= max_open_notices { fail Rejection.full }
 
   id = @next_id
   @next_id += 1
   @notices.insert(id, notice)
+  @rounds.insert(id, Round(route, deadline, now))
   id
+}
+
+pub fn State.confirm(edit self, id: NoticeId, household: Str, comment: CommentText?, now: Moment) {
+  var round = @round(id)
+
+  // A household isn't told that a notice for others exists.
+  round.confirm(household, now) catch :not_listed { fail Rejection.missing }
+  @rounds.put(id, round)
+  if comment is some(text) { @comments.insert((id, household), text) }
 }

@@ -27,7 +27,7 @@ pub fn handle_connection(edit connection: listener.Connection, roster: Roster) {
   loop {
     connection.mark_idle()  // A shutdown doesn't wait for a connection that is between requests.
     line = connection.read_line(max_line_size)
-    connection.send(line_of(reply_to(caller, line)))
+    connection.send(line_of(reply_to(roster, caller, line)))
   }
 }
 
@@ -54,9 +54,9 @@ fn sign_in(edit connection: listener.Connection, roster: Roster) -> Caller? {
   none
 }
 
-fn reply_to(caller: Caller, line: [u8]) -> Reply {
+fn reply_to(roster: Roster, caller: Caller, line: [u8]) -> Reply {
   request = json.decode_strict<Request>(line) catch e { return problem("bad_request", "{e}") }
-  requests.respond(caller, request) catch e {
+  requests.respond(roster, caller, request) catch e {
     match e {
       Rejection(reason) => problem(reason.name, reason.message)
       error.Error(failure) => {

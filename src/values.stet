@@ -18,6 +18,9 @@ pub type Title = Text
 pub type Body = Text
   where it.size <= 16_000 and is_readable(it), "must be text of at most 16000 bytes"
 
+pub type CommentText = Text
+  where it.size <= 1_000 and is_readable(it), "must be text of at most 1000 bytes"
+
 // Neighbors' tablets show this text, so it mustn't be blank or able to control a display.
 fn is_readable(text: Str) -> Bool {
   not text.chars.all(c => c.is_space())

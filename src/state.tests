@@ -1,0 +1,34 @@
+// These tests break each rule in `State.rules` on purpose, which the requests never do.
+const start = Moment.epoch()
+
+// Returns whether the rules allow this edit, starting from a notice that "a" has commented on.
+fn is_allowed(make_edit: fn(edit State) fails Rejection) -> Bool {
+  var before = State {}
+  _ = before.post(Notice { title: "t", body: "b", organizer: "o" }, ["a", "b"], start + 99h, start)
+  before.confirm(1, "a", "Thank you.", start)
+
+  var after = copy before, tx = saved_state.fake_tx("", start)
+  make_edit(edit after)
+  saved_state.run_rules(before, after, edit tx)
+  tx.broken_rule is none
+}
+
+test "marks and comments can be added" {
+  expect is_allowed(state => state.confirm(1, "b", "Me too.", start))
+}
+
+test "a notice's text can't be changed" {
+  expect not is_allowed(state => {
+    _ = state.notices.update(1, notice => { notice.body = "c" })
+  })
+}
+
+test "a mark can't be lost" {
+  expect not is_allowed(state => state.rounds.put(1, Round(["a", "b"], start + 99h, start)))
+  expect not is_allowed(state => state.rounds.remove(1))
+}
+
+test "a comment can't be changed or lost" {
+  expect not is_allowed(state => state.comments.put((1, "a"), "No."))
+  expect not is_allowed(state => state.comments.remove((1, "a")))
+}
