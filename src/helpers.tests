@@ -61,3 +61,9 @@ pub fn column(reply: Str, list: Str, field: Str) -> List<Text> {
 pub fn holders() -> List<Text> {
   copy households.filter(name => ask(name, `{'op':'inbox'}`) != `{'reply':'inbox','notices':[]}`)
 }
+
+pub fn excuse(household: Str) -> Text {
+  ask("sato", "\{'op':'excuse','notice':1,'household':'{household}'}")
+}
+
+pub fn report(notice: Int = 1) -> Text { ask("sato", "\{'op':'report','notice':{notice}}") }

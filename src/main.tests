@@ -2,8 +2,8 @@
 import tasks
 import server/scenarios { checkpoint, power_loss, send_sigterm, start, write_bytes }
 import ./helpers {
-  ask, column, confirm, holders, is_error, ok, post, post_line, send, server_settings, sign_in,
-  token_of,
+  ask, column, confirm, excuse, report, holders, is_error, ok, post, post_line, send,
+  server_settings, sign_in, token_of,
 }
 
 with scenarios
@@ -133,5 +133,75 @@ test "when a household confirms on three tablets at once, it counts once" {
     winner = replies.find(ok) else panic("none of them was accepted")
     expect column(ask("102", read_line), "comments", "text") == ["{winner}"]
     expect holders() == ["102"]
+  })
+}
+
+// ## The organizer
+
+test "the report has the comments and the unread list, and is complete only after the last mark" {
+  with_server(() => {
+    post(["101", "102", "103", "104"])
+    expect confirm("101", "Thank you.") == ok
+    expect excuse("103") == ok
+    midway = report()
+    expect midway.contains(
+      `'status':'circulating','copies':1,'confirmed':['101'],'excused':['103']`
+    )
+    expect column(midway, "unread", "household") == ["102", "104"]
+    expect column(midway, "unread", "is_holding") == ["true", "false"]
+
+    expect confirm("102", "Noted.") == ok
+    expect report().contains(`'status':'circulating'`)
+    expect confirm("104") == ok
+    expect report().contains(`'status':'complete'`) and report().contains(`'unread':[]`)
+    expect column(report(), "comments", "text") == ["Thank you.", "Noted."]
+  })
+}
+
+test "an excused household can still read the notice, but its mark is final" {
+  with_server(() => {
+    post(["101", "102"])
+    expect excuse("102") == ok
+    expect ask("102", read_line).starts_with(`{'reply':'notice'`)
+    expect is_error(confirm("102"), "already_excused")
+      and is_error(excuse("102"), "already_excused")
+    expect is_error(excuse("103"), "not_listed")
+  })
+}
+
+test "a household can't do an organizer's work" {
+  with_server(() => {
+    post(["101", "102"])
+    for line in [
+      `{'op':'list'}`,
+      `{'op':'report','notice':1}`,
+      `{'op':'excuse','notice':1,'household':'101'}`,
+      `{'op':'remove','notice':1}`,
+    ] {
+      expect is_error(ask("101", line), "forbidden")
+    }
+  })
+}
+
+test "a removed notice leaves the tablets, and its number isn't used again" {
+  with_server(() => {
+    post(["101"])
+    expect ask("sato", `{'op':'remove','notice':1}`) == ok
+    expect holders().is_empty() and is_error(report(), "missing")
+    expect is_error(ask("sato", `{'op':'remove','notice':1}`), "missing")
+
+    post(["101"])
+    expect is_error(confirm("101"), "missing")
+    expect column(ask("sato", `{'op':'list'}`), "notices", "notice") == ["2"]
+  })
+}
+
+test "when a household confirms just as it's excused, it gets one mark" {
+  with_server(() => {
+    post(["101", "102"])
+    (confirmation, _) =
+      simulate(only: [], () => tasks.all(() => confirm("101"), () => excuse("101")))
+    marks = if confirmation == ok { `['101'],'excused':[]` } else { `[],'excused':['101']` }
+    expect report().contains("'confirmed':{marks}") and holders() == ["102"]
   })
 }

@@ -1,6 +1,7 @@
 // The messages on the wire, each of which is one line of JSON. README.md describes them.
 import json { Json }
 import ./roster { Role }
+import ./round { Status }
 import ./values { Body, CommentText, NoticeId, Route, Title }
 
 // ## Requests
@@ -11,11 +12,21 @@ pub Greeting is Json { tag = :member("op") }
 
 pub data Credentials { token: Text }
 
-pub type Request = post(Post) | inbox | read(NoticeRef) | confirm(Confirmation)
+pub type Request =
+  | post(Post)
+  | inbox
+  | read(NoticeRef)
+  | confirm(Confirmation)
+  | list
+  | report(NoticeRef)
+  | excuse(Excuse)
+  | remove(NoticeRef)
+
 pub Request is Json { tag = :member("op") }
 
 pub data Post { title: Title, body: Body, deadline: Moment, households: Route }
 pub data Confirmation { notice: NoticeId, comment: CommentText? }
+pub data Excuse { notice: NoticeId, household: Text }
 
 // ## Replies
 
@@ -23,8 +34,10 @@ pub type Reply =
   | ok
   | welcome(Welcome)
   | posted(NoticeRef)
-  | inbox(Inbox)
+  | inbox(Listing)
   | notice(Offer)
+  | list(Listing)
+  | report(Report)
   | error(Problem)
 
 pub Reply is Json { tag = :member("reply") }
@@ -33,8 +46,8 @@ pub data Welcome { name: Text, role: Role }
 pub data NoticeRef { notice: NoticeId }
 pub data Problem { code: Text, message: Text }
 
-pub data Inbox { notices: List<Heading> }
-pub data Heading { notice: NoticeId, title: Title, deadline: Moment }
+pub data Listing { notices: List<Heading> }
+pub data Heading { notice: NoticeId, title: Title, deadline: Moment, status: Status }
 
 pub data Offer {
   notice: NoticeId,
@@ -46,5 +59,20 @@ pub data Offer {
 }
 
 pub data Comment { household: Text, at: Moment, copy_number: Int, text: CommentText }
+
+// Each listed household is in just one of `confirmed`, `excused` and `unread`.
+pub data Report {
+  notice: NoticeId,
+  title: Title,
+  deadline: Moment,
+  status: Status,
+  copies: Int,
+  confirmed: List<Text>,
+  excused: List<Text>,
+  unread: List<Unread>,
+  comments: List<Comment>,
+}
+
+pub data Unread { household: Text, copy_number: Int, is_holding: Bool }
 
 pub fn problem(code: Str, message: Str) -> Reply { :error(Problem { code, message }) }

@@ -8,7 +8,7 @@ import ./state { database, Notice, State }
 import ./views
 
 table may_send(role: Role, request: Request) -> Bool {
-  :organizer | :post(_)                          => true
+  :organizer | :post(_) or :list or :report(_) or :excuse(_) or :remove(_) => true
   :household | :inbox or :read(_) or :confirm(_) => true
   _          | _                                 => false
 }
@@ -22,6 +22,10 @@ pub fn respond(roster: Roster, caller: Caller, request: Request) -> Reply {
     :read(target) => :notice(views.offer(database.state(), target.notice, caller.name))
     :confirm(mark) =>
       change((state, now) => { state.confirm(mark.notice, caller.name, mark.comment, now) })
+    :list => :list(views.all_notices(database.state()))
+    :report(target) => :report(views.report(database.state(), target.notice))
+    :excuse(mark) => change((state, now) => state.excuse(mark.notice, mark.household, now))
+    :remove(target) => change((state, _) => state.remove(target.notice))
   }
 }
 

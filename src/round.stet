@@ -7,6 +7,8 @@ import ./values { Route }
 
 pub type Outcome = confirmed | excused
 
+pub type Status = circulating | complete
+
 // `copy_number` says which copy the household was on, counting from 1.
 pub data Mark { household: Text, outcome: Outcome, at: Moment, copy_number: Int }
 
@@ -58,6 +60,12 @@ pub fn Round.is_complete(self) -> Bool {
   prove place_count(@folders, waiting) >= 1
   prove @listed.has(waiting) and mark_count(@marks, waiting) == 0
   false
+}
+
+pub fn Round.status(self) -> Status {
+  claim (result is :complete) == @is_complete()
+
+  if @is_complete() { :complete } else { :circulating }
 }
 
 pub fn Round.holders(self) -> List<Text> {

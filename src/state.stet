@@ -69,6 +69,8 @@ pub fn State.comment(self, id: NoticeId, household: Str) -> CommentText? {
   @comments.get((id, household))
 }
 
+pub fn State.notice_ids(self) -> List<NoticeId> { @notices.all().keys() }
+
 // The notices that a household holds, oldest first.
 pub fn State.held_by(self, household: Str) -> List<NoticeId> {
   @rounds.all_with_key(it => it.holder, household).keys()
@@ -101,4 +103,18 @@ pub fn State.confirm(edit self, id: NoticeId, household: Str, comment: CommentTe
   round.confirm(household, now) catch :not_listed { fail Rejection.missing }
   @rounds.put(id, round)
   if comment is some(text) { @comments.insert((id, household), text) }
+}
+
+pub fn State.excuse(edit self, id: NoticeId, household: Str, now: Moment) {
+  var round = @round(id)
+  round.excuse(household, now)
+  @rounds.put(id, round)
+}
+
+// Deletes a notice and its comments, whether or not it's complete. Its ID isn't used again.
+pub fn State.remove(edit self, id: NoticeId) {
+  if not @notices.has(id) { fail Rejection.missing }
+  @notices.remove(id)
+  @rounds.remove(id)
+  for key in @comments.all().under(id).keys() { @comments.remove(key) }
 }

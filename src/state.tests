@@ -32,3 +32,10 @@ test "a comment can't be changed or lost" {
   expect not is_allowed(state => state.comments.put((1, "a"), "No."))
   expect not is_allowed(state => state.comments.remove((1, "a")))
 }
+
+test "a notice can be removed, and nothing of it is left" {
+  expect is_allowed(state => {
+    state.remove(1)
+    expect state.rounds.size() == 0 and state.comments.size() == 0
+  })
+}

@@ -1,16 +1,26 @@
 // What callers are shown of the stored data.
-import ./protocol { Comment, Heading, Inbox, Offer }
+import ./protocol { Comment, Heading, Listing, Offer, Report, Unread }
 import ./rejection { Rejection }
-import ./round { Round }
+import ./round { Outcome, Round }
 import ./state { State }
 import ./values { NoticeId }
 
-pub fn inbox(state: State, household: Str) -> Inbox {
-  Inbox { notices: state.held_by(household).map(id => heading(state, id)) }
+pub fn inbox(state: State, household: Str) -> Listing {
+  Listing { notices: state.held_by(household).map(id => heading(state, id)) }
+}
+
+pub fn all_notices(state: State) -> Listing {
+  Listing { notices: state.notice_ids().map(id => heading(state, id)) }
 }
 
 fn heading(state: State, id: NoticeId) -> Heading {
-  Heading { notice: id, title: state.notice(id).title, deadline: state.round(id).deadline }
+  round = state.round(id)
+  Heading {
+    notice: id,
+    title: state.notice(id).title,
+    deadline: round.deadline,
+    status: round.status(),
+  }
 }
 
 // A notice as a household reads it.
@@ -28,6 +38,42 @@ pub fn offer(state: State, id: NoticeId, household: Str) -> Offer {
     deadline: round.deadline,
     comments: comments(state, id, round),
   }
+}
+
+// What an organizer is told about a notice.
+pub fn report(state: State, id: NoticeId) -> Report {
+  round = state.round(id)
+  Report {
+    notice: id,
+    title: state.notice(id).title,
+    deadline: round.deadline,
+    status: round.status(),
+    copies: round.folders.size,
+    confirmed: marked(round, :confirmed),
+    excused: marked(round, :excused),
+    unread: unread(round),
+    comments: comments(state, id, round),
+  }
+}
+
+fn marked(round: Round, outcome: Outcome) -> List<Text> {
+  round.marks.filter(mark => mark.outcome == outcome).map(mark => mark.household)
+}
+
+// Lists each copy's households in the order that it will visit them.
+fn unread(round: Round) -> List<Unread> {
+  var found = List<Unread>()
+  for index, folder in round.folders {
+    for position, reader in folder.queue {
+      found.push(Unread {
+        household: reader.household,
+        copy_number: index + 1,
+        is_holding: position == 0 and folder.offered_at is not none,
+      })
+    }
+  }
+
+  found
 }
 
 // The comments from every copy, in the order that they were made.
