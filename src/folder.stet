@@ -27,6 +27,14 @@ pub fn Folder.holder(self) -> read Reader? {
   @queue[0]
 }
 
+// How long the household at this position has had the folder.
+pub fn Folder.time_held(self, position: Size, now: Moment) -> Duration {
+  since = @offered_at else return 0s
+
+  // The clock may have been set back.
+  if position == 0 { max(now - since, 0s) } else { 0s }
+}
+
 // Takes a household out of the queue. If it was the holder, nobody is until `pass_on`.
 pub fn Folder.remove(edit self, position: Size) {
   require position < @queue.size

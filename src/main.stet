@@ -1,4 +1,4 @@
-// kairanban --listen HOST:PORT
+// kairanban --listen HOST:PORT [--first-guess 8h]
 //
 // Passes notices from household to household. README.md describes the settings and the protocol.
 import cli
@@ -7,21 +7,24 @@ import system
 import tasks
 import server/listener
 import server/saved_state
-import ./roster { Roster }
+import ./pace { Delay }
+import ./requests { Building }
+import ./roster
 import ./state { database }
 import ./talk
 
 data Options is cli.Cli {
-  listen: net.Address,  // where tablets and organizers connect
+  listen: net.Address,      // where tablets and organizers connect
+  first_guess: Delay = 8h,  // how long a new household is expected to take to read a notice
 }
 
-fn serve(address: net.Address, residents: Roster) {
+fn serve(address: net.Address, building: Building) {
   has_listened = listener.serve(
     address.host,
     address.port,
     talk.options,
     port => Console.line("listening on {address.line_with_port(port)}"),
-    connection => talk.handle_connection(edit connection, residents),
+    connection => talk.handle_connection(edit connection, building),
     talk.send_goodbye,
   )
   if not has_listened { tasks.quit(1) }
@@ -32,8 +35,8 @@ fn serve(address: net.Address, residents: Roster) {
 fn main() {
   system.private_file_modes()  // so that this machine's other users can't read what it saves
   options = cli.read<Options>("kairanban")
-  residents = roster.from_env()
+  building = Building { roster: roster.from_env(), first_guess: options.first_guess }
   with saved_state.Store = database.open() {
-    database.upkeep().run(() => serve(options.listen, residents))
+    database.upkeep().run(() => serve(options.listen, building))
   }
 }

@@ -1,6 +1,6 @@
 // These tests run the real main on a simulated network, disk and clock.
 import tasks
-import server/scenarios { checkpoint, power_loss, send_sigterm, start, write_bytes }
+import server/scenarios { checkpoint, power_loss, send_sigterm, start, wait, write_bytes }
 import ./helpers {
   ask, column, confirm, excuse, report, holders, is_error, ok, post, post_line, send,
   server_settings, sign_in, token_of,
@@ -203,5 +203,23 @@ test "when a household confirms just as it's excused, it gets one mark" {
       simulate(only: [], () => tasks.all(() => confirm("101"), () => excuse("101")))
     marks = if confirmation == ok { `['101'],'excused':[]` } else { `[],'excused':['101']` }
     expect report().contains("'confirmed':{marks}") and holders() == ["102"]
+  })
+}
+
+// ## Learning
+
+test "each household's typical delay is learned from its confirmations" {
+  with_server(() => {
+    for notice in 1..=2 {
+      post(["101", "102", "103"])
+      wait(1h, jumps: 2)
+      expect confirm("101", notice: notice) == ok
+      wait(10h, jumps: 2)
+      expect confirm("102", notice: notice) == ok
+    }
+
+    delays = column(ask("sato", `{'op':'households'}`), "households", "typical_seconds")
+    minutes = delays.map(seconds => ((seconds.to_float() else panic("no number")) / 60.0).floor())
+    expect minutes == [60.0, 600.0, 480.0, 480.0, 480.0, 480.0]
   })
 }

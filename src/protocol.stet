@@ -1,5 +1,6 @@
 // The messages on the wire, each of which is one line of JSON. README.md describes them.
 import json { Json }
+import time
 import ./roster { Role }
 import ./round { Status }
 import ./values { Body, CommentText, NoticeId, Route, Title }
@@ -21,6 +22,7 @@ pub type Request =
   | report(NoticeRef)
   | excuse(Excuse)
   | remove(NoticeRef)
+  | households
 
 pub Request is Json { tag = :member("op") }
 
@@ -38,6 +40,7 @@ pub type Reply =
   | notice(Offer)
   | list(Listing)
   | report(Report)
+  | households(Directory)
   | error(Problem)
 
 pub Reply is Json { tag = :member("reply") }
@@ -74,5 +77,8 @@ pub data Report {
 }
 
 pub data Unread { household: Text, copy_number: Int, is_holding: Bool }
+
+pub data Directory { households: List<Profile> }
+pub data Profile { household: Text, typical_seconds: time.Seconds }
 
 pub fn problem(code: Str, message: Str) -> Reply { :error(Problem { code, message }) }

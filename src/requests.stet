@@ -1,23 +1,27 @@
 // Carries out requests. A write is answered only once it's on disk, and a read sees only what's on
 // disk.
 import server/rules
+import ./pace { Delay }
 import ./protocol { NoticeRef, Post, Reply, Request }
 import ./rejection { Rejection }
 import ./roster { Caller, Role, Roster }
 import ./state { database, Notice, State }
 import ./views
 
+// What the operator set up.
+pub data Building { roster: Roster, first_guess: Delay }
+
 table may_send(role: Role, request: Request) -> Bool {
-  :organizer | :post(_) or :list or :report(_) or :excuse(_) or :remove(_) => true
+  :organizer | :post(_) or :list or :report(_) or :excuse(_) or :remove(_) or :households => true
   :household | :inbox or :read(_) or :confirm(_) => true
   _          | _                                 => false
 }
 
-pub fn respond(roster: Roster, caller: Caller, request: Request) -> Reply {
+pub fn respond(building: Building, caller: Caller, request: Request) -> Reply {
   if not may_send(caller.role, request) { fail Rejection.forbidden }
 
   match request {
-    :post(draft) => post(roster, caller, draft)
+    :post(draft) => post(building, caller, draft)
     :inbox => :inbox(views.inbox(database.state(), caller.name))
     :read(target) => :notice(views.offer(database.state(), target.notice, caller.name))
     :confirm(mark) =>
@@ -26,12 +30,15 @@ pub fn respond(roster: Roster, caller: Caller, request: Request) -> Reply {
     :report(target) => :report(views.report(database.state(), target.notice))
     :excuse(mark) => change((state, now) => state.excuse(mark.notice, mark.household, now))
     :remove(target) => change((state, _) => state.remove(target.notice))
+    :households => :households(
+      views.directory(database.state(), building.roster.household_names(), building.first_guess)
+    )
   }
 }
 
-fn post(roster: Roster, organizer: Caller, draft: Post) -> Reply {
+fn post(building: Building, organizer: Caller, draft: Post) -> Reply {
   // A mistyped name would make a notice that nobody could complete.
-  if not draft.households.all(name => roster.has_household(name)) {
+  if not draft.households.all(name => building.roster.has_household(name)) {
     fail Rejection.unknown_household
   }
 

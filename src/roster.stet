@@ -22,6 +22,8 @@ pub fn from_env() -> Roster {
   Roster { households, organizers }
 }
 
+pub fn Roster.household_names(self) -> List<Text> { @households.names() }
+
 pub fn Roster.has_household(self, name: Str) -> Bool { @households.has(name) }
 
 pub fn Roster.sign_in(self, socket: net.Conn, token: Str) -> auth_throttle.Outcome<Caller> {

@@ -103,13 +103,16 @@ fn Round.waiting_place(self, household: Str) -> Place {
 
 // ## Marking
 
-pub fn Round.confirm(edit self, household: Str, now: Moment) {
+// Returns how long the household took to read the notice.
+pub fn Round.confirm(edit self, household: Str, now: Moment) -> Duration {
   claim if succeeds { adds_mark(old @marks, @marks, household, :confirmed) }
   claim if fails { identical(self, old self) }
 
   place = @waiting_place(household)
   if not @folders[place.folder].queue[place.position].was_offered { fail Rejection.not_offered }
+  delay = @folders[place.folder].time_held(place.position, now)
   @mark(place, :confirmed, now)
+  delay
 }
 
 pub fn Round.excuse(edit self, household: Str, now: Moment) {

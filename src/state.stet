@@ -2,6 +2,7 @@
 // which is discarded if it fails, so the methods here don't undo their earlier edits.
 import server/saved_state
 import server/store
+import ./pace { History }
 import ./rejection { Rejection }
 import ./round { Round }
 import ./values { Body, CommentText, NoticeId, Route, Title }
@@ -11,6 +12,9 @@ const max_open_notices = 50
 
 // A notice's text is kept apart from its round, which is rewritten at every step.
 pub data Notice { title: Title, body: Body, organizer: Text }
+
+// What the server knows of a household. There's no row until there's something to know.
+pub data Household { history: History = History() }
 
 data RoundIndexes {
   is_open: store.Index<Int>,  // The key is always 0.
@@ -26,6 +30,7 @@ RoundIndexes is store.Indexes<NoticeId, Round> {
 
 pub type State {
   next_id: NoticeId = 1,
+  households: store.Table<Text, Household> = store.Table(),
   notices: store.Table<NoticeId, Notice> = store.Table(),
   rounds: store.Table<NoticeId, Round, store.InMemory, RoundIndexes> = store.Table(),
   comments: store.Table<(NoticeId, Text), CommentText> = store.Table(),  // by household
@@ -60,6 +65,8 @@ pub State is saved_state.Stored {
 }
 
 // ## Reading
+
+pub fn State.household(self, name: Str) -> Household { @households.get(name) else Household {} }
 
 pub fn State.notice(self, id: NoticeId) -> Notice { @notices.get(id) else fail Rejection.missing }
 
@@ -100,9 +107,13 @@ pub fn State.confirm(edit self, id: NoticeId, household: Str, comment: CommentTe
   var round = @round(id)
 
   // A household isn't told that a notice for others exists.
-  round.confirm(household, now) catch :not_listed { fail Rejection.missing }
+  delay = round.confirm(household, now) catch :not_listed { fail Rejection.missing }
   @rounds.put(id, round)
   if comment is some(text) { @comments.insert((id, household), text) }
+
+  var row = @household(household)
+  row.history.record(delay)
+  @households.put(household, row)
 }
 
 pub fn State.excuse(edit self, id: NoticeId, household: Str, now: Moment) {

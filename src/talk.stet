@@ -6,7 +6,7 @@ import tasks
 import server/listener
 import ./protocol { Greeting, problem, Reply, Request, Welcome }
 import ./rejection { Rejection }
-import ./requests
+import ./requests { Building }
 import ./roster { Caller, Roster }
 
 // The largest notice fits, even if every character of its text is written as an escape.
@@ -22,12 +22,12 @@ pub const options: listener.Options = listener.Options {
   limits: tasks.Limits { cpu: :per_slice(10s), memory: 64 << 20 },
 }
 
-pub fn handle_connection(edit connection: listener.Connection, roster: Roster) {
-  caller = sign_in(edit connection, roster) else return
+pub fn handle_connection(edit connection: listener.Connection, building: Building) {
+  caller = sign_in(edit connection, building.roster) else return
   loop {
     connection.mark_idle()  // A shutdown doesn't wait for a connection that is between requests.
     line = connection.read_line(max_line_size)
-    connection.send(line_of(reply_to(roster, caller, line)))
+    connection.send(line_of(reply_to(building, caller, line)))
   }
 }
 
@@ -54,9 +54,9 @@ fn sign_in(edit connection: listener.Connection, roster: Roster) -> Caller? {
   none
 }
 
-fn reply_to(roster: Roster, caller: Caller, line: [u8]) -> Reply {
+fn reply_to(building: Building, caller: Caller, line: [u8]) -> Reply {
   request = json.decode_strict<Request>(line) catch e { return problem("bad_request", "{e}") }
-  requests.respond(roster, caller, request) catch e {
+  requests.respond(building, caller, request) catch e {
     match e {
       Rejection(reason) => problem(reason.name, reason.message)
       error.Error(failure) => {

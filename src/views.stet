@@ -1,5 +1,6 @@
 // What callers are shown of the stored data.
-import ./protocol { Comment, Heading, Listing, Offer, Report, Unread }
+import ./pace { Delay }
+import ./protocol { Comment, Directory, Profile, Heading, Listing, Offer, Report, Unread }
 import ./rejection { Rejection }
 import ./round { Outcome, Round }
 import ./state { State }
@@ -21,6 +22,15 @@ fn heading(state: State, id: NoticeId) -> Heading {
     deadline: round.deadline,
     status: round.status(),
   }
+}
+
+pub fn directory(state: State, names: [Text], first_guess: Delay) -> Directory {
+  households = names.map(name => Profile {
+    household: name,
+    typical_seconds: state.household(name).history.typical(first_guess),
+  })
+
+  Directory { households }
 }
 
 // A notice as a household reads it.
