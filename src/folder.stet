@@ -2,8 +2,15 @@
 // the copy. It knows nothing of who has read the notice, so it can't count anyone as having done
 // so.
 import server/store
+import ./pace { Pace }
 
-pub data Reader { household: Text, was_offered: Bool = false }
+pub data Reader {
+  household: Text,
+  pace: Pace,
+  was_offered: Bool = false,
+  skips: Int = 0,
+  held_before: Duration = 0s,  // The length of its earlier turns.
+}
 
 // If `offered_at` is set, the first in the queue has held the folder since then.
 pub type Folder { pub readonly queue: List<Reader>, pub readonly offered_at: Moment? = none }
@@ -27,13 +34,26 @@ pub fn Folder.holder(self) -> read Reader? {
   @queue[0]
 }
 
-// How long the household at this position has had the folder.
+// How long the household at this position has had the folder, in all of its turns.
 pub fn Folder.time_held(self, position: Size, now: Moment) -> Duration {
-  since = @offered_at else return 0s
+  require position < @queue.size
 
-  // The clock may have been set back.
-  if position == 0 { max(now - since, 0s) } else { 0s }
+  @queue[position].held_before + if position == 0 { @turn_so_far(now) } else { 0s }
 }
+
+fn Folder.turn_so_far(self, now: Moment) -> Duration {
+  since = @offered_at else return 0s
+  max(now - since, 0s)  // The clock may have been set back.
+}
+
+// When the holder will be skipped. It keeps the folder for as long as nobody else is waiting.
+fn Folder.turn_end(self) -> Moment? {
+  since = try @offered_at
+  if @queue.size > 1 { since + @queue[0].pace.patience } else { none }
+}
+
+// The next time at which the folder needs attention, if nobody does anything meanwhile.
+pub fn Folder.next_review(self) -> Moment? { @turn_end() }
 
 // Takes a household out of the queue. If it was the holder, nobody is until `pass_on`.
 pub fn Folder.remove(edit self, position: Size) {
@@ -44,11 +64,26 @@ pub fn Folder.remove(edit self, position: Size) {
   _ = @queue.remove(position)
 }
 
-// Offers the folder to the next household, unless one is holding it.
+// Offers the folder to the next household, unless one is holding it and still has time.
 pub fn Folder.pass_on(edit self, now: Moment) {
   claim every household: Text { @places_of(household) == (old self).places_of(household) }
+
+  if @turn_end() is some(end) and now >= end {
+    @queue[0].held_before += @turn_so_far(now)
+    @offered_at = none
+    @skip_first()
+  }
 
   if @offered_at is not none or @queue.is_empty() { return }
   @queue[0].was_offered = true
   @offered_at = now
+}
+
+// A skipped household goes to the back, so that the folder circles back to it.
+fn Folder.skip_first(edit self) {
+  require @queue.size > 0
+
+  var reader = @queue.remove(0)
+  reader.skips += 1
+  @queue.push(reader)
 }

@@ -1,21 +1,32 @@
-// kairanban --listen HOST:PORT [--first-guess 8h]
+// kairanban --listen HOST:PORT [--first-guess 8h] [--shortest-turn 12h]
 //
 // Passes notices from household to household. README.md describes the settings and the protocol.
 import cli
 import net
 import system
 import tasks
+import server/jobs
 import server/listener
 import server/saved_state
-import ./pace { Delay }
+import ./pace { Delay, Timing }
 import ./requests { Building }
 import ./roster
 import ./state { database }
 import ./talk
 
 data Options is cli.Cli {
-  listen: net.Address,      // where tablets and organizers connect
-  first_guess: Delay = 8h,  // how long a new household is expected to take to read a notice
+  listen: net.Address,         // where tablets and organizers connect
+  first_guess: Delay = 8h,     // how long a new household is expected to take to read a notice
+  shortest_turn: Delay = 12h,  // how long a silent household keeps a notice, at the least
+}
+
+// Moves each round on when its time comes, whether or not anyone is connected.
+fn review_rounds() {
+  jobs.when_due(
+    database,
+    state => state.review_times(),
+    (state, tx, id) => state.review(id, tx.now),
+  )
 }
 
 fn serve(address: net.Address, building: Building) {
@@ -26,6 +37,7 @@ fn serve(address: net.Address, building: Building) {
     port => Console.line("listening on {address.line_with_port(port)}"),
     connection => talk.handle_connection(edit connection, building),
     talk.send_goodbye,
+    background: review_rounds,
   )
   if not has_listened { tasks.quit(1) }
 }
@@ -35,7 +47,8 @@ fn serve(address: net.Address, building: Building) {
 fn main() {
   system.private_file_modes()  // so that this machine's other users can't read what it saves
   options = cli.read<Options>("kairanban")
-  building = Building { roster: roster.from_env(), first_guess: options.first_guess }
+  timing = Timing { first_guess: options.first_guess, shortest_turn: options.shortest_turn }
+  building = Building { roster: roster.from_env(), timing }
   with saved_state.Store = database.open() {
     database.upkeep().run(() => serve(options.listen, building))
   }

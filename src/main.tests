@@ -223,3 +223,32 @@ test "each household's typical delay is learned from its confirmations" {
     expect minutes == [60.0, 600.0, 480.0, 480.0, 480.0, 480.0]
   })
 }
+
+// ## Time
+
+test "a silent household is skipped and circled back to, and is unread meanwhile" {
+  with_server(() => {
+    post(["101", "102"])
+    wait(15h, jumps: 2)
+    expect holders() == ["101"]
+    wait(1h + 5s, jumps: 2)
+    expect holders() == ["102"]
+
+    expect confirm("102") == ok
+    expect holders() == ["101"]
+    expect report().contains(`'status':'circulating','copies':1,'confirmed':['102']`)
+    expect column(report(), "unread", "skips") == ["1"]
+  })
+}
+
+test "a deadline that passes while the server is down is noticed when it starts" {
+  with_server(() => {
+    post(["101"], 24h)
+    power_loss()
+    wait(25h, jumps: 2)
+    start([])
+    wait(5s)
+    expect report().contains(`'status':'overdue'`)
+    expect confirm("101") == ok and report().contains(`'status':'complete'`)
+  })
+}

@@ -5,6 +5,12 @@ const max_delays = 7
 
 pub type Delay = Duration where it >= 1ms, "must be at least 1ms"
 
+// The operator's settings.
+pub data Timing { first_guess: Delay, shortest_turn: Delay }
+
+// How long a household is expected to take, and how long a neighbor is kept waiting for it.
+pub data Pace { typical: Delay, patience: Delay }
+
 // A household's latest reading delays, oldest first.
 pub type History { pub readonly delays: List<Delay> = [] }
 
@@ -25,4 +31,9 @@ pub fn History.typical(self, first_guess: Delay) -> Delay {
   if samples.size < max_delays { samples.push(first_guess) }
   samples.sort()
   samples[samples.size / 2]
+}
+
+pub fn History.pace(self, timing: Timing) -> Pace {
+  typical = @typical(timing.first_guess)
+  Pace { typical, patience: max(typical * 2, timing.shortest_turn) }
 }

@@ -23,3 +23,8 @@ test "a new habit replaces an old one after four notices" {
 }
 
 test "an instant reading counts as a millisecond" { expect typical_after([0s, 0s]) == 1ms }
+
+test "a turn lasts twice the typical delay, or the shortest turn if that's longer" {
+  expect History().pace(Timing { first_guess: 8h, shortest_turn: 12h }).patience == 16h
+  expect History().pace(Timing { first_guess: 5m, shortest_turn: 12h }).patience == 12h
+}

@@ -76,7 +76,7 @@ pub data Report {
   comments: List<Comment>,
 }
 
-pub data Unread { household: Text, copy_number: Int, is_holding: Bool }
+pub data Unread { household: Text, copy_number: Int, is_holding: Bool, skips: Int }
 
 pub data Directory { households: List<Profile> }
 pub data Profile { household: Text, typical_seconds: time.Seconds }

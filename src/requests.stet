@@ -1,7 +1,7 @@
 // Carries out requests. A write is answered only once it's on disk, and a read sees only what's on
 // disk.
 import server/rules
-import ./pace { Delay }
+import ./pace { Timing }
 import ./protocol { NoticeRef, Post, Reply, Request }
 import ./rejection { Rejection }
 import ./roster { Caller, Role, Roster }
@@ -9,7 +9,7 @@ import ./state { database, Notice, State }
 import ./views
 
 // What the operator set up.
-pub data Building { roster: Roster, first_guess: Delay }
+pub data Building { roster: Roster, timing: Timing }
 
 table may_send(role: Role, request: Request) -> Bool {
   :organizer | :post(_) or :list or :report(_) or :excuse(_) or :remove(_) or :households => true
@@ -31,7 +31,11 @@ pub fn respond(building: Building, caller: Caller, request: Request) -> Reply {
     :excuse(mark) => change((state, now) => state.excuse(mark.notice, mark.household, now))
     :remove(target) => change((state, _) => state.remove(target.notice))
     :households => :households(
-      views.directory(database.state(), building.roster.household_names(), building.first_guess)
+      views.directory(
+        database.state(),
+        building.roster.household_names(),
+        building.timing.first_guess,
+      )
     )
   }
 }
@@ -44,7 +48,7 @@ fn post(building: Building, organizer: Caller, draft: Post) -> Reply {
 
   notice = Notice { title: draft.title, body: draft.body, organizer: organizer.name }
   id = database.change(rules.no_caller(), (state, tx) => {
-    state.post(notice, draft.households, draft.deadline, tx.now)
+    state.post(notice, draft.households, draft.deadline, building.timing, tx.now)
   })
 
   :posted(NoticeRef { notice: id })

@@ -2,12 +2,13 @@
 // Nothing here waits or reads the clock.
 import server/store
 import ./folder { Folder, Reader }
+import ./pace { Pace }
 import ./rejection { Rejection }
 import ./values { Route }
 
 pub type Outcome = confirmed | excused
 
-pub type Status = circulating | complete
+pub type Status = circulating | overdue | complete
 
 // `copy_number` says which copy the household was on, counting from 1.
 pub data Mark { household: Text, outcome: Outcome, at: Moment, copy_number: Int }
@@ -18,6 +19,7 @@ pub type Round {
   pub readonly deadline: Moment,
   pub readonly folders: List<Folder>,
   pub readonly marks: List<Mark> = [],
+  reviewed_at: Moment,
 }
   // A listed household either has one mark or waits on exactly one copy. Nobody else does either.
   claim every household in @listed {
@@ -38,11 +40,11 @@ spec fn place_count(folders: [Folder], household: Str) -> Int {
   folders.sum(folder => folder.places_of(household))
 }
 
-pub fn Round.new(listed: Route, deadline: Moment, now: Moment) -> Round {
+pub fn Round.new(listed: Route, deadline: Moment, now: Moment, pace_of: fn(Str) -> Pace) -> Round {
   claim result.listed == listed and result.marks.is_empty()
 
-  queue = listed.map(household => Reader { household })
-  var round = Round { listed, deadline, folders: [Folder(queue)] }
+  queue = listed.map(household => Reader { household, pace: pace_of(household) })
+  var round = Round { listed, deadline, folders: [Folder(queue)], reviewed_at: now }
   round.review(now)
   round
 }
@@ -65,7 +67,13 @@ pub fn Round.is_complete(self) -> Bool {
 pub fn Round.status(self) -> Status {
   claim (result is :complete) == @is_complete()
 
-  if @is_complete() { :complete } else { :circulating }
+  if @is_complete() {
+    :complete
+  } else if @reviewed_at >= @deadline {
+    :overdue
+  } else {
+    :circulating
+  }
 }
 
 pub fn Round.holders(self) -> List<Text> {
@@ -138,9 +146,17 @@ fn Round.mark(edit self, place: Place, outcome: Outcome, now: Moment) {
 
 // ## Moving on
 
+// When `review` next has to be called. It's in whole milliseconds, as a change's time is.
+pub fn Round.next_review(self) -> Moment? {
+  var times = @folders.filter_map(folder => folder.next_review())
+  if @status() is :circulating { times.push(@deadline) }
+  times.min()?.round_up(1ms)
+}
+
 // Brings the round up to date.
 pub fn Round.review(edit self, now: Moment) {
   claim @marks == old @marks and @listed == old @listed
 
+  @reviewed_at = now
   for edit folder in @folders { folder.pass_on(now) }
 }

@@ -1,6 +1,17 @@
 const start = Moment.epoch()
 
-fn round_of(listed: List<Text>) -> Round { Round(listed, start + 100h, start) }
+// Everyone typically takes an hour, and is skipped after two.
+fn round_of(listed: List<Text>, time_allowed: Duration = 100h) -> Round {
+  Round(listed, start + time_allowed, start, _ => Pace { typical: 1h, patience: 2h })
+}
+
+// Reviews the round each time that it asks, as the server does.
+fn Round.run_until(edit self, end: Moment) {
+  while @next_review() is some(due) and due <= end {
+    @review(due)
+    expect (@next_review() else due + 1ms) > due
+  }
+}
 
 test "the notice goes to each household in turn" {
   var round = round_of(["a", "b", "c"])
@@ -37,4 +48,50 @@ test "a reading delay runs from the household's own offer" {
   expect round.confirm("a", start + 2h) == 2h
   expect round.confirm("b", start + 5h) == 3h
   expect round.confirm("c", start + 4h) == 0s  // The clock was set back.
+}
+
+// ## Skipping
+
+test "a silent household is skipped, stays unread, and gets the notice again after the others" {
+  var round = round_of(["a", "b", "c"])
+  round.run_until(start + 2h - 1ms)
+  expect round.holders() == ["a"]
+  round.run_until(start + 2h)
+  expect round.holders() == ["b"]
+
+  _ = round.confirm("b", start + 3h)
+  _ = round.confirm("c", start + 4h)
+  expect round.holders() == ["a"] and not round.is_complete()
+
+  // Its delay is both of its turns, and not the time in between.
+  expect round.confirm("a", start + 5h) == 3h
+  expect round.is_complete()
+}
+
+test "a household that confirms just after it was skipped doesn't cut its neighbor's turn short" {
+  var round = round_of(["a", "b", "c"])
+  round.run_until(start + 3h)
+  expect round.confirm("a", start + 3h) == 2h
+  expect round.holders() == ["b"] and round.next_review() == start + 4h
+}
+
+test "the last household keeps the notice, even past the deadline" {
+  var round = round_of(["a"])
+  round.run_until(start + 100h - 1ms)
+  expect round.status() is :circulating
+  round.run_until(start + 100h)
+  expect round.status() is :overdue and round.holders() == ["a"] and round.next_review() is none
+
+  _ = round.confirm("a", start + 200h)
+  expect round.status() is :complete
+}
+
+test "a household gets a full turn even if the server was down when it should have begun" {
+  var round = round_of(["a", "b", "c"])
+  round.review(start + 9h)
+  expect round.holders() == ["b"] and round.next_review() == start + 11h
+}
+
+test "a deadline between two milliseconds is reviewed at the later one" {
+  expect round_of(["a"], 1500us).next_review() == start + 2ms
 }

@@ -2,7 +2,7 @@
 // which is discarded if it fails, so the methods here don't undo their earlier edits.
 import server/saved_state
 import server/store
-import ./pace { History }
+import ./pace { History, Timing }
 import ./rejection { Rejection }
 import ./round { Round }
 import ./values { Body, CommentText, NoticeId, Route, Title }
@@ -19,12 +19,14 @@ pub data Household { history: History = History() }
 data RoundIndexes {
   is_open: store.Index<Int>,  // The key is always 0.
   holder: store.Index<Text>,
+  review: store.Due,
 }
 
 RoundIndexes is store.Indexes<NoticeId, Round> {
   fn add_keys(edit self, _id: NoticeId, round: Round) {
     if not round.is_complete() { @is_open.add(0) }
     for household in round.holders() { @holder.add(household) }
+    @review.add(round.next_review())
   }
 }
 
@@ -83,6 +85,8 @@ pub fn State.held_by(self, household: Str) -> List<NoticeId> {
   @rounds.all_with_key(it => it.holder, household).keys()
 }
 
+pub fn State.review_times(self) -> store.Times<NoticeId> { @rounds.times(it => it.review) }
+
 // ## Changing
 
 pub fn State.post(
@@ -90,6 +94,7 @@ pub fn State.post(
   notice: Notice,
   route: Route,
   deadline: Moment,
+  timing: Timing,
   now: Moment,
 ) -> NoticeId {
   if deadline <= now { fail Rejection.past }
@@ -99,7 +104,7 @@ pub fn State.post(
   id = @next_id
   @next_id += 1
   @notices.insert(id, notice)
-  @rounds.insert(id, Round(route, deadline, now))
+  @rounds.insert(id, Round(route, deadline, now, name => @household(name).history.pace(timing)))
   id
 }
 
@@ -120,6 +125,10 @@ pub fn State.excuse(edit self, id: NoticeId, household: Str, now: Moment) {
   var round = @round(id)
   round.excuse(household, now)
   @rounds.put(id, round)
+}
+
+pub fn State.review(edit self, id: NoticeId, now: Moment) {
+  if not @rounds.update(id, round => round.review(now)) { panic("a round that's due is there") }
 }
 
 // Deletes a notice and its comments, whether or not it's complete. Its ID isn't used again.

@@ -1,10 +1,17 @@
 // These tests break each rule in `State.rules` on purpose, which the requests never do.
 const start = Moment.epoch()
+const timing = Timing { first_guess: 1h, shortest_turn: 1h }
 
 // Returns whether the rules allow this edit, starting from a notice that "a" has commented on.
 fn is_allowed(make_edit: fn(edit State) fails Rejection) -> Bool {
   var before = State {}
-  _ = before.post(Notice { title: "t", body: "b", organizer: "o" }, ["a", "b"], start + 99h, start)
+  _ = before.post(
+    Notice { title: "t", body: "b", organizer: "o" },
+    ["a", "b"],
+    start + 99h,
+    timing,
+    start,
+  )
   before.confirm(1, "a", "Thank you.", start)
 
   var after = copy before, tx = saved_state.fake_tx("", start)
@@ -24,7 +31,8 @@ test "a notice's text can't be changed" {
 }
 
 test "a mark can't be lost" {
-  expect not is_allowed(state => state.rounds.put(1, Round(["a", "b"], start + 99h, start)))
+  unmarked = Round(["a", "b"], start + 99h, start, _ => History().pace(timing))
+  expect not is_allowed(state => state.rounds.put(1, unmarked))
   expect not is_allowed(state => state.rounds.remove(1))
 }
 

@@ -79,6 +79,7 @@ fn unread(round: Round) -> List<Unread> {
         household: reader.household,
         copy_number: index + 1,
         is_holding: position == 0 and folder.offered_at is not none,
+        skips: reader.skips,
       })
     }
   }
