@@ -7,10 +7,13 @@ import ./pace { Pace }
 pub data Reader {
   household: Text,
   pace: Pace,
+  away_until: Moment?,  // `pass_on` clears this once the time has come.
   was_offered: Bool = false,
   skips: Int = 0,
   held_before: Duration = 0s,  // The length of its earlier turns.
 }
+
+pub fn Reader.is_home(self) -> Bool { @away_until is none }
 
 // If `offered_at` is set, the first in the queue has held the folder since then.
 pub type Folder { pub readonly queue: List<Reader>, pub readonly offered_at: Moment? = none }
@@ -46,14 +49,18 @@ fn Folder.turn_so_far(self, now: Moment) -> Duration {
   max(now - since, 0s)  // The clock may have been set back.
 }
 
-// When the holder will be skipped. It keeps the folder for as long as nobody else is waiting.
+// When the holder will be skipped. It keeps the folder for as long as nobody else is at home.
 fn Folder.turn_end(self) -> Moment? {
   since = try @offered_at
-  if @queue.size > 1 { since + @queue[0].pace.patience } else { none }
+  if @queue[1..].any(reader => reader.is_home()) { since + @queue[0].pace.patience } else { none }
 }
 
 // The next time at which the folder needs attention, if nobody does anything meanwhile.
-pub fn Folder.next_review(self) -> Moment? { @turn_end() }
+pub fn Folder.next_review(self) -> Moment? {
+  var times = @queue.filter_map(reader => reader.away_until)
+  if @turn_end() is some(end) { times.push(end) }
+  times.min()
+}
 
 // Takes a household out of the queue. If it was the holder, nobody is until `pass_on`.
 pub fn Folder.remove(edit self, position: Size) {
@@ -64,19 +71,38 @@ pub fn Folder.remove(edit self, position: Size) {
   _ = @queue.remove(position)
 }
 
-// Offers the folder to the next household, unless one is holding it and still has time.
+// Records an absence, or with none its end. It takes effect at `pass_on`.
+pub fn Folder.set_away(edit self, position: Size, until: Moment?) {
+  require position < @queue.size
+
+  @queue[position].away_until = until
+}
+
+// Offers the folder to the next household that's at home, unless one is holding it and still has
+// time. If they're all away, nobody holds it.
 pub fn Folder.pass_on(edit self, now: Moment) {
   claim every household: Text { @places_of(household) == (old self).places_of(household) }
 
-  if @turn_end() is some(end) and now >= end {
+  for edit reader in @queue {
+    if reader.away_until is some(until) and until <= now { reader.away_until = none }
+  }
+
+  if @is_turn_over(now) {
     @queue[0].held_before += @turn_so_far(now)
     @offered_at = none
     @skip_first()
   }
 
-  if @offered_at is not none or @queue.is_empty() { return }
+  if @offered_at is not none or not @queue.any(reader => reader.is_home()) { return }
+  while not @queue[0].is_home() { @skip_first() }
+
   @queue[0].was_offered = true
   @offered_at = now
+}
+
+fn Folder.is_turn_over(self, now: Moment) -> Bool {
+  holder = @holder() else return false
+  not holder.is_home() or (@turn_end() is some(end) and now >= end)
 }
 
 // A skipped household goes to the back, so that the folder circles back to it.

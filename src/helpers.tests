@@ -67,3 +67,7 @@ pub fn excuse(household: Str) -> Text {
 }
 
 pub fn report(notice: Int = 1) -> Text { ask("sato", "\{'op':'report','notice':{notice}}") }
+
+pub fn go_away(household: Str, length: Duration) -> Text {
+  ask(household, "\{'op':'away','until':'{Clock.now() + length}'}")
+}

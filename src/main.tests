@@ -2,7 +2,7 @@
 import tasks
 import server/scenarios { checkpoint, power_loss, send_sigterm, start, wait, write_bytes }
 import ./helpers {
-  ask, column, confirm, excuse, report, holders, is_error, ok, post, post_line, send,
+  ask, column, confirm, excuse, go_away, report, holders, is_error, ok, post, post_line, send,
   server_settings, sign_in, token_of,
 }
 
@@ -250,5 +250,26 @@ test "a deadline that passes while the server is down is noticed when it starts"
     wait(5s)
     expect report().contains(`'status':'overdue'`)
     expect confirm("101") == ok and report().contains(`'status':'complete'`)
+  })
+}
+
+test "an absence covers the open notices and later ones, until it ends" {
+  with_server(() => {
+    post(["101", "102"])
+    expect go_away("101", 48h) == ok
+    post(["101", "103"])
+    expect holders() == ["102", "103"]
+    expect confirm("102") == ok and confirm("103", notice: 2) == ok
+    expect holders().is_empty()
+    expect report().contains(`'household':'101','copy_number':1,'is_holding':false`)
+    expect report().contains("away_until")
+
+    if each(true, false) { wait(48h, jumps: 2) } else { expect ask("101", `{'op':'back'}`) == ok }
+    expect column(ask("101", `{'op':'inbox'}`), "notices", "notice") == ["1", "2"]
+    expect not report().contains("away_until")
+
+    post(["101", "104"])
+    expect holders() == ["101"]
+    expect is_error(go_away("101", -1s), "past")
   })
 }

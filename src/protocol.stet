@@ -18,6 +18,8 @@ pub type Request =
   | inbox
   | read(NoticeRef)
   | confirm(Confirmation)
+  | away(Absence)
+  | back
   | list
   | report(NoticeRef)
   | excuse(Excuse)
@@ -28,6 +30,7 @@ pub Request is Json { tag = :member("op") }
 
 pub data Post { title: Title, body: Body, deadline: Moment, households: Route }
 pub data Confirmation { notice: NoticeId, comment: CommentText? }
+pub data Absence { until: Moment }
 pub data Excuse { notice: NoticeId, household: Text }
 
 // ## Replies
@@ -76,7 +79,13 @@ pub data Report {
   comments: List<Comment>,
 }
 
-pub data Unread { household: Text, copy_number: Int, is_holding: Bool, skips: Int }
+pub data Unread {
+  household: Text,
+  copy_number: Int,
+  is_holding: Bool,
+  skips: Int,
+  away_until: Moment?,
+}
 
 pub data Directory { households: List<Profile> }
 pub data Profile { household: Text, typical_seconds: time.Seconds }

@@ -13,8 +13,8 @@ pub data Building { roster: Roster, timing: Timing }
 
 table may_send(role: Role, request: Request) -> Bool {
   :organizer | :post(_) or :list or :report(_) or :excuse(_) or :remove(_) or :households => true
-  :household | :inbox or :read(_) or :confirm(_) => true
-  _          | _                                 => false
+  :household | :inbox or :read(_) or :confirm(_) or :away(_) or :back => true
+  _          | _ => false
 }
 
 pub fn respond(building: Building, caller: Caller, request: Request) -> Reply {
@@ -26,6 +26,8 @@ pub fn respond(building: Building, caller: Caller, request: Request) -> Reply {
     :read(target) => :notice(views.offer(database.state(), target.notice, caller.name))
     :confirm(mark) =>
       change((state, now) => { state.confirm(mark.notice, caller.name, mark.comment, now) })
+    :away(absence) => change((state, now) => state.set_away(caller.name, absence.until, now))
+    :back => change((state, now) => state.set_away(caller.name, none, now))
     :list => :list(views.all_notices(database.state()))
     :report(target) => :report(views.report(database.state(), target.notice))
     :excuse(mark) => change((state, now) => state.excuse(mark.notice, mark.household, now))

@@ -40,10 +40,21 @@ spec fn place_count(folders: [Folder], household: Str) -> Int {
   folders.sum(folder => folder.places_of(household))
 }
 
-pub fn Round.new(listed: Route, deadline: Moment, now: Moment, pace_of: fn(Str) -> Pace) -> Round {
+pub fn Round.new(
+  listed: Route,
+  deadline: Moment,
+  now: Moment,
+  pace_of: fn(Str) -> Pace,
+  absence_of: fn(Str) -> Moment?,
+) -> Round {
   claim result.listed == listed and result.marks.is_empty()
 
-  queue = listed.map(household => Reader { household, pace: pace_of(household) })
+  queue = listed.map(household => Reader {
+    household,
+    pace: pace_of(household),
+    away_until: absence_of(household),
+  })
+
   var round = Round { listed, deadline, folders: [Folder(queue)], reviewed_at: now }
   round.review(now)
   round
@@ -145,6 +156,15 @@ fn Round.mark(edit self, place: Place, outcome: Outcome, now: Moment) {
 }
 
 // ## Moving on
+
+// Records that a household is away until then, or with none that it's back. Returns false, and does
+// nothing, if the round isn't waiting for it.
+pub fn Round.set_away(edit self, household: Str, until: Moment?, now: Moment) -> Bool {
+  place = @place_of(household) else return false
+  @folders[place.folder].set_away(place.position, until)
+  @review(now)
+  true
+}
 
 // When `review` next has to be called. It's in whole milliseconds, as a change's time is.
 pub fn Round.next_review(self) -> Moment? {

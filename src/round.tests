@@ -2,7 +2,7 @@ const start = Moment.epoch()
 
 // Everyone typically takes an hour, and is skipped after two.
 fn round_of(listed: List<Text>, time_allowed: Duration = 100h) -> Round {
-  Round(listed, start + time_allowed, start, _ => Pace { typical: 1h, patience: 2h })
+  Round(listed, start + time_allowed, start, _ => Pace { typical: 1h, patience: 2h }, _ => none)
 }
 
 // Reviews the round each time that it asks, as the server does.
@@ -94,4 +94,41 @@ test "a household gets a full turn even if the server was down when it should ha
 
 test "a deadline between two milliseconds is reviewed at the later one" {
   expect round_of(["a"], 1500us).next_review() == start + 2ms
+}
+
+// ## Absences
+
+test "a household that's away is skipped at once, and gets the notice when it returns" {
+  var round = round_of(["a", "b", "c"])
+  expect round.set_away("b", start + 50h, start)
+  _ = round.confirm("a", start + 1h)
+  expect round.holders() == ["c"]
+
+  // Nobody else is at home, so "c" isn't hurried.
+  round.run_until(start + 10h)
+  expect round.confirm("c", start + 10h) == 9h
+  expect round.holders().is_empty() and not round.is_complete()
+  expect round.confirm("b", start + 10h) fails :not_offered
+
+  round.run_until(start + 50h)
+  expect round.holders() == ["b"]
+  expect round.confirm("b", start + 51h) == 1h
+}
+
+test "a holder that leaves hands the notice on, and can come back early" {
+  var round = round_of(["a", "b"])
+  expect round.set_away("a", start + 50h, start + 1m)
+  expect round.holders() == ["b"]
+  expect round.set_away("a", none, start + 2m)
+  expect round.holders() == ["b"]
+  _ = round.confirm("b", start + 3m)
+  expect round.holders() == ["a"]
+  expect not round.set_away("b", start + 50h, start + 4m)
+}
+
+test "an absence that outlasts the deadline leaves the notice overdue" {
+  var round = round_of(["a"])
+  expect round.set_away("a", start + 1_000_000h, start)
+  round.run_until(start + 999_999h)
+  expect round.status() is :overdue and round.marks.is_empty()
 }

@@ -14,7 +14,7 @@ const max_open_notices = 50
 pub data Notice { title: Title, body: Body, organizer: Text }
 
 // What the server knows of a household. There's no row until there's something to know.
-pub data Household { history: History = History() }
+pub data Household { history: History = History(), away_until: Moment? = none }
 
 data RoundIndexes {
   is_open: store.Index<Int>,  // The key is always 0.
@@ -104,7 +104,16 @@ pub fn State.post(
   id = @next_id
   @next_id += 1
   @notices.insert(id, notice)
-  @rounds.insert(id, Round(route, deadline, now, name => @household(name).history.pace(timing)))
+  @rounds.insert(
+    id,
+    Round(
+      route,
+      deadline,
+      now,
+      name => @household(name).history.pace(timing),
+      name => @household(name).away_until,
+    ),
+  )
   id
 }
 
@@ -125,6 +134,17 @@ pub fn State.excuse(edit self, id: NoticeId, household: Str, now: Moment) {
   var round = @round(id)
   round.excuse(household, now)
   @rounds.put(id, round)
+}
+
+// Records that a household is away until then, or with none that it's back.
+pub fn State.set_away(edit self, household: Str, until: Moment?, now: Moment) {
+  if until is some(end) and end <= now { fail Rejection.past }
+  @households.put(household, Household { ..@household(household), away_until: until })
+
+  for id in @rounds.all_with_key(it => it.is_open, 0).keys() {
+    var round = @round(id)
+    if round.set_away(household, until, now) { @rounds.put(id, round) }
+  }
 }
 
 pub fn State.review(edit self, id: NoticeId, now: Moment) {

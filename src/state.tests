@@ -31,7 +31,7 @@ test "a notice's text can't be changed" {
 }
 
 test "a mark can't be lost" {
-  unmarked = Round(["a", "b"], start + 99h, start, _ => History().pace(timing))
+  unmarked = Round(["a", "b"], start + 99h, start, _ => History().pace(timing), _ => none)
   expect not is_allowed(state => state.rounds.put(1, unmarked))
   expect not is_allowed(state => state.rounds.remove(1))
 }

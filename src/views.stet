@@ -80,6 +80,7 @@ fn unread(round: Round) -> List<Unread> {
         copy_number: index + 1,
         is_holding: position == 0 and folder.offered_at is not none,
         skips: reader.skips,
+        away_until: reader.away_until,
       })
     }
   }
