@@ -3,6 +3,7 @@
 // so.
 import server/store
 import ./pace { Pace }
+import ./plan
 
 pub data Reader {
   household: Text,
@@ -14,6 +15,10 @@ pub data Reader {
 }
 
 pub fn Reader.is_home(self) -> Bool { @away_until is none }
+
+fn Reader.need(self) -> Duration {
+  if @is_home() { @pace.typical } else { 0s }
+}
 
 // If `offered_at` is set, the first in the queue has held the folder since then.
 pub type Folder { pub readonly queue: List<Reader>, pub readonly offered_at: Moment? = none }
@@ -52,13 +57,37 @@ fn Folder.turn_so_far(self, now: Moment) -> Duration {
 // When the holder will be skipped. It keeps the folder for as long as nobody else is at home.
 fn Folder.turn_end(self) -> Moment? {
   since = try @offered_at
-  if @queue[1..].any(reader => reader.is_home()) { since + @queue[0].pace.patience } else { none }
+  if @has_neighbor_waiting() { since + @queue[0].pace.patience } else { none }
+}
+
+fn Folder.has_neighbor_waiting(self) -> Bool {
+  @offered_at is not none and @queue[1..].any(reader => reader.is_home())
+}
+
+// How much longer each household in the queue is expected to take. One that's away takes no time
+// for now, since the folder is planned again when it returns.
+fn Folder.needs(self, now: Moment) -> List<Duration> {
+  var needs = @queue.map(reader => reader.need())
+
+  // A holder that's slower than usual may confirm at any moment.
+  if @offered_at is not none { needs[0] = max(needs[0] - @turn_so_far(now), 1ms) }
+  needs
+}
+
+// When the holder will have left too little time for those behind it.
+fn Folder.split_time(self, deadline: Moment) -> Moment? {
+  if not @has_neighbor_waiting() { return none }
+  var latest = deadline
+  for reader in @queue[1..] { latest -= reader.need() }
+
+  latest
 }
 
 // The next time at which the folder needs attention, if nobody does anything meanwhile.
-pub fn Folder.next_review(self) -> Moment? {
+pub fn Folder.next_review(self, deadline: Moment) -> Moment? {
   var times = @queue.filter_map(reader => reader.away_until)
   if @turn_end() is some(end) { times.push(end) }
+  if @split_time(deadline) is some(latest) { times.push(latest) }
   times.min()
 }
 
@@ -83,17 +112,28 @@ pub fn Folder.set_away(edit self, position: Size, until: Moment?) {
 pub fn Folder.pass_on(edit self, now: Moment) {
   claim every household: Text { @places_of(household) == (old self).places_of(household) }
 
-  for edit reader in @queue {
-    if reader.away_until is some(until) and until <= now { reader.away_until = none }
-  }
-
+  @end_absences(now)
   if @is_turn_over(now) {
     @queue[0].held_before += @turn_so_far(now)
     @offered_at = none
     @skip_first()
   }
 
-  if @offered_at is not none or not @queue.any(reader => reader.is_home()) { return }
+  if @offered_at is none { @offer(now) }
+}
+
+fn Folder.end_absences(edit self, now: Moment) {
+  claim every household: Text { @places_of(household) == (old self).places_of(household) }
+
+  for edit reader in @queue {
+    if reader.away_until is some(until) and until <= now { reader.away_until = none }
+  }
+}
+
+fn Folder.offer(edit self, now: Moment) {
+  claim every household: Text { @places_of(household) == (old self).places_of(household) }
+
+  if not @queue.any(reader => reader.is_home()) { return }
   while not @queue[0].is_home() { @skip_first() }
 
   @queue[0].was_offered = true
@@ -108,8 +148,27 @@ fn Folder.is_turn_over(self, now: Moment) -> Bool {
 // A skipped household goes to the back, so that the folder circles back to it.
 fn Folder.skip_first(edit self) {
   require @queue.size > 0
+  claim every household: Text { @places_of(household) == (old self).places_of(household) }
 
   var reader = @queue.remove(0)
   reader.skips += 1
   @queue.push(reader)
+}
+
+// If the queue would miss the deadline, moves its later parts to new folders, which this offers and
+// returns. Call `pass_on` first.
+pub fn Folder.split(edit self, deadline: Moment, now: Moment) -> List<Folder> {
+  claim every household: Text {
+    @places_of(household) + result.sum(extra => extra.places_of(household))
+      == (old self).places_of(household)
+  }
+
+  var extras = List<Folder>()
+  for _, cut in reverse plan.cuts(@needs(now), deadline - now) {
+    var extra = Folder(@queue.split_off(cut))
+    extra.pass_on(now)
+    extras.insert(0, extra)
+  }
+
+  extras
 }

@@ -273,3 +273,32 @@ test "an absence covers the open notices and later ones, until it ends" {
     expect is_error(go_away("101", -1s), "past")
   })
 }
+
+test "a short deadline starts a second copy, and the comments from both are merged" {
+  with_server(() => {
+    post(["101", "102", "103", "104"], 20h)
+    expect holders() == ["101", "103"]
+    expect confirm("103", "first") == ok and confirm("101", "second") == ok
+    expect holders() == ["102", "104"]
+    expect column(ask("102", read_line), "comments", "text") == ["first", "second"]
+
+    expect confirm("104", "third") == ok
+    expect report().contains(`'status':'circulating','copies':2`)
+    expect confirm("102") == ok and report().contains(`'status':'complete'`)
+    expect column(report(), "comments", "text") == ["first", "second", "third"]
+    expect column(report(), "comments", "copy_number") == ["2", "1", "2"]
+  })
+}
+
+test "households that have proved quick share one copy, where strangers needed two" {
+  with_server(() => {
+    for notice in 1..=2 {
+      post(["101", "102"], 10h)
+      expect holders() == ["101", "102"]
+      expect confirm("101", notice: notice) == ok and confirm("102", notice: notice) == ok
+    }
+
+    post(["101", "102"], 10h)
+    expect holders() == ["101"]
+  })
+}

@@ -168,15 +168,53 @@ pub fn Round.set_away(edit self, household: Str, until: Moment?, now: Moment) ->
 
 // When `review` next has to be called. It's in whole milliseconds, as a change's time is.
 pub fn Round.next_review(self) -> Moment? {
-  var times = @folders.filter_map(folder => folder.next_review())
+  var times = @folders.filter_map(folder => folder.next_review(@deadline))
   if @status() is :circulating { times.push(@deadline) }
   times.min()?.round_up(1ms)
 }
 
-// Brings the round up to date.
+// Brings the round up to date: skips whoever is absent, makes the next offers, and starts any
+// copies that the deadline calls for.
 pub fn Round.review(edit self, now: Moment) {
   claim @marks == old @marks and @listed == old @listed
 
   @reviewed_at = now
-  for edit folder in @folders { folder.pass_on(now) }
+  move_on(edit @folders, @deadline, now)
+  proof nobody_joins(old @folders, @folders, @listed)
+}
+
+fn move_on(edit folders: List<Folder>, deadline: Moment, now: Moment) {
+  claim every household: Text {
+    place_count(folders, household) == place_count(old folders, household)
+  }
+
+  var extras = List<Folder>()
+  for edit folder in folders {
+    folder.pass_on(now)
+    extras.append(folder.split(deadline, now))
+  }
+
+  folders.append(extras)
+}
+
+proof fn nobody_joins(before: [Folder], after: [Folder], listed: [Text]) {
+  require every household: Text {
+    place_count(after, household) <= place_count(before, household)
+  }
+
+  require every folder in before {
+    every reader in folder.queue { listed.has(reader.household) }
+  }
+
+  claim every folder in after {
+    every reader in folder.queue { listed.has(reader.household) }
+  }
+
+  prove every folder in after {
+    every reader in folder.queue { listed.has(reader.household) }
+  } by {
+    prove folder.places_of(reader.household) >= 1
+    prove place_count(after, reader.household) >= 1
+    prove place_count(before, reader.household) >= 1
+  }
 }

@@ -132,3 +132,48 @@ test "an absence that outlasts the deadline leaves the notice overdue" {
   round.run_until(start + 999_999h)
   expect round.status() is :overdue and round.marks.is_empty()
 }
+
+// ## Splitting
+
+fn Round.queues(self) -> List<Text> {
+  @folders.map(folder => folder.queue.map(reader => reader.household).join(""))
+}
+
+test "a round is split from the start if it's too long, and only then" {
+  listed: List<Text> = ["a", "b", "c", "d", "e", "f"]
+  expect round_of(listed, 6h).queues() == ["abcdef"]
+  expect round_of(listed, 6h - 1ms).queues() == ["abc", "def"]
+  expect round_of(listed, 2h).queues() == ["ab", "cd", "ef"]
+  expect round_of(listed, 1ms).holders() == listed
+}
+
+test "a round is split when a slow holder has used up the spare time, and the holder keeps it" {
+  var round = round_of(["a", "b", "c", "d", "e"], 5.5h)
+  round.run_until(start + 1.5h - 1ms)
+  expect round.queues() == ["abcde"]
+  round.run_until(start + 1.5h)
+  expect round.queues() == ["abc", "de"] and round.holders() == ["a", "d"]
+
+  _ = round.confirm("d", start + 1.6h)
+  expect round.marks.map(mark => mark.copy_number) == [2]
+}
+
+test "a household that's away causes no split until it returns" {
+  var round = Round(
+    ["a", "b", "c"],
+    start + 1.5h,
+    start,
+    _ => Pace { typical: 1h, patience: 2h },
+    name => if name == "a" { none } else { start + 20m },
+  )
+  expect round.queues() == ["abc"]
+  round.run_until(start + 20m)
+  expect round.holders() == ["a", "b", "c"]
+}
+
+test "by the deadline, everyone at home has a copy" {
+  var round = round_of(["a", "b", "c", "d"])
+  expect round.set_away("c", start + 200h, start)
+  round.run_until(start + 100h)
+  expect round.holders().sorted() == ["a", "b", "d"] and round.marks.is_empty()
+}
