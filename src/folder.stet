@@ -22,7 +22,7 @@ fn Reader.need(self) -> Duration {
 
 // If `offered_at` is set, the first in the queue has held the folder since then.
 pub type Folder { pub readonly queue: List<Reader>, pub readonly offered_at: Moment? = none }
-  claim if @offered_at is not none { @queue.size > 0 }
+  claim if @offered_at is not none { @queue.size > 0 and @queue[0].was_offered }
 
 pub Folder is store.Row
 
@@ -31,6 +31,15 @@ pub fn Folder.new(queue: List<Reader>) -> Folder { Folder { queue } }
 // How many times a household is in the queue.
 pub spec fn Folder.places_of(self, household: Str) -> Int {
   @queue.count(reader => reader.household == household)
+}
+
+// If anyone in the queue is at home, a household that's at home is holding the folder.
+pub spec fn Folder.is_moving(self) -> Bool {
+  if @offered_at is none {
+    every reader in @queue { reader.away_until is not none }
+  } else {
+    @queue.size > 0 and @queue[0].away_until is none and @queue[0].was_offered
+  }
 }
 
 pub fn Folder.position_of(self, household: Str) -> Size? {
@@ -111,6 +120,7 @@ pub fn Folder.set_away(edit self, position: Size, until: Moment?) {
 // time. If they're all away, nobody holds it.
 pub fn Folder.pass_on(edit self, now: Moment) {
   claim every household: Text { @places_of(household) == (old self).places_of(household) }
+  claim @is_moving()
 
   @end_absences(now)
   if @is_turn_over(now) {
@@ -131,7 +141,9 @@ fn Folder.end_absences(edit self, now: Moment) {
 }
 
 fn Folder.offer(edit self, now: Moment) {
+  require @offered_at is none
   claim every household: Text { @places_of(household) == (old self).places_of(household) }
+  claim @is_moving()
 
   if not @queue.any(reader => reader.is_home()) { return }
   while not @queue[0].is_home() { @skip_first() }
@@ -147,7 +159,7 @@ fn Folder.is_turn_over(self, now: Moment) -> Bool {
 
 // A skipped household goes to the back, so that the folder circles back to it.
 fn Folder.skip_first(edit self) {
-  require @queue.size > 0
+  require @queue.size > 0 and @offered_at is none
   claim every household: Text { @places_of(household) == (old self).places_of(household) }
 
   var reader = @queue.remove(0)
@@ -162,6 +174,9 @@ pub fn Folder.split(edit self, deadline: Moment, now: Moment) -> List<Folder> {
     @places_of(household) + result.sum(extra => extra.places_of(household))
       == (old self).places_of(household)
   }
+
+  claim if (old self).is_moving() { @is_moving() }
+  claim every extra in result { extra.is_moving() }
 
   var extras = List<Folder>()
   for _, cut in reverse plan.cuts(@needs(now), deadline - now) {

@@ -29,12 +29,24 @@ pub type Round {
   claim every folder in @folders {
     every reader in folder.queue { @listed.has(reader.household) }
   }
+  // No copy is held by a household that's away, or lies idle while one of its households is at
+  // home.
+  claim every folder in @folders { folder.is_moving() }
+  // A mark is never changed or lost, and nothing but `confirm` says that a household has read it.
+  claim every method {
+    @marks.size >= (old @marks).size and @marks[..(old @marks).size] == old @marks
+  }
+  claim every method except [confirm, mark] {
+    confirmed_count(@marks) == confirmed_count(old @marks)
+  }
 
 pub Round is store.Row
 
 spec fn mark_count(marks: [Mark], household: Str) -> Int {
   marks.count(mark => mark.household == household)
 }
+
+spec fn confirmed_count(marks: [Mark]) -> Int { marks.count(mark => mark.outcome is :confirmed) }
 
 spec fn place_count(folders: [Folder], household: Str) -> Int {
   folders.sum(folder => folder.places_of(household))
@@ -55,9 +67,9 @@ pub fn Round.new(
     away_until: absence_of(household),
   })
 
-  var round = Round { listed, deadline, folders: [Folder(queue)], reviewed_at: now }
-  round.review(now)
-  round
+  var folders: List<Folder> = [Folder(queue)]
+  move_on(edit folders, deadline, now)
+  Round { listed, deadline, folders, reviewed_at: now }
 }
 
 // ## Reading
@@ -124,6 +136,7 @@ fn Round.waiting_place(self, household: Str) -> Place {
 
 // Returns how long the household took to read the notice.
 pub fn Round.confirm(edit self, household: Str, now: Moment) -> Duration {
+  claim succeeds == ((old self).has_reached(household) and mark_count(old @marks, household) == 0)
   claim if succeeds { adds_mark(old @marks, @marks, household, :confirmed) }
   claim if fails { identical(self, old self) }
 
@@ -135,6 +148,7 @@ pub fn Round.confirm(edit self, household: Str, now: Moment) -> Duration {
 }
 
 pub fn Round.excuse(edit self, household: Str, now: Moment) {
+  claim succeeds == (@listed.has(household) and mark_count(old @marks, household) == 0)
   claim if succeeds { adds_mark(old @marks, @marks, household, :excused) }
   claim if fails { identical(self, old self) }
 
@@ -152,7 +166,8 @@ fn Round.mark(edit self, place: Place, outcome: Outcome, now: Moment) {
   household = @folders[place.folder].queue[place.position].household
   @marks.push(Mark { household, outcome, at: now, copy_number: place.folder + 1 })
   @folders[place.folder].remove(place.position)
-  @review(now)
+  move_on(edit @folders, @deadline, now)
+  @reviewed_at = now
 }
 
 // ## Moving on
@@ -162,7 +177,8 @@ fn Round.mark(edit self, place: Place, outcome: Outcome, now: Moment) {
 pub fn Round.set_away(edit self, household: Str, until: Moment?, now: Moment) -> Bool {
   place = @place_of(household) else return false
   @folders[place.folder].set_away(place.position, until)
-  @review(now)
+  move_on(edit @folders, @deadline, now)
+  @reviewed_at = now
   true
 }
 
@@ -180,7 +196,6 @@ pub fn Round.review(edit self, now: Moment) {
 
   @reviewed_at = now
   move_on(edit @folders, @deadline, now)
-  proof nobody_joins(old @folders, @folders, @listed)
 }
 
 fn move_on(edit folders: List<Folder>, deadline: Moment, now: Moment) {
@@ -188,33 +203,24 @@ fn move_on(edit folders: List<Folder>, deadline: Moment, now: Moment) {
     place_count(folders, household) == place_count(old folders, household)
   }
 
+  claim every folder in folders { folder.is_moving() }
+  claim every folder in folders {
+    every reader in folder.queue { place_count(old folders, reader.household) >= 1 }
+  }
+
   var extras = List<Folder>()
-  for edit folder in folders {
+  for done, edit folder in folders {
+    invariant every earlier in folders[..done] { earlier.is_moving() }
+    invariant every extra in extras { extra.is_moving() }
+
     folder.pass_on(now)
     extras.append(folder.split(deadline, now))
   }
 
   folders.append(extras)
-}
-
-proof fn nobody_joins(before: [Folder], after: [Folder], listed: [Text]) {
-  require every household: Text {
-    place_count(after, household) <= place_count(before, household)
-  }
-
-  require every folder in before {
-    every reader in folder.queue { listed.has(reader.household) }
-  }
-
-  claim every folder in after {
-    every reader in folder.queue { listed.has(reader.household) }
-  }
-
-  prove every folder in after {
-    every reader in folder.queue { listed.has(reader.household) }
+  prove every folder in folders {
+    every reader in folder.queue { place_count(folders, reader.household) >= 1 }
   } by {
     prove folder.places_of(reader.household) >= 1
-    prove place_count(after, reader.household) >= 1
-    prove place_count(before, reader.household) >= 1
   }
 }
