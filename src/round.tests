@@ -177,3 +177,152 @@ test "by the deadline, everyone at home has a copy" {
   round.run_until(start + 100h)
   expect round.holders().sorted() == ["a", "b", "d"] and round.marks.is_empty()
 }
+
+// ## Whole rounds, with random households
+
+type Minutes = Int where 1 <= it <= 600
+type Door = Int where 0 <= it < 6
+
+fn names_up_to(count: Size) -> List<Text> { List.filled_by(count, i => "{i}") }
+
+// Plays a round in which each household confirms once it has held the notice for its typical delay,
+// unless it's the silent one. Stops at the deadline.
+fn play(delays: [Duration], time_allowed: Duration, silent: Str = "") -> Round {
+  names = names_up_to(delays.size)
+  delay_of = Map.of_pairs(List.filled_by(names.size, i => (names[i], delays[i])))
+  var round = Round(
+    names,
+    start + time_allowed,
+    start,
+    name => Pace { typical: delay_of[name], patience: delay_of[name] * 2 },
+    _ => none,
+  )
+
+  loop {
+    readings = round.folders.filter_map(folder => {
+      name = (try folder.holder()).household
+      if name == silent { none } else { ((try folder.offered_at) + delay_of[name], name) }
+    })
+
+    // Several households may confirm at the deadline itself, after the first has made it overdue.
+    due = min(round.next_review() else round.deadline, round.deadline)
+    if readings.min() is some((at, name)) and at <= due {
+      _ = round.confirm(name, at)
+    } else if round.status() is :circulating {
+      round.review(due)
+    } else {
+      return round
+    }
+  }
+}
+
+test "readers who keep their pace meet the deadline, on one copy if that's enough" (
+  first: Minutes,
+  others: List<Minutes>,
+  spare: Minutes,
+) {
+  delays = ([first] + others).map(minutes => 1m * minutes)
+  slowest = delays.max() else panic("there's a first")
+  time_allowed = slowest + 1m * (spare - 1)
+  var total = 0s
+  for delay in delays { total += delay }
+
+  round = play(delays, time_allowed)
+  expect round.is_complete() and round.marks.all(mark => mark.at <= start + time_allowed)
+  expect (round.folders.size == 1) == (total <= time_allowed)
+}
+
+test "a silent household makes nobody else miss the deadline" (
+  first: Minutes,
+  others: List<Minutes>,
+  spare: Minutes,
+  door: Door,
+) {
+  delays = ([first] + others).map(minutes => 1m * minutes)
+  time_allowed = (delays.max() else panic("there's a first")) + 1m * (spare - 1)
+  silent: Text = "{door % delays.size}"
+
+  round = play(delays, time_allowed, silent)
+  expect round.holders() == [silent] and round.status() is :overdue
+  expect round.marks.size == delays.size - 1
+  expect round.marks.all(mark => mark.at <= start + time_allowed)
+}
+
+type Step =
+  | confirm(Door)
+  | excuse(Door)
+  | leave(Door, Minutes)
+  | come_back(Door)
+  | wait(Minutes)
+  | set_clock_back(Minutes)
+
+// What the households and the organizer know, from what they did and what their tablets showed.
+type Witness {
+  marks: List<(Text, Outcome)> = [],
+  shown_to: Set<Text> = Set(),
+  away_until: Map<Text, Moment> = Map(),
+}
+
+fn Witness.has_marked(self, name: Str) -> Bool { @marks.any(mark => mark.0 == name) }
+
+fn Witness.watch(edit self, round: Round, now: Moment) {
+  @away_until.retain((_, until) => until > now)
+  @shown_to.extend(round.holders())
+
+  unread = round.listed.filter(name => not @has_marked(name))
+  at_home = unread.filter(name => not @away_until.has(name))
+  expect round.marks.map(mark => (mark.household, mark.outcome)) == @marks
+  expect round.is_complete() == unread.is_empty()
+  expect round.queues().join("").char_list().sorted() == unread.join("").char_list()
+  expect round.holders().all(name => at_home.has(name))
+  expect round.holders().is_empty() == at_home.is_empty()
+  if now >= round.deadline { expect round.holders().sorted() == at_home }
+}
+
+// Lets time pass, with a review whenever the round asks for one.
+fn Witness.wait(edit self, edit round: Round, edit now: Moment, end: Moment) {
+  while round.next_review() is some(due) and due <= end {
+    expect due > now
+    now = due
+    round.review(now)
+    @watch(round, now)
+  }
+
+  now = end
+}
+
+test "whatever happens, the round agrees with what people did" (steps: List<Step>, time: Minutes) {
+  var round = round_of(names_up_to(6), 2m * time), witness = Witness {}, now = start
+  witness.watch(round, now)
+  for step in steps {
+    match step {
+      :confirm(door) => if witness.shown_to.has("{door}") and not witness.has_marked("{door}") {
+        _ = round.confirm("{door}", now)
+        witness.marks.push(("{door}", :confirmed))
+      } else {
+        expect round.confirm("{door}", now) fails _
+      }
+      :excuse(door) => if not witness.has_marked("{door}") {
+        round.excuse("{door}", now)
+        witness.marks.push(("{door}", :excused))
+      }
+      :leave(door, minutes) => {
+        witness.away_until["{door}"] = now + 1m * minutes
+        _ = round.set_away("{door}", now + 1m * minutes, now)
+      }
+      :come_back(door) => {
+        witness.away_until.swap_remove("{door}")
+        _ = round.set_away("{door}", none, now)
+      }
+      :wait(minutes) => witness.wait(edit round, edit now, now + 1m * minutes)
+      :set_clock_back(minutes) => now -= 1m * minutes
+    }
+
+    witness.watch(round, now)
+  }
+
+  // However it went, the notice comes round to everyone who's left.
+  witness.wait(edit round, edit now, now + 10_000h)
+  for name in round.holders() { _ = round.confirm(name, now) }
+  expect round.is_complete()
+}
