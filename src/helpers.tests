@@ -71,3 +71,17 @@ pub fn report(notice: Int = 1) -> Text { ask("sato", "\{'op':'report','notice':{
 pub fn go_away(household: Str, length: Duration) -> Text {
   ask(household, "\{'op':'away','until':'{Clock.now() + length}'}")
 }
+
+// Opens a second connection for someone, and has it watch. Returns the first events.
+pub fn watch(name: Str) -> List<Text> {
+  _ = sign_in("watch-{name}", name)
+  lines = send("watch-{name}", `{'op':'watch'}`).lines().map(line => Text(line))
+  expect lines.first() == ok
+  copy lines[1..]
+}
+
+// The events that have come since the last look.
+pub fn events(name: Str) -> List<Text> {
+  received = write_bytes("watch-{name}", "", 1s).bytes().utf8_lossy()
+  received.lines().map(line => line.replace("\"", "'"))
+}

@@ -2,8 +2,8 @@
 import tasks
 import server/scenarios { checkpoint, power_loss, send_sigterm, start, wait, write_bytes }
 import ./helpers {
-  ask, column, confirm, excuse, go_away, report, holders, is_error, ok, post, post_line, send,
-  server_settings, sign_in, token_of,
+  ask, column, confirm, events, excuse, watch, go_away, report, holders, is_error, ok, post,
+  post_line, send, server_settings, sign_in, token_of,
 }
 
 with scenarios
@@ -300,5 +300,68 @@ test "households that have proved quick share one copy, where strangers needed t
 
     post(["101", "102"], 10h)
     expect holders() == ["101"]
+  })
+}
+
+// ## Watching
+
+fn is_offer(found: [Text], notice: Int = 1) -> Bool {
+  found is [event] and event.starts_with("\{'event':'offer','notice':{notice},")
+}
+
+const moved_on = `{'event':'moved_on','notice':1}`
+
+test "a watching tablet is offered the notice with its comments, and told when it has moved on" {
+  with_server(() => {
+    for name in ["101", "102", "103"] { expect watch(name).is_empty() }
+    post(["101", "102"])
+    expect is_offer(events("101")) and events("102").is_empty()
+
+    // A watching connection still takes requests.
+    expect send("watch-101", `{'op':'confirm','notice':1,'comment':'Hello.'}`) == "{ok}\n{moved_on}"
+    offers = events("102")
+    expect is_offer(offers) and column(offers[0], "comments", "text") == ["Hello."]
+
+    expect ask("sato", `{'op':'remove','notice':1}`) == ok
+    expect events("102") == [moved_on] and events("103").is_empty()
+  })
+}
+
+test "a tablet that has been silent for hours hears of a skip" {
+  with_server(() => {
+    post(["101", "102"])
+    expect is_offer(watch("101")) and watch("102").is_empty()
+    wait(16h + 5s, jumps: 2)
+    expect events("101") == [moved_on] and is_offer(events("102"))
+    expect confirm("102") == ok
+    expect is_offer(events("101"))
+  })
+}
+
+test "an organizer is sent the report at the deadline, and again when the notice is complete" {
+  with_server(() => {
+    expect watch("sato").is_empty()
+    post(["101", "102"], 24h)
+    expect confirm("101", "Fine.") == ok and events("sato").is_empty()
+
+    wait(24h, jumps: 2)
+    [overdue] = events("sato") else panic("there should be one event")
+    expect overdue.starts_with(`{'event':'report'`) and overdue.contains(`'status':'overdue'`)
+    expect column(overdue, "unread", "household") == ["102"]
+    expect column(overdue, "comments", "text") == ["Fine."]
+    expect watch("sato") == [overdue]
+
+    expect excuse("102") == ok
+    expect events("sato") is [complete] and complete.contains(`'status':'complete'`)
+    expect watch("sato").is_empty()
+  })
+}
+
+test "a shutdown doesn't wait for a watching tablet" {
+  with_server(() => {
+    _ = watch("101")
+    since = checkpoint()
+    send_sigterm()
+    expect since.exit_codes() == [0] and checkpoint().at - since.at < 1_000
   })
 }

@@ -25,6 +25,7 @@ pub type Request =
   | excuse(Excuse)
   | remove(NoticeRef)
   | households
+  | watch
 
 pub Request is Json { tag = :member("op") }
 
@@ -91,3 +92,8 @@ pub data Directory { households: List<Profile> }
 pub data Profile { household: Text, typical_seconds: time.Seconds }
 
 pub fn problem(code: Str, message: Str) -> Reply { :error(Problem { code, message }) }
+
+// ## Events, which are sent to a connection that has asked to watch
+
+pub type Event = offer(Offer) | moved_on(NoticeRef) | report(Report)
+pub Event is Json { tag = :member("event") }

@@ -1,6 +1,7 @@
 // Carries out requests. A write is answered only once it's on disk, and a read sees only what's on
 // disk.
 import server/rules
+import ./feed { Feed }
 import ./pace { Timing }
 import ./protocol { NoticeRef, Post, Reply, Request }
 import ./rejection { Rejection }
@@ -12,15 +13,21 @@ import ./views
 pub data Building { roster: Roster, timing: Timing }
 
 table may_send(role: Role, request: Request) -> Bool {
+  _          | :watch => true
   :organizer | :post(_) or :list or :report(_) or :excuse(_) or :remove(_) or :households => true
   :household | :inbox or :read(_) or :confirm(_) or :away(_) or :back => true
-  _          | _ => false
+  _          | _      => false
 }
 
-pub fn respond(building: Building, caller: Caller, request: Request) -> Reply {
+// `feed` is the connection's, and is none until it asks to watch.
+pub fn respond(building: Building, caller: Caller, edit feed: Feed?, request: Request) -> Reply {
   if not may_send(caller.role, request) { fail Rejection.forbidden }
 
   match request {
+    :watch => {
+      feed = Feed(caller, database.state())
+      :ok
+    }
     :post(draft) => post(building, caller, draft)
     :inbox => :inbox(views.inbox(database.state(), caller.name))
     :read(target) => :notice(views.offer(database.state(), target.notice, caller.name))

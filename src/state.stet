@@ -4,7 +4,7 @@ import server/saved_state
 import server/store
 import ./pace { History, Timing }
 import ./rejection { Rejection }
-import ./round { Round }
+import ./round { Round, Status }
 import ./values { Body, CommentText, NoticeId, Route, Title }
 
 const max_notices = 2_000
@@ -16,15 +16,11 @@ pub data Notice { title: Title, body: Body, organizer: Text }
 // What the server knows of a household. There's no row until there's something to know.
 pub data Household { history: History = History(), away_until: Moment? = none }
 
-data RoundIndexes {
-  is_open: store.Index<Int>,  // The key is always 0.
-  holder: store.Index<Text>,
-  review: store.Due,
-}
+data RoundIndexes { status: store.Index<Text>, holder: store.Index<Text>, review: store.Due }
 
 RoundIndexes is store.Indexes<NoticeId, Round> {
   fn add_keys(edit self, _id: NoticeId, round: Round) {
-    if not round.is_complete() { @is_open.add(0) }
+    @status.add(round.status().name)
     for household in round.holders() { @holder.add(household) }
     @review.add(round.next_review())
   }
@@ -80,6 +76,12 @@ pub fn State.comment(self, id: NoticeId, household: Str) -> CommentText? {
 
 pub fn State.notice_ids(self) -> List<NoticeId> { @notices.all().keys() }
 
+pub fn State.with_status(self, status: Status) -> List<NoticeId> {
+  @rounds.all_with_key(it => it.status, status.name).keys()
+}
+
+fn State.open_ids(self) -> List<NoticeId> { @with_status(:circulating) + @with_status(:overdue) }
+
 // The notices that a household holds, oldest first.
 pub fn State.held_by(self, household: Str) -> List<NoticeId> {
   @rounds.all_with_key(it => it.holder, household).keys()
@@ -98,8 +100,7 @@ pub fn State.post(
   now: Moment,
 ) -> NoticeId {
   if deadline <= now { fail Rejection.past }
-  open_count = @rounds.count_by(it => it.is_open, 0)
-  if @notices.size() >= max_notices or open_count >= max_open_notices { fail Rejection.full }
+  if @notices.size() >= max_notices or @open_ids().size >= max_open_notices { fail Rejection.full }
 
   id = @next_id
   @next_id += 1
@@ -141,7 +142,7 @@ pub fn State.set_away(edit self, household: Str, until: Moment?, now: Moment) {
   if until is some(end) and end <= now { fail Rejection.past }
   @households.put(household, Household { ..@household(household), away_until: until })
 
-  for id in @rounds.all_with_key(it => it.is_open, 0).keys() {
+  for id in @open_ids() {
     var round = @round(id)
     if round.set_away(household, until, now) { @rounds.put(id, round) }
   }

@@ -4,10 +4,12 @@ import json
 import net
 import tasks
 import server/listener
+import ./feed { Feed }
 import ./protocol { Greeting, problem, Reply, Request, Welcome }
 import ./rejection { Rejection }
 import ./requests { Building }
 import ./roster { Caller, Roster }
+import ./state { database }
 
 // The largest notice fits, even if every character of its text is written as an escape.
 const max_line_size = 128 << 10
@@ -24,10 +26,34 @@ pub const options: listener.Options = listener.Options {
 
 pub fn handle_connection(edit connection: listener.Connection, building: Building) {
   caller = sign_in(edit connection, building.roster) else return
+  var feed: Feed? = none
   loop {
     connection.mark_idle()  // A shutdown doesn't wait for a connection that is between requests.
-    line = connection.read_line(max_line_size)
-    connection.send(line_of(reply_to(building, caller, line)))
+    line = if edit feed is some(active) {
+      push_until_request(edit connection, edit active)
+    } else {
+      connection.read_line(max_line_size)
+    }
+
+    connection.send(line_of(reply_to(building, caller, edit feed, line)))
+  }
+}
+
+// Sends events as they come, and returns the client's next line.
+fn push_until_request(edit connection: listener.Connection, edit feed: Feed) -> List<u8> {
+  connection.idle_timeout = forever  // A tablet may wait for weeks. TCP keepalive drops a dead one.
+  loop {
+    while feed.next_event(database.state()) is some(event) {
+      connection.send("{json.encode(event)}\n")
+      connection.mark_idle()
+    }
+
+    news = database.watch(state => feed.is_behind(state)) catch failure {
+      Log.line("can't watch for events: {failure}")
+      fail listener.EndReason.aborted
+    }
+
+    return connection.read_line_or(max_line_size, news.key, () => news.is_due()) else continue
   }
 }
 
@@ -54,9 +80,9 @@ fn sign_in(edit connection: listener.Connection, roster: Roster) -> Caller? {
   none
 }
 
-fn reply_to(building: Building, caller: Caller, line: [u8]) -> Reply {
+fn reply_to(building: Building, caller: Caller, edit feed: Feed?, line: [u8]) -> Reply {
   request = json.decode_strict<Request>(line) catch e { return problem("bad_request", "{e}") }
-  requests.respond(building, caller, request) catch e {
+  requests.respond(building, caller, edit feed, request) catch e {
     match e {
       Rejection(reason) => problem(reason.name, reason.message)
       error.Error(failure) => {

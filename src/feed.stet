@@ -1,0 +1,46 @@
+// What a watching connection has yet to be told. Events are worked out from the saved state, so a
+// slow client needs no outbox, and one that reconnects is brought up to date.
+import ./protocol { Event, NoticeRef }
+import ./roster { Caller }
+import ./state { State }
+import ./values { NoticeId }
+import ./views
+
+type Fact = holds(NoticeId) | overdue(NoticeId) | complete(NoticeId)
+
+pub type Feed { caller: Caller, told: Set<Fact> }
+
+// A new feed begins with the notices that need attention, and leaves out those that are complete.
+pub fn Feed.new(caller: Caller, state: State) -> Feed {
+  Feed { caller, told: Set.of(facts_for(caller, state).filter(fact => fact is :complete(_))) }
+}
+
+fn facts_for(caller: Caller, state: State) -> List<Fact> {
+  match caller.role {
+    :household => state.held_by(caller.name).map(id => Fact.holds(id))
+    :organizer => state.with_status(:overdue).map(id => Fact.overdue(id))
+      + state.with_status(:complete).map(id => Fact.complete(id))
+  }
+}
+
+pub fn Feed.is_behind(self, state: State) -> Bool { Set.of(facts_for(@caller, state)) != @told }
+
+// Returns the next event, and counts it as told. Returns none once the feed has caught up.
+pub fn Feed.next_event(edit self, state: State) -> Event? {
+  facts = Set.of(facts_for(@caller, state))
+  for fact in @told.difference(facts) {
+    @told.swap_remove(fact)
+    if fact is :holds(id) { return :moved_on(NoticeRef { notice: id }) }
+  }
+
+  fact = try facts.keys().first_where(fact => not @told.has(fact))
+  @told.add(fact)
+  @announce(fact, state) catch _ { panic("a fact is about a notice that the caller may see") }
+}
+
+fn Feed.announce(self, fact: Fact, state: State) -> Event {
+  match fact {
+    :holds(id) => :offer(views.offer(state, id, @caller.name))
+    :overdue(id) | :complete(id) => :report(views.report(state, id))
+  }
+}
