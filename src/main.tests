@@ -1,6 +1,8 @@
 // These tests run the real main on a simulated network, disk and clock.
 import tasks
-import server/scenarios { checkpoint, power_loss, send_sigterm, start, wait, write_bytes }
+import server/scenarios {
+  checkpoint, power_loss, send_sigterm, set_disk_fault, start, wait, write_bytes,
+}
 import ./helpers {
   ask, column, confirm, events, excuse, watch, go_away, report, holders, is_error, ok, post,
   post_line, send, server_settings, sign_in, token_of,
@@ -363,5 +365,69 @@ test "a shutdown doesn't wait for a watching tablet" {
     since = checkpoint()
     send_sigterm()
     expect since.exit_codes() == [0] and checkpoint().at - since.at < 1_000
+  })
+}
+
+// ## Failures
+
+// This runs many times, each with a different fault inside `simulate`: a crash, a power loss, a
+// full disk or a failed sync, at each write and sync in turn.
+test "whatever fails, a confirmation is saved whole or not at all, and an acknowledged one is kept" {
+  with_server(() => {
+    post(["101", "102"])
+    _ = sign_in("tablet", "101")
+    reply = simulate(() => send("tablet", `{'op':'confirm','notice':1,'comment':'Hello.'}`))
+
+    comments = column(report(), "comments", "text")
+    was_saved = comments == ["Hello."] and holders() == ["102"]
+    was_dropped = comments.is_empty() and holders() == ["101"]
+    expect was_saved or (was_dropped and reply != ok)
+    if is_error(reply, "try_later") { expect was_dropped }
+
+    // The tablet can safely try again.
+    retry = confirm("101", "Hello.")
+    expect if was_saved { is_error(retry, "already_confirmed") } else { retry == ok }
+    power_loss()
+    start([])
+    expect column(report(), "comments", "text") == ["Hello."]
+  })
+}
+
+test "a confirmation that can't be saved passes nothing on" {
+  with_server(() => {
+    post(["101", "102"])
+    _ = watch("102")
+    set_disk_fault(:full)
+    expect is_error(confirm("101"), "try_later")
+    expect events("102").is_empty() and holders() == ["101"]
+
+    set_disk_fault(:ok)
+    expect confirm("101") == ok and is_offer(events("102"))
+  })
+}
+
+test "copies, absences, habits and timers survive a power failure" {
+  with_server(() => {
+    post(["101", "102", "103", "104", "105", "106"], 42h)
+    wait(9h, jumps: 2)
+    expect confirm("101", "Hello.") == ok and go_away("102", 2h) == ok
+    before = (report(), ask("sato", `{'op':'households'}`))
+    expect holders() == ["103", "104"]
+
+    power_loss()
+    start([])
+    expect (report(), ask("sato", `{'op':'households'}`)) == before
+    wait(7h + 5s, jumps: 2)
+    expect holders() == ["103", "105"]
+  })
+}
+
+test "households on different copies can confirm at once, and no comment is lost" {
+  with_server(() => {
+    route = ["101", "102", "103"]
+    post(route, 1h)
+    replies = simulate(only: [], () => tasks.map(route, name => confirm(name, "from {name}")))
+    expect replies.all(reply => reply == ok) and report().contains(`'status':'complete'`)
+    expect column(report(), "comments", "text").sorted() == ["from 101", "from 102", "from 103"]
   })
 }

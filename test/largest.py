@@ -1,0 +1,147 @@
+#!/usr/bin/env python3
+"""Runs the built server with real sockets and a real clock, at the largest sizes that it allows.
+
+The test runner sets PROGRAM and PORT, and starts this in an empty folder.
+"""
+import json
+import os
+import socket
+import subprocess
+import time
+from datetime import datetime, timedelta, timezone
+
+PORT = int(os.environ["PORT"])
+HOUSEHOLDS = [f"room-{number:03}" for number in range(500)]
+BODY = "回" * 5333
+COMMENT = "覧" * 333
+
+
+def token_of(name):
+    return f"the-secret-token-of-{name}"
+
+
+def start_server(*flags):
+    settings = {
+        "HOUSEHOLDS": ",".join(f"{name}:{token_of(name)}" for name in HOUSEHOLDS),
+        "BACKUP_SENT": "none",
+        "ORGANIZERS": f"sato:{token_of('sato')}",
+    }
+    command = [os.environ["PROGRAM"], "--listen", f"127.0.0.1:{PORT}", *flags]
+    server = subprocess.Popen(command, env=os.environ | settings, stdout=subprocess.PIPE)
+    assert server.stdout.readline().startswith(b"listening"), "the server didn't start"
+    return server
+
+
+def after(**span):
+    return (datetime.now(timezone.utc) + timedelta(**span)).isoformat()
+
+
+class Client:
+    def __init__(self, name):
+        self.socket = socket.create_connection(("127.0.0.1", PORT), timeout=60)
+        self.lines = self.socket.makefile("rb")
+        assert self.ask("sign_in", token=token_of(name))["reply"] == "welcome"
+
+    def send(self, op, **fields):
+        self.socket.sendall(json.dumps({"op": op, **fields}).encode() + b"\n")
+
+    def receive(self):
+        return json.loads(self.lines.readline())
+
+    def ask(self, op, **fields):
+        self.send(op, **fields)
+        return self.receive()
+
+    def post(self, households, deadline):
+        reply = self.ask("post", title="断" * 100, body=BODY, deadline=deadline, households=households)
+        return reply["notice"]
+
+
+def silence_is_skipped():
+    """A silent household is skipped by the real clock, and gets the notice back."""
+    first, second, organizer = Client(HOUSEHOLDS[0]), Client(HOUSEHOLDS[1]), Client("sato")
+    assert second.ask("watch")["reply"] == "ok"
+    notice = organizer.post(HOUSEHOLDS[:2], after(hours=1))
+    assert second.receive()["event"] == "offer"
+    assert second.ask("confirm", notice=notice)["reply"] == "ok"
+    assert [held["notice"] for held in first.ask("inbox")["notices"]] == [notice]
+    assert organizer.ask("remove", notice=notice)["reply"] == "ok"
+
+
+def longest_round():
+    """One copy visits every household, and each adds the longest comment. Returns its report."""
+    organizer = Client("sato")
+    notice = organizer.post(HOUSEHOLDS, after(days=3650))
+    for earlier, name in enumerate(HOUSEHOLDS):
+        tablet = Client(name)
+        assert len(tablet.ask("read", notice=notice)["comments"]) == earlier
+        assert tablet.ask("confirm", notice=notice, comment=COMMENT)["reply"] == "ok"
+
+    report = organizer.ask("report", notice=notice)
+    assert (report["status"], report["copies"]) == ("complete", 1)
+    assert report["confirmed"] == HOUSEHOLDS
+    return report
+
+
+def widest_rounds():
+    """The most notices are open, each with a copy for every household, and all confirm at once."""
+    organizer = Client("sato")
+    notices = [organizer.post(HOUSEHOLDS, after(hours=1)) for _ in range(50)]
+    tablets = [Client(name) for name in HOUSEHOLDS]
+    assert tablets[0].ask("away", until=after(days=1))["reply"] == "ok"
+    assert tablets[0].ask("inbox")["notices"] == []
+    assert tablets[0].ask("back")["reply"] == "ok"
+
+    watchers = [Client(name) for name in HOUSEHOLDS[:200]]
+    for watcher in watchers:
+        assert watcher.ask("watch")["reply"] == "ok"
+        assert [watcher.receive()["notice"] for _ in notices] == notices
+
+    for tablet in tablets:
+        tablet.send("confirm", notice=notices[0], comment=COMMENT)
+    assert all(tablet.receive()["reply"] == "ok" for tablet in tablets)
+    assert all(watcher.receive() == {"event": "moved_on", "notice": notices[0]} for watcher in watchers)
+    report = organizer.ask("report", notice=notices[0])
+    assert (report["status"], report["copies"], len(report["comments"])) == ("complete", 500, 500)
+    assert len(organizer.ask("households")["households"]) == 500
+
+
+def most_notices():
+    """The server keeps 2,000 notices, and takes another once one is removed."""
+    organizer = Client("sato")
+    for _ in range(2000 - len(organizer.ask("list")["notices"])):
+        notice = organizer.post(HOUSEHOLDS[:1], after(days=1))
+        assert organizer.ask("excuse", notice=notice, household=HOUSEHOLDS[0])["reply"] == "ok"
+
+    assert len(organizer.ask("list")["notices"]) == 2000
+    extra = {"title": "t", "body": "b", "deadline": after(days=1), "households": HOUSEHOLDS}
+    assert organizer.ask("post", **extra)["code"] == "full"
+    assert organizer.ask("remove", notice=notice)["reply"] == "ok"
+    assert organizer.ask("post", **extra)["reply"] == "posted"
+
+
+def timed(name, work):
+    began = time.monotonic()
+    result = work()
+    print(f"{name}: {time.monotonic() - began:.1f} s")
+    return result
+
+
+server = start_server("--first-guess", "100ms", "--shortest-turn", "200ms")
+try:
+    timed("a skip", silence_is_skipped)
+    server.terminate()
+    assert server.wait(30) == 0, "the server didn't stop cleanly"
+
+    server = start_server()
+    report = timed("the longest round", longest_round)
+    timed("the widest rounds", widest_rounds)
+    timed("the most notices", most_notices)
+
+    server.kill()
+    server.wait()
+    server = timed("a restart after a kill", start_server)
+    assert Client("sato").ask("report", notice=report["notice"]) == report
+finally:
+    server.kill()
+    server.wait()
