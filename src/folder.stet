@@ -1,6 +1,7 @@
 // One copy of a notice, and the households that it has yet to visit. This module decides who holds
-// the copy. It knows nothing of who has read the notice, so it can't count anyone as having done
-// so.
+// the copy. It knows nothing of who has read the notice, so it can't mark anyone as having read it.
+must only panic explicitly
+
 import server/store
 import ./pace { Pace }
 import ./plan

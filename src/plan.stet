@@ -7,7 +7,8 @@
 // It makes as few parts as will fit. A household that can't finish in time even by itself shares
 // its part only with those that are away.
 pub fn cuts(needs: [Duration], time_left: Duration) -> List<Size> {
-  claim every cut in result { cut > 0 }
+  claim every cut in result { 0 < cut < needs.size }
+  claim every i in 1..result.size { result[i - 1] < result[i] }
 
   fewest = cuts_within(needs, time_left)
   if fewest.is_empty() { return fewest }
@@ -24,7 +25,8 @@ pub fn cuts(needs: [Duration], time_left: Duration) -> List<Size> {
 }
 
 fn cuts_within(needs: [Duration], limit: Duration) -> List<Size> {
-  claim every cut in result { cut > 0 }
+  claim every cut in result { 0 < cut < needs.size }
+  claim every i in 1..result.size { result[i - 1] < result[i] }
 
   var found = List<Size>(), load = 0s
   for position, need in needs {

@@ -1,5 +1,7 @@
 // One notice's way around the building: who has marked it, and which copy each of the others is on.
 // Nothing here waits or reads the clock.
+must only panic explicitly
+
 import server/store
 import ./folder { Folder, Reader }
 import ./pace { Pace }
@@ -163,6 +165,8 @@ spec fn adds_mark(before: [Mark], after: [Mark], household: Str, outcome: Outcom
 }
 
 fn Round.mark(edit self, place: Place, outcome: Outcome, now: Moment) {
+  require place.folder < @folders.size and place.position < @folders[place.folder].queue.size
+
   household = @folders[place.folder].queue[place.position].household
   @marks.push(Mark { household, outcome, at: now, copy_number: place.folder + 1 })
   @folders[place.folder].remove(place.position)
