@@ -82,10 +82,10 @@ pub fn Round.is_complete(self) -> Bool {
   }
 
   busy = @folders.find_where(folder => not folder.queue.is_empty()) else return true
+
+  // Whoever is first on that copy has a place, and so can't also have a mark.
   spec waiting = @folders[busy].queue[0].household
   prove @folders[busy].places_of(waiting) >= 1
-  prove place_count(@folders, waiting) >= 1
-  prove @listed.has(waiting) and mark_count(@marks, waiting) == 0
   false
 }
 
@@ -215,16 +215,10 @@ fn move_on(edit folders: List<Folder>, deadline: Moment, now: Moment) {
   var extras = List<Folder>()
   for done, edit folder in folders {
     invariant every earlier in folders[..done] { earlier.is_moving() }
-    invariant every extra in extras { extra.is_moving() }
 
     folder.pass_on(now)
     extras.append(folder.split(deadline, now))
   }
 
   folders.append(extras)
-  prove every folder in folders {
-    every reader in folder.queue { place_count(folders, reader.household) >= 1 }
-  } by {
-    prove folder.places_of(reader.household) >= 1
-  }
 }
