@@ -34,21 +34,18 @@ pub type Round {
   // No copy is held by a household that's away, or lies idle while one of its households is at
   // home.
   claim every folder in @folders { folder.is_moving() }
-  // A mark is never changed or lost, and nothing but `confirm` says that a household has read it.
+  // A mark is never changed or lost, and nothing adds one but confirming or excusing.
   claim every method {
     @marks.size >= (old @marks).size and @marks[..(old @marks).size] == old @marks
   }
-  claim every method except [confirm, mark] {
-    confirmed_count(@marks) == confirmed_count(old @marks)
-  }
+  claim every method except [confirm, excuse, mark] { @marks == old @marks }
+  claim every method { @listed == old @listed }
 
 pub Round is store.Row
 
 spec fn mark_count(marks: [Mark], household: Str) -> Int {
   marks.count(mark => mark.household == household)
 }
-
-spec fn confirmed_count(marks: [Mark]) -> Int { marks.count(mark => mark.outcome is :confirmed) }
 
 spec fn place_count(folders: [Folder], household: Str) -> Int {
   folders.sum(folder => folder.places_of(household))
@@ -196,8 +193,6 @@ pub fn Round.next_review(self) -> Moment? {
 // Brings the round up to date: skips whoever is absent, makes the next offers, and starts any
 // copies that the deadline calls for.
 pub fn Round.review(edit self, now: Moment) {
-  claim @marks == old @marks and @listed == old @listed
-
   @reviewed_at = now
   move_on(edit @folders, @deadline, now)
 }
