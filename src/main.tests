@@ -81,6 +81,16 @@ test "a notice has to list known households, each once" {
   })
 }
 
+test "a time is rejected if RFC 3339 can't write it in UTC" {
+  with_server(() => {
+    expect ask("101", `{'op':'away','until':'9999-12-31T23:59:59Z'}`) == ok
+    expect is_error(ask("101", `{'op':'away','until':'9999-12-31T23:59:59-08:00'}`), "bad_request")
+    deadline = `'deadline':'9999-12-31T23:59:59-08:00'`
+    reply = ask("sato", "\{'op':'post','title':'t','body':'b',{deadline},'households':['101']}")
+    expect is_error(reply, "bad_request") and reply.contains("year 10000")
+  })
+}
+
 test "only fifty notices can be open at once" {
   with_server(() => {
     for _ in 0..50 { post(["101"]) }

@@ -3,7 +3,7 @@ import json { Json }
 import time
 import ./roster { Role }
 import ./round { Status }
-import ./values { Body, CommentText, NoticeId, Route, Title }
+import ./values { Body, CommentText, NoticeId, Route, Time, Title }
 
 // ## Requests
 
@@ -29,9 +29,9 @@ pub type Request =
 
 pub Request is Json { tag = :member("op") }
 
-pub data Post { title: Title, body: Body, deadline: Moment, households: Route }
+pub data Post { title: Title, body: Body, deadline: Time, households: Route }
 pub data Confirmation { notice: NoticeId, comment: CommentText? }
-pub data Absence { until: Moment }
+pub data Absence { until: Time }
 pub data Excuse { notice: NoticeId, household: Text }
 
 // ## Replies

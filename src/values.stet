@@ -1,6 +1,12 @@
-// Names and texts. Each one's limits are part of its type, so they're checked as a request is read.
+// Names, times and texts. Each one's limits are part of its type, so they're checked as a request
+// is read.
 
 pub type NoticeId = Int where it >= 1
+
+const year_10000 = Moment.from_seconds(253_402_300_800)
+
+// A later time couldn't be sent back in RFC 3339, so it would spoil every reply that showed it.
+pub type Time = Moment where it < year_10000, "must be before the year 10000 in UTC"
 
 // The households that a notice is for, in the order that it visits them.
 pub type Route = List<Text>
