@@ -15,3 +15,14 @@ SPEC.md is silent on these. Each says what the program does for now.
 5. An absent household never holds up its neighbors, and the notice comes back to it.
 6. If everyone reads at their usual pace, and the slowest has time to, the notice meets its deadline. It isn't split if one round would do.
 7. Only organizers and the households that a notice has reached can see it and its comments.
+
+## Other rules
+- A notice is planned with the typical delays as they were when it was posted. What's learned meanwhile applies to later notices.
+- A reading delay adds up all of a household's turns with that notice, including any time that the server was down, and leaves out the time between turns.
+- Copies are never joined again, and a household never moves to an older copy. `copies` counts all that were started.
+- An absence applies to every incomplete notice and to those posted during it. A new one replaces the last, and confirming doesn't end it.
+- An excused household can read the notice, but can't confirm it or comment.
+- Every organizer can see and act on every notice. A resident who is also an organizer needs two different tokens.
+- A household is its name. Whoever has its token inherits its history and its notices, and one that's taken out of `HOUSEHOLDS` stays on its notices until it's excused.
+- A title, body or comment can't be blank, or hold a control character or a mark that changes the direction of text. A body or a comment may have line feeds.
+- A request with a field that it doesn't take is rejected.

@@ -1,3 +1,88 @@
 # Kairanban
 
-A TCP server that passes notices from household to household, like a Japanese circular board. SPEC.md describes it.
+A TCP server that passes notices from household to household, like a Japanese circular board. Each hallway tablet is offered the notice in turn, with the neighbors' comments. The server learns how long each household takes, skips those that are absent and circles back to them, and starts extra copies when one round would miss the deadline. The organizer gets the merged comments and the unread list.
+
+## Running it
+
+    stet build
+    export HOUSEHOLDS=101:demo-token-for-room-101,102:demo-token-for-room-102
+    export ORGANIZERS=sato:demo-token-for-sato
+    tmp/main --listen 127.0.0.1:9000
+
+| Setting | Meaning |
+|-|-|
+| `HOUSEHOLDS`, `ORGANIZERS` | `name:token` pairs. Make each real token from 16 random bytes, as with `openssl rand -hex 16`. A change takes a restart |
+| `DATA` | The folder that everything is saved in, `data` by default |
+| `--first-guess 8h` | How long a new household is expected to take |
+| `--shortest-turn 12h` | How long a silent household keeps a notice, at the least |
+
+Connections aren't encrypted, so use a network that you trust, or a tunnel.
+
+Try it from a second terminal, in bash:
+
+    call() {
+      exec 3<> /dev/tcp/127.0.0.1/9000
+      printf '{"op":"sign_in","token":"demo-token-for-%s"}\n%s\n' "$1" "$2" >&3
+      head -n 2 <&3 | tail -n 1
+    }
+    call sato '{"op":"post","title":"断水のお知らせ","body":"No water on Monday.","deadline":"2099-04-01T18:00:00+09:00","households":["101","102"]}'
+    call room-101 '{"op":"confirm","notice":1,"comment":"From what time?"}'
+    call room-102 '{"op":"read","notice":1}'
+    call sato '{"op":"report","notice":1}'
+
+## How a notice travels
+- **In turn.** It visits the households in the order that the organizer listed them.
+- **Learning.** A household's typical delay is the median time for which it held its last seven notices before it confirmed them. Until it has seven, the first guess counts as one.
+- **Skipping.** A household that has said it's away is skipped at once. A silent one is skipped after twice its typical delay, or the shortest turn if that's longer, provided that another on its copy is at home. Either goes to the back of its copy's queue.
+- **Splitting.** Whenever the typical delays of those at home on a copy add up to more than the time left, its queue is cut into the fewest runs that fit, and each becomes a copy. So by the deadline, every unread household that's at home has one.
+
+## The protocol
+Each message is one line of JSON, in UTF-8. Times are RFC 3339, and the server sends them in UTC. Each request names its `op`, and gets one line that names its `reply`, in order.
+
+| Who | `op` | Fields | `reply` |
+|-|-|-|-|
+| anyone, first | `sign_in` | `token` | `welcome`: `name`, `role` |
+| both | `watch` | | `ok`, and then events |
+| household | `inbox` | | `inbox`: the `notices` that it holds, each with `notice`, `title`, `deadline`, `status` |
+| household | `read` | `notice` | `notice`: `notice`, `title`, `body`, `organizer`, `deadline`, `comments` |
+| household | `confirm` | `notice`, and optionally `comment` | `ok` |
+| household | `away` | `until` | `ok` |
+| household | `back` | | `ok` |
+| organizer | `post` | `title`, `body`, `deadline`, `households` | `posted`: `notice`, its number |
+| organizer | `list` | | `list`: all `notices`, as in `inbox` |
+| organizer | `report` | `notice` | `report`: `notice`, `title`, `deadline`, `status`, `copies`, `confirmed`, `excused`, `unread`, `comments` |
+| organizer | `excuse` | `notice`, `household` | `ok` |
+| organizer | `remove` | `notice` | `ok`. It's deleted with its comments, complete or not |
+| organizer | `households` | | `households`: a list of that name, each with `household`, `typical_seconds` |
+
+A `status` is `circulating`, `overdue` or `complete`. A comment has `household`, `at`, `copy_number` and `text`. An entry in `unread` has `household`, `copy_number`, `is_holding`, `skips`, and `away_until` if it's away.
+
+**Events** come between replies on a connection that watches, and name their `event`. A household gets `offer`, with the fields of `read`'s reply, for each notice that it holds or comes to hold, and `moved_on` with the `notice` once it doesn't. An organizer gets `report` for each notice that is or becomes overdue, and for each that becomes complete. `list` shows those that were completed while nobody watched. A connection that doesn't watch is closed after five silent minutes.
+
+**Errors** are `{"reply":"error","code":…,"message":…}`.
+
+| `code` | Meaning |
+|-|-|
+| `not_signed_in`, `too_long` | A bad first line or token, or a line over 128 KB (1 KB for the first). The connection closes |
+| `bad_request`, `forbidden` | It isn't a valid request, or it's for the other role |
+| `missing` | There's no such notice, or it isn't for this household |
+| `not_offered` | The notice hasn't reached this household yet |
+| `already_confirmed`, `already_excused` | The household has its mark, which is final |
+| `unknown_household`, `not_listed` | The household isn't in `HOUSEHOLDS`, or isn't on this notice |
+| `past`, `full` | The time has passed, or there are too many notices |
+| `try_later`, `unsure` | Nothing was done, or the change may or may not have been saved |
+
+A change is answered only once it's on disk. After `unsure` or no reply, it's safe to send any request again except `post`, for which you should check `list` first.
+
+**Limits.** The server keeps 2,000 notices, of which 50 may be incomplete. A notice lists up to 500 households. A title takes up to 300 bytes, a body 16,000 and a comment 1,000.
+
+## What's proved, and what's tested
+These are proved of a notice's round (src/round.stet and src/folder.stet), whatever is done to it:
+- It's complete exactly when every listed household has confirmed it or been excused.
+- Each listed household either has one mark or is on exactly one copy, and nobody else has either.
+- Only confirming marks a household as having read it, and only that household. Skips, absences and splits change no mark, and no mark is ever changed or lost.
+- No copy is held by a household that the round has down as away, or lies idle while it has one down as at home.
+
+These are checked at every change, which isn't saved if it breaks one: until a notice is removed, it keeps its text, its households, its marks and its comments.
+
+The rest is only tested. That includes when skips, returns and splits happen, that readers who keep their pace meet the deadline, the learning of delays, who may send or see what, that each request acts on the right round and household, what reports and events say, and that acknowledged changes survive a crash. test/largest.py runs the built server at its limits.
