@@ -73,6 +73,35 @@ test "a bad notice is rejected, and the connection carries on" {
   })
 }
 
+test "a body or a comment that's blank, unsafe or too long is rejected, and nothing is saved" {
+  with_server(() => {
+    post(["101", "102"])
+    for text in [" ", `\u001b[2J`, `a\u202eb`, "x".repeat(16_001)] {
+      line = post_line(["101"], 24h).replace("No water on Monday.", text)
+      expect is_error(ask("sato", line), "bad_request")
+      expect is_error(confirm("101", text), "bad_request")
+    }
+
+    expect is_error(confirm("101", "x".repeat(1_001)), "bad_request")
+    expect column(ask("sato", `{'op':'list'}`), "notices", "notice") == ["1"]
+    expect confirm("101", "x".repeat(1_000)) == ok
+  })
+}
+
+test "a request with a field that it doesn't take is rejected" {
+  with_server(() => {
+    post(["101", "102"])
+    for line in [
+      `{'op':'confirm','notice':1,'household':'102'}`,
+      `{'op':'back','household':'102'}`,
+    ] {
+      expect is_error(ask("101", line), "bad_request")
+    }
+
+    expect holders() == ["101"]
+  })
+}
+
 test "a notice has to list known households, each once" {
   with_server(() => {
     expect is_error(ask("sato", post_line(["101", "999"], 24h)), "unknown_household")

@@ -1,0 +1,39 @@
+// Whether a text can be a title, a body and a comment.
+fn accepted_as(text: Text) -> (Bool, Bool, Bool) {
+  (Title.of(text) is not none, Body.of(text) is not none, CommentText.of(text) is not none)
+}
+
+test "blank text is rejected" {
+  blank = each("", " ", "\n", " \n ", "\u{a0}", "\u{3000}\u{3000}")
+  expect accepted_as(blank) == (false, false, false)
+}
+
+test "a control character or a mark of direction is rejected, wherever it is" {
+  controls = [(0, 0x09), (0x0b, 0x1f), (0x7f, 0x9f)]
+  directions = [(0x61c, 0x61c), (0x200e, 0x200f), (0x202a, 0x202e), (0x2066, 0x2069)]
+  (first, last) = each(controls[..] + directions)
+  for code in first..=last {
+    c = Char.of(u32(code)) else panic("each of those is a character")
+    for text in ["{c}ab", "a{c}b", "ab{c}"] { expect accepted_as(text) == (false, false, false) }
+  }
+}
+
+test "only a body and a comment may have line feeds" {
+  expect accepted_as("断水 のお知らせ 🚰") == (true, true, true)
+  expect accepted_as("one\ntwo\n") == (false, true, true)
+}
+
+test "each text has its limit, in bytes" {
+  // The first of each pair is as long as a limit, and the second is a byte longer.
+  expect accepted_as("断".repeat(100)) == (true, true, true)
+  expect accepted_as("断".repeat(100) + "x") == (false, true, true)
+  expect accepted_as("断".repeat(333) + "x") == (false, true, true)
+  expect accepted_as("断".repeat(333) + "xx") == (false, true, false)
+  expect accepted_as("断".repeat(5_333) + "x") == (false, true, false)
+  expect accepted_as("断".repeat(5_333) + "xx") == (false, false, false)
+}
+
+test "a route names up to 500 households" {
+  expect Route.of(List.filled_by(500, i => "{i}")) is not none
+  expect Route.of(List.filled_by(501, i => "{i}")) is none
+}
