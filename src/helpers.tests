@@ -6,9 +6,16 @@ pub const households: List<Text> = ["101", "102", "103", "104", "105", "106"]
 
 pub fn token_of(name: Str) -> Text { "the-secret-token-of-{name}" }
 
+// Signs in as a second organizer, whose name is "101" like the first household's.
+pub const namesake = "organizer-101"
+
+pub fn households_setting(names: [Text]) -> Text {
+  "HOUSEHOLDS={names.map(name => "{name}:{token_of(name)}").join(",")}"
+}
+
 pub fn server_settings() -> List<Text> {
-  tokens = households.map(name => "{name}:{token_of(name)}").join(",")
-  ["--listen", "127.0.0.1:8090", "HOUSEHOLDS={tokens}", "ORGANIZERS=sato:{token_of("sato")}"]
+  organizers = "ORGANIZERS=sato:{token_of("sato")},101:{token_of(namesake)}"
+  ["--listen", "127.0.0.1:8090", households_setting(households), organizers]
 }
 
 // Sends a line on the named connection, which stays open. Returns the reply, which is empty if

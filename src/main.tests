@@ -4,8 +4,8 @@ import server/scenarios {
   checkpoint, power_loss, send_sigterm, set_disk_fault, start, wait, write_bytes,
 }
 import ./helpers {
-  ask, column, confirm, events, excuse, watch, go_away, report, holders, is_error, ok, post,
-  post_line, send, server_settings, sign_in, token_of,
+  ask, column, confirm, events, excuse, watch, go_away, report, holders, households_setting,
+  namesake, is_error, ok, post, post_line, send, server_settings, sign_in, token_of,
 }
 
 with scenarios
@@ -45,6 +45,70 @@ test "a line that's too long closes the connection" {
     _ = sign_in("a", "101")
     reply = write_bytes("a", "x".repeat(200_000), 1s)
     expect reply.contains("too_long") and reply.is_closed()
+  })
+}
+
+// ## Roles
+
+// Sends each line as the wrong caller, which has to change nothing, and then as the right one.
+fn check_only_for(right: Str, wrong: Str, lines: [Text]) {
+  post(["101", "102", "103"])
+  for line in lines {
+    before = (report(), ask("sato", `{'op':'list'}`))
+    expect is_error(ask(wrong, line), "forbidden")
+    expect (report(), ask("sato", `{'op':'list'}`)) == before
+    reply = ask(right, line)
+    expect reply.starts_with(`{'reply':`) and not reply.starts_with(`{'reply':'error'`)
+  }
+}
+
+test "a household can't do an organizer's work, and any organizer can" {
+  with_server(() => {
+    lines: List<Text> = [
+      post_line(["101"], 24h),
+      `{'op':'list'}`,
+      `{'op':'households'}`,
+      `{'op':'report','notice':1}`,
+      `{'op':'excuse','notice':1,'household':'101'}`,
+      `{'op':'remove','notice':1}`,
+    ]
+    check_only_for(namesake, "101", lines)
+  })
+}
+
+test "an organizer can't act as the household of the same name" {
+  with_server(() => {
+    expect sign_in("a", namesake) == `{'reply':'welcome','name':'101','role':'organizer'}`
+    lines: List<Text> = [
+      `{'op':'inbox'}`,
+      `{'op':'read','notice':1}`,
+      `{'op':'away','until':'2099-01-01T00:00:00Z'}`,
+      `{'op':'back'}`,
+      `{'op':'confirm','notice':1}`,
+    ]
+    check_only_for("101", namesake, lines)
+  })
+}
+
+test "an organizer and a household of the same name each get their own role's events" {
+  with_server(() => {
+    expect watch("101").is_empty() and watch(namesake).is_empty()
+    post(["101"])
+    expect is_offer(events("101")) and events(namesake).is_empty()
+    expect confirm("101") == ok and events("101") == [moved_on]
+    expect events(namesake) is [event] and event.starts_with(`{'event':'report'`)
+  })
+}
+
+test "a household that loses its token stays on its notices until it's excused" {
+  with_server(() => {
+    post(["101", "102"])
+    send_sigterm()
+    start([households_setting(["102"])])
+    expect is_error(sign_in("a", "101"), "not_signed_in")
+    expect column(report(), "unread", "household") == ["101", "102"]
+    expect excuse("101") == ok and confirm("102") == ok
+    expect report().contains(`'status':'complete'`)
   })
 }
 
@@ -207,20 +271,6 @@ test "an excused household can still read the notice, but its mark is final" {
     expect is_error(confirm("102"), "already_excused")
       and is_error(excuse("102"), "already_excused")
     expect is_error(excuse("103"), "not_listed")
-  })
-}
-
-test "a household can't do an organizer's work" {
-  with_server(() => {
-    post(["101", "102"])
-    for line in [
-      `{'op':'list'}`,
-      `{'op':'report','notice':1}`,
-      `{'op':'excuse','notice':1,'household':'101'}`,
-      `{'op':'remove','notice':1}`,
-    ] {
-      expect is_error(ask("101", line), "forbidden")
-    }
   })
 }
 
