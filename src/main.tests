@@ -193,6 +193,18 @@ test "only fifty notices can be open at once" {
   })
 }
 
+test "an overdue notice counts as open" {
+  with_server(() => {
+    for _ in 0..49 { post(["101"]) }
+    post(["101"], 1h)
+    wait(2h, jumps: 2)
+    expect report(50).contains(`'status':'overdue'`)
+    expect is_error(ask("sato", post_line(["101"], 24h)), "full")
+    expect ask("sato", `{'op':'remove','notice':50}`) == ok
+    post(["101"])
+  })
+}
+
 // ## Passing it on
 
 const read_line = `{'op':'read','notice':1}`
@@ -223,6 +235,19 @@ test "a household can't read or confirm a notice that isn't for it, or hasn't re
     expect is_error(confirm("101", notice: 2), "missing")
     expect is_error(confirm("sato"), "forbidden")
     expect holders() == ["101"]
+  })
+}
+
+test "an overdue notice stays closed to a household that it has never reached" {
+  with_server(() => {
+    expect go_away("102", 48h) == ok and watch("102").is_empty()
+    post(["101", "102"], 1h)
+    expect confirm("101", "Private.") == ok
+    wait(2h, jumps: 2)
+    expect report().contains(`'status':'overdue'`) and events("102").is_empty()
+    expect is_error(ask("102", read_line), "not_offered")
+    expect is_error(confirm("102"), "not_offered")
+    expect is_error(ask("103", read_line), "missing")
   })
 }
 
@@ -362,6 +387,43 @@ test "an absence covers the open notices and later ones, until it ends" {
     post(["101", "104"])
     expect holders() == ["101"]
     expect is_error(go_away("101", -1s), "past")
+  })
+}
+
+test "an absence and a return apply to an overdue notice" {
+  with_server(() => {
+    post(["101"], 1h)
+    wait(2h, jumps: 2)
+    expect report().contains(`'status':'overdue'`)
+    expect go_away("101", 48h) == ok and holders().is_empty()
+    expect ask("101", `{'op':'back'}`) == ok and holders() == ["101"]
+  })
+}
+
+test "confirming doesn't end an absence, and a new absence replaces it" {
+  with_server(() => {
+    post(["101"])
+    post(["101"])
+    expect go_away("101", 48h) == ok and confirm("101") == ok
+    post(["101"])
+    expect holders().is_empty()
+
+    expect go_away("101", 1h) == ok
+    wait(2h, jumps: 2)
+    expect column(ask("101", `{'op':'inbox'}`), "notices", "notice") == ["2", "3"]
+  })
+}
+
+test "an absence doesn't erase what was learned of a household" {
+  with_server(() => {
+    for notice in 1..=2 {
+      post(["101"])
+      expect confirm("101", notice: notice) == ok
+    }
+
+    learned = ask("sato", `{'op':'households'}`)
+    expect go_away("101", 48h) == ok and ask("101", `{'op':'back'}`) == ok
+    expect ask("sato", `{'op':'households'}`) == learned
   })
 }
 
