@@ -47,3 +47,6 @@ test "a notice can be removed, and nothing of it is left" {
     expect state.rounds.size() == 0 and state.comments.size() == 0
   })
 }
+
+// Lets other tests begin as a new server does.
+pub fn empty_state() -> State { State {} }
