@@ -39,7 +39,7 @@ pub type Round {
     @marks.size >= (old @marks).size and @marks[..(old @marks).size] == old @marks
   }
   claim every method except [confirm, excuse, mark] { @marks == old @marks }
-  claim every method { @listed == old @listed }
+  claim every method { @listed == old @listed and @deadline == old @deadline }
 
 pub Round is store.Row
 
@@ -58,7 +58,7 @@ pub fn Round.new(
   pace_of: fn(Str) -> Pace,
   absence_of: fn(Str) -> Moment?,
 ) -> Round {
-  claim result.listed == listed and result.marks.is_empty()
+  claim result.listed == listed and result.deadline == deadline and result.marks.is_empty()
 
   queue = listed.map(household => Reader {
     household,

@@ -39,26 +39,38 @@ pub State is store.Tables
 pub const database = saved_state.Database<State>.new()
 
 pub State is saved_state.Stored {
-  // This runs after every change, and nothing is saved if a rule is broken.
+  // This runs after every change, and nothing is saved if a rule is broken. It's also proved that
+  // no request or review can break one.
   fn rules(before: State, after: State, edit tx: saved_state.Tx) {
     is_unedited =
       after.notices.all_changes(before.notices, (_, was, now) => was is none or now is none)
-    tx.guard_rule("a notice isn't edited once it's posted", is_unedited)
+    kept_text = tx.keeps_rule("a notice isn't edited once it's posted", is_unedited)
+    proved require kept_text
+
+    keeps_terms = after.rounds.all_changes(before.rounds, (id, was, now) => {
+      earlier = was else return true
+      later = now else return not after.notices.has(id)
+      later.listed == earlier.listed and later.deadline == earlier.deadline
+    })
+
+    kept_terms = tx.keeps_rule("a notice keeps its households and its deadline", keeps_terms)
+    proved require kept_terms
 
     keeps_marks = after.rounds.all_changes(before.rounds, (id, was, now) => {
       earlier = was else return true
       later = now else return not after.notices.has(id)
-      later.listed == earlier.listed
-        and later.marks.first_items(earlier.marks.size) == earlier.marks
+      later.marks.first_items(earlier.marks.size) == earlier.marks
     })
 
-    tx.guard_rule("a notice keeps its households and their marks", keeps_marks)
+    kept_marks = tx.keeps_rule("a notice keeps its marks", keeps_marks)
+    proved require kept_marks
 
     keeps_comments = after.comments.all_changes(
       before.comments,
       ((id, _), was, _) => was is none or not after.notices.has(id),
     )
-    tx.guard_rule("a notice keeps its comments", keeps_comments)
+    kept_comments = tx.keeps_rule("a notice keeps its comments", keeps_comments)
+    proved require kept_comments
   }
 }
 
@@ -139,13 +151,28 @@ pub fn State.excuse(edit self, id: NoticeId, household: Str, now: Moment) {
 
 // Records that a household is away until then, or with none that it's back.
 pub fn State.set_away(edit self, household: Str, until: Moment?, now: Moment) {
+  claim every id: NoticeId { has_same_record((old @rounds).row(id), @rounds.row(id)) }
+
   if until is some(end) and end <= now { fail Rejection.past }
   @households.put(household, Household { ..@household(household), away_until: until })
 
   for id in @open_ids() {
+    invariant every other: NoticeId {
+      has_same_record((old @rounds).row(other), @rounds.row(other))
+    }
+
     var round = @round(id)
     if round.set_away(household, until, now) { @rounds.put(id, round) }
   }
+}
+
+// Whether a round is as it was, apart from where its copies are.
+spec fn has_same_record(was: Round?, now: Round?) -> Bool {
+  earlier = was else return now is none
+  now is some(later)
+    and later.listed == earlier.listed
+    and later.deadline == earlier.deadline
+    and later.marks == earlier.marks
 }
 
 pub fn State.review(edit self, id: NoticeId, now: Moment) {
@@ -157,5 +184,5 @@ pub fn State.remove(edit self, id: NoticeId) {
   if not @notices.has(id) { fail Rejection.missing }
   @notices.remove(id)
   @rounds.remove(id)
-  for key in @comments.all().under(id).keys() { @comments.remove(key) }
+  _ = @comments.remove_range(:under(id))
 }

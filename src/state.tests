@@ -36,6 +36,18 @@ test "a mark can't be lost" {
   expect not is_allowed(state => state.rounds.remove(1))
 }
 
+test "a notice's households and deadline can't be changed" {
+  (route, deadline, expected): (Route, Moment, Bool) = each(
+    (["a", "b"], start + 99h, true),
+    (["a", "b"], start + 100h, false),
+    (["a"], start + 99h, false),
+    (["a", "b", "c"], start + 99h, false),
+  )
+  var remade = Round(route, deadline, start, _ => History().pace(timing), _ => none)
+  _ = remade.confirm("a", start)
+  expect is_allowed(state => state.rounds.put(1, remade)) == expected
+}
+
 test "a comment can't be changed or lost" {
   expect not is_allowed(state => state.comments.put((1, "a"), "No."))
   expect not is_allowed(state => state.comments.remove((1, "a")))
