@@ -11,8 +11,9 @@ import server/saved_state
 import ./pace { Delay, Timing }
 import ./requests { Building }
 import ./roster
-import ./state { database }
+import ./state { check_author, database, State }
 import ./talk
+import ./values { NoticeId }
 
 data Options is cli.Cli {
   listen: net.Address,         // where tablets and organizers connect
@@ -20,13 +21,28 @@ data Options is cli.Cli {
   shortest_turn: Delay = 12h,  // how long a silent household keeps a notice, at the least
 }
 
+// Only the first two can change the data, and both call `check_author`.
+claim never uses saved_state.Store except [
+  requests.save,
+  review_rounds,
+  saved_state.Database.attend,  // the store's own upkeep
+  saved_state.Database.state,
+  saved_state.Database.watch,
+]
+
 // Moves each round on when its time comes, whether or not anyone is connected.
 fn review_rounds() {
   jobs.when_due(
     database,
     state => state.review_times(),
-    (state, tx, id) => state.review(id, tx.now),
+    (state, tx, id) => review_round(edit state, id, edit tx),
   )
+}
+
+fn review_round(edit state: State, id: NoticeId, edit tx: saved_state.Tx) {
+  before = copy state
+  state.review(id, tx.now)
+  check_author(before, state, none, edit tx)
 }
 
 fn serve(address: net.Address, building: Building) {

@@ -1,9 +1,12 @@
 // The stored data, and the rules that every change to it has to follow. A change edits a draft,
 // which is discarded if it fails, so the methods here don't undo their earlier edits.
+part authors
+
 import server/saved_state
 import server/store
 import ./pace { History, Timing }
 import ./rejection { Rejection }
+import ./roster { Caller }
 import ./round { Round, Status }
 import ./values { Body, CommentText, NoticeId, Route, Title }
 
@@ -151,6 +154,7 @@ pub fn State.excuse(edit self, id: NoticeId, household: Str, now: Moment) {
 
 // Records that a household is away until then, or with none that it's back.
 pub fn State.set_away(edit self, household: Str, until: Moment?, now: Moment) {
+  claim @households.differs_only_at(old @households, household)
   claim every id: NoticeId { has_same_record((old @rounds).row(id), @rounds.row(id)) }
 
   if until is some(end) and end <= now { fail Rejection.past }

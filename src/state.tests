@@ -1,21 +1,29 @@
-// These tests break each rule in `State.rules` on purpose, which the requests never do.
+// These tests break each rule in `State.rules` and `check_author` on purpose, which the requests
+// never do.
+import ./roster { test_caller }
+
 const start = Moment.epoch()
 const timing = Timing { first_guess: 1h, shortest_turn: 1h }
 
-// Returns whether the rules allow this edit, starting from a notice that "a" has commented on.
-fn is_allowed(make_edit: fn(edit State) fails Rejection) -> Bool {
+fn State.post_sample(edit self) {
+  notice = Notice { title: "t", body: "b", organizer: "o" }
+  _ = @post(notice, ["a", "b"], start + 99h, timing, start)
+}
+
+// The state before and after an edit, starting from a notice that "a" has commented on.
+fn around(make_edit: fn(edit State) fails Rejection) -> (State, State) {
   var before = State {}
-  _ = before.post(
-    Notice { title: "t", body: "b", organizer: "o" },
-    ["a", "b"],
-    start + 99h,
-    timing,
-    start,
-  )
+  before.post_sample()
   before.confirm(1, "a", "Thank you.", start)
 
-  var after = copy before, tx = saved_state.fake_tx("", start)
+  var after = copy before
   make_edit(edit after)
+  (before, after)
+}
+
+fn is_allowed(make_edit: fn(edit State) fails Rejection) -> Bool {
+  (before, after) = around(make_edit)
+  var tx = saved_state.fake_tx("", start)
   saved_state.run_rules(before, after, edit tx)
   tx.broken_rule is none
 }
@@ -58,6 +66,52 @@ test "a notice can be removed, and nothing of it is left" {
     state.remove(1)
     expect state.rounds.size() == 0 and state.comments.size() == 0
   })
+}
+
+// ## Authors
+
+// Returns those who may make an edit, of two households, an organizer named "b" and the server.
+fn allowed_authors(make_edit: fn(edit State) fails Rejection) -> List<Text> {
+  (before, after) = around(make_edit)
+  authors: List<(Text, Caller?)> = [
+    ("a", test_caller("a", :household)),
+    ("b", test_caller("b", :household)),
+    ("organizer", test_caller("b", :organizer)),
+    ("server", none),
+  ]
+
+  var allowed = List<Text>()
+  for (label, author) in authors {
+    var tx = saved_state.fake_tx("", start)
+    tx.skip_proof()
+    check_author(before, after, author, edit tx)
+    if tx.broken_rule is none { allowed.push(label) }
+  }
+
+  allowed
+}
+
+test "only a household itself may confirm, comment or be away" {
+  expect allowed_authors(state => state.confirm(1, "b", "Me too.", start)) == ["b"]
+  expect allowed_authors(state => state.comments.put((1, "b"), "Me too.")) == ["b"]
+  expect allowed_authors(state => state.set_away("b", start + 1h, start)) == ["b"]
+
+  // This adds the mark alone, so that no other rule can be the one that refuses it.
+  marking = allowed_authors(state => {
+    _ = state.rounds.update(1, round => { _ = round.confirm("b", start) })
+  })
+
+  expect marking == ["b"]
+}
+
+test "only an organizer may post, excuse or remove" {
+  expect allowed_authors(state => state.post_sample()) == ["organizer"]
+  expect allowed_authors(state => state.excuse(1, "b", start)) == ["organizer"]
+  expect allowed_authors(state => state.remove(1)) == ["organizer"]
+}
+
+test "the server may move a round on" {
+  expect allowed_authors(state => state.review(1, start + 100h)).has("server")
 }
 
 // Lets other tests begin as a new server does.
