@@ -9,6 +9,7 @@ import ./rejection { Rejection }
 import ./roster { Caller, Role, Roster }
 import ./state { check_author, database, Notice, State }
 import ./views
+import ./values { NoticeId }
 
 // What the operator set up.
 pub data Building { roster: Roster, timing: Timing }
@@ -76,6 +77,25 @@ pub fn apply(
   now: Moment,
 ) -> Reply {
   require may_send(caller.role, request)
+
+  // A household that has been offered a notice, and has yet to mark it, can always confirm it.
+  claim if request is :confirm(mark) {
+    succeeds
+      == ((old state).round_row(mark.notice) is some(round) and round.was_offered_to(caller.name))
+  }
+
+  // That records its confirmation and its comment.
+  claim if succeeds and request is :confirm(mark) {
+    state.has_confirmed(mark.notice, caller.name)
+      and (mark.comment is none or state.comment(mark.notice, caller.name) == mark.comment)
+  }
+
+  // No other request counts as a confirmation, and nor does this one for another notice.
+  claim every id: NoticeId, name: Text {
+    if succeeds and state.has_confirmed(id, name) and not (old state).has_confirmed(id, name) {
+      request is :confirm(mark) and mark.notice == id and name == caller.name
+    }
+  }
 
   match request {
     :post(draft) => return post(edit state, building, caller, draft, now)

@@ -51,6 +51,21 @@ spec fn place_count(folders: [Folder], household: Str) -> Int {
   folders.sum(folder => folder.places_of(household))
 }
 
+pub spec fn Round.has_mark(self, household: Str, outcome: Outcome) -> Bool {
+  any mark in @marks { mark.household == household and mark.outcome == outcome }
+}
+
+pub spec fn Round.is_marked_by(self, household: Str) -> Bool {
+  any mark in @marks { mark.household == household }
+}
+
+// Whether a household that has yet to mark the notice has had a turn with it, or is having one.
+pub spec fn Round.was_offered_to(self, household: Str) -> Bool {
+  any folder in @folders {
+    any reader in folder.queue { reader.household == household and reader.was_offered }
+  }
+}
+
 pub fn Round.new(
   listed: Route,
   deadline: Moment,
@@ -105,9 +120,24 @@ pub fn Round.holders(self) -> List<Text> {
 // Whether a household has been offered the notice, or has been excused and so never will be.
 pub fn Round.has_reached(self, household: Str) -> Bool {
   claim if result { @listed.has(household) }
+  claim result == (@is_marked_by(household) or @was_offered_to(household))
 
   place = @place_of(household) else return @marks.any(mark => mark.household == household)
+  prove every f in 0..@folders.size {
+    if @folders[f].places_of(household) >= 1 { f == place.folder }
+  } by {
+    waits_on_one_copy(@folders, household, f, place.folder)
+  }
+
   @folders[place.folder].queue[place.position].was_offered
+}
+
+proof fn waits_on_one_copy(folders: [Folder], household: Str, one: Int, other: Int) {
+  require 0 <= one < folders.size and 0 <= other < folders.size
+  claim if one != other {
+    folders[one].places_of(household) + folders[other].places_of(household)
+      <= place_count(folders, household)
+  }
 }
 
 // Where a household waits: which folder, and how far along its queue.
@@ -136,6 +166,7 @@ fn Round.waiting_place(self, household: Str) -> Place {
 // Returns how long the household took to read the notice.
 pub fn Round.confirm(edit self, household: Str, now: Moment) -> Duration {
   claim succeeds == ((old self).has_reached(household) and mark_count(old @marks, household) == 0)
+  claim succeeds == (old self).was_offered_to(household)
   claim if succeeds { adds_mark(old @marks, @marks, household, :confirmed) }
   claim if fails { identical(self, old self) }
 

@@ -77,6 +77,14 @@ pub State is saved_state.Stored {
   }
 }
 
+// ## Terms for claims
+
+pub spec fn State.round_row(self, id: NoticeId) -> Round? { @rounds.row(id) }
+
+pub spec fn State.has_confirmed(self, id: NoticeId, household: Str) -> Bool {
+  @rounds.row(id) is some(round) and round.has_mark(household, :confirmed)
+}
+
 // ## Reading
 
 pub fn State.household(self, name: Str) -> Household { @households.get(name) else Household {} }
