@@ -9,6 +9,7 @@ import server/jobs
 import server/listener
 import server/saved_state
 import ./pace { Delay, Timing }
+import ./privacy
 import ./requests { Building }
 import ./roster
 import ./state { check_author, database, State }

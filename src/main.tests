@@ -519,6 +519,52 @@ test "a shutdown doesn't wait for a watching tablet" {
   })
 }
 
+// ## Secrets
+
+// What's become of a notice that hasn't reached 102.
+type Fate = circulating | commented | overdue | excused | removed
+
+fn post_secret(route: [Str], fate: Fate) {
+  line = post_line(route, if fate is :overdue { 1h } else { 1_000h })
+  expect ask("sato", line.replace("断水", "Secret {fate}")).starts_with(`{'reply':'posted'`)
+  match fate {
+    :circulating => {}
+    :commented | :overdue => expect confirm("101", "Secret {fate}.") == ok
+    :excused => expect excuse("101") == ok
+    :removed => expect ask("sato", `{'op':'remove','notice':1}`) == ok
+  }
+}
+
+// privacy.stet leaves out whether the notice exists, how far it has got, and the connection's code.
+test "a household is sent the same bytes, whatever becomes of a notice that hasn't reached it" {
+  with_server(() => {
+    (is_listed, fate) = (each(true, false), each(Fate.all))
+    expect watch("102").is_empty() and go_away("102", 48h) == ok
+    post_secret(if is_listed { ["101", "103", "102"] } else { ["101"] }, fate)
+    wait(2h, jumps: 2)
+
+    refusal = if is_listed and fate is not :removed {
+      `{'reply':'error','code':'not_offered','message':'the notice hasn't reached that household yet'}`
+    } else {
+      `{'reply':'error','code':'missing','message':'there's no such notice'}`
+    }
+
+    expect ask("102", read_line) == refusal and confirm("102", "Hello?") == refusal
+    expect ask("102", `{'op':'inbox'}`) == `{'reply':'inbox','notices':[]}`
+    expect events("102").is_empty()
+
+    // Nothing of it shows in a notice that 102 may see, either.
+    terms = `'title':'t','body':'b','deadline':'2099-01-01T00:00:00Z'`
+    _ = ask("sato", "\{'op':'post',{terms},'households':['101','102']}")
+    expect confirm("101", notice: 2) == ok
+    if is_listed and fate is not :removed { _ = ask("sato", `{'op':'remove','notice':1}`) }
+    expect ask("102", `{'op':'back'}`) == ok
+    shown = `'notice':2,'title':'t','body':'b','organizer':'sato','deadline':'2099-01-01T00:00:00.000Z','comments':[]`
+    expect events("102") == ["\{'event':'offer',{shown}}"]
+    expect ask("102", `{'op':'read','notice':2}`) == "\{'reply':'notice',{shown}}"
+  })
+}
+
 // ## Failures
 
 // This runs many times, each with a different fault inside `simulate`: a crash, a power loss, a

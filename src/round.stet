@@ -114,6 +114,8 @@ pub fn Round.status(self) -> Status {
 }
 
 pub fn Round.holders(self) -> List<Text> {
+  claim every household in result { @was_offered_to(household) }
+
   @folders.filter_map(folder => folder.holder()?.household)
 }
 

@@ -23,8 +23,19 @@ data RoundIndexes { status: store.Index<Text>, holder: store.Index<Text>, review
 
 RoundIndexes is store.Indexes<NoticeId, Round> {
   fn add_keys(edit self, _id: NoticeId, round: Round) {
+    claim every name: Text {
+      if @holder.has(name) { (old @holder).has(name) or round.was_offered_to(name) }
+    }
+
     @status.add(round.status().name)
-    for household in round.holders() { @holder.add(household) }
+    for household in round.holders() {
+      invariant every name: Text {
+        if @holder.has(name) { (old @holder).has(name) or round.was_offered_to(name) }
+      }
+
+      @holder.add(household)
+    }
+
     @review.add(round.next_review())
   }
 }
@@ -85,6 +96,23 @@ pub spec fn State.has_confirmed(self, id: NoticeId, household: Str) -> Bool {
   @rounds.row(id) is some(round) and round.has_mark(household, :confirmed)
 }
 
+// A household may see a notice once it has had a turn with it, or has been excused.
+pub spec fn State.may_see(self, id: NoticeId, household: Str) -> Bool {
+  @rounds.row(id) is some(round)
+    and (round.was_offered_to(household) or round.is_marked_by(household))
+}
+
+// Whether two states are the same, but for the text and comments that a household may not see.
+pub spec fn State.differs_only_in_secrets(self, other: State, household: Str) -> Bool {
+  identical(other, State { ..self, notices: other.notices, comments: other.comments })
+    and every id: NoticeId {
+      if @may_see(id, household) {
+        other.notices.row(id) == @notices.row(id)
+          and every name: Text { other.comments.row((id, name)) == @comments.row((id, name)) }
+      }
+    }
+}
+
 // ## Reading
 
 pub fn State.household(self, name: Str) -> Household { @households.get(name) else Household {} }
@@ -107,6 +135,8 @@ fn State.open_ids(self) -> List<NoticeId> { @with_status(:circulating) + @with_s
 
 // The notices that a household holds, oldest first.
 pub fn State.held_by(self, household: Str) -> List<NoticeId> {
+  claim every id in result { @may_see(id, household) }
+
   @rounds.all_with_key(it => it.holder, household).keys()
 }
 
@@ -162,6 +192,7 @@ pub fn State.excuse(edit self, id: NoticeId, household: Str, now: Moment) {
 
 // Records that a household is away until then, or with none that it's back.
 pub fn State.set_away(edit self, household: Str, until: Moment?, now: Moment) {
+  claim if until is some(end) and end <= now { fails :past } else { succeeds }
   claim @households.differs_only_at(old @households, household)
   claim every id: NoticeId { has_same_record((old @rounds).row(id), @rounds.row(id)) }
 

@@ -90,8 +90,10 @@ fn unread(round: Round) -> List<Unread> {
 
 // The comments from every copy, in the order that they were made.
 fn comments(state: State, id: NoticeId, round: Round) -> List<Comment> {
-  round.marks.filter_map(mark => {
-    text = try state.comment(id, mark.household)
+  // These are fetched by `map`, since privacy.stet's proof can't follow a read in `filter_map`.
+  texts = round.marks.map(mark => (mark, state.comment(id, mark.household)))
+  texts.filter_map(((mark, found)) => {
+    text = try found
     Comment { household: mark.household, at: mark.at, copy_number: mark.copy_number, text }
   })
 }

@@ -1,0 +1,86 @@
+// Proves that nothing a household is sent depends on the text or the comments of a notice that
+// hasn't reached it. Each proof does the same thing in two states that differ only in those, and
+// compares what's sent. Nothing calls this code.
+import ./feed { Feed }
+import ./protocol { Offer, Reply, Request }
+import ./rejection { Rejection }
+import ./requests { Building, may_send }
+import ./roster { Caller }
+import ./state { State }
+import ./values { NoticeId }
+import ./views
+
+// A refusal could give a secret away too, so it's compared as well.
+type Outcome<T> = replied(T) | refused(Rejection)
+
+fn outcome<T>(make_reply: fn() -> T fails Rejection) -> Outcome<T> {
+  :replied(make_reply() catch reason { return :refused(reason) })
+}
+
+spec fn is_hidden_from(caller: Caller, one: State, other: State) -> Bool {
+  caller.role is :household and one.differs_only_in_secrets(other, caller.name)
+}
+
+pub fn reads_keep_secrets(
+  one: State,
+  other: State,
+  building: Building,
+  caller: Caller,
+  request: Request,
+) -> Bool fails nothing {
+  proved require is_hidden_from(caller, one, other)
+  claim result
+
+  if not may_send(caller.role, request) { return true }
+  outcome(() => requests.show(one, building, caller, request))
+    == outcome(() => requests.show(other, building, caller, request))
+}
+
+pub fn writes_keep_secrets(
+  edit one: State,
+  edit other: State,
+  building: Building,
+  caller: Caller,
+  request: Request,
+  now: Moment,
+) -> Bool fails nothing {
+  proved require is_hidden_from(caller, one, other)
+  claim result
+
+  if not may_send(caller.role, request) { return true }
+  first = outcome(() => requests.apply(edit one, building, caller, request, now))
+  second = outcome(() => requests.apply(edit other, building, caller, request, now))
+  first == second
+}
+
+// The two feeds end up the same, so this holds of the events that follow as well.
+pub fn events_keep_secrets(one: State, other: State, edit feed: Feed) -> ProofOnly<Bool>
+    fails nothing {
+  proved require is_hidden_from(feed.caller, one, other)
+  claim result
+
+  prove one.held_by(feed.caller.name) == other.held_by(feed.caller.name)
+  prove every id: NoticeId {
+    offer_in(one, feed.caller.name, id) == offer_in(other, feed.caller.name, id)
+  } by {
+    offers_agree(one, other, feed.caller.name, id)
+  }
+
+  var twin = copy feed
+  wake_alike = feed.is_behind(one) == twin.is_behind(other)
+  first = feed.next_event(one)
+  second = twin.next_event(other)
+  prove wake_alike
+  prove identical(feed, twin)
+  prove first == second
+  proof_only(wake_alike and first == second and identical(feed, twin))
+}
+
+fn offer_in(state: State, household: Str, id: NoticeId) -> Outcome<Offer> {
+  outcome(() => views.offer(state, id, household))
+}
+
+proof fn offers_agree(one: State, other: State, household: Str, id: NoticeId) {
+  require one.differs_only_in_secrets(other, household)
+  claim offer_in(one, household, id) == offer_in(other, household, id)
+}
