@@ -37,6 +37,11 @@ pub fn respond(building: Building, caller: Caller, edit feed: Feed?, request: Re
 pub fn show(state: State, building: Building, caller: Caller, request: Request) -> Reply? {
   require may_send(caller.role, request)
 
+  // A household is shown only inboxes and notices, and an organizer neither.
+  claim if succeeds and result is some(reply) {
+    (reply is :inbox(_) | :notice(_)) == (caller.role is :household)
+  }
+
   match request {
     :inbox => :inbox(views.inbox(state, caller.name))
     :read(target) => :notice(views.offer(state, target.notice, caller.name))

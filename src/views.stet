@@ -52,6 +52,26 @@ pub fn offer(state: State, id: NoticeId, household: Str) -> Offer {
 
 // What an organizer is told about a notice.
 pub fn report(state: State, id: NoticeId) -> Report {
+  // It's called complete only if nobody is missing from its confirmed and excused households.
+  claim if succeeds and state.round_row(id) is some(saved) {
+    (result.status is :complete)
+      == every name in saved.listed { result.confirmed.has(name) or result.excused.has(name) }
+  }
+
+  claim every name: Text {
+    if succeeds { result.confirmed.has(name) == state.has_confirmed(id, name) }
+  }
+
+  // Each listed household is in it just once: as confirmed, as excused or as unread on one copy.
+  claim if succeeds and state.round_row(id) is some(saved) {
+    every name in saved.listed {
+      result.confirmed.count(other => other == name)
+          + result.excused.count(other => other == name)
+          + result.unread.count(entry => entry.household == name)
+        == 1
+    }
+  }
+
   round = state.round(id)
   Report {
     notice: id,
@@ -67,11 +87,22 @@ pub fn report(state: State, id: NoticeId) -> Report {
 }
 
 fn marked(round: Round, outcome: Outcome) -> List<Text> {
+  claim every name: Text { result.has(name) == round.has_mark(name, outcome) }
+  claim every name: Text {
+    result.count(other => other == name)
+      == round.marks.count(mark => mark.household == name and mark.outcome == outcome)
+  }
+
   round.marks.filter(mark => mark.outcome == outcome).map(mark => mark.household)
 }
 
 // Lists each copy's households in the order that it will visit them.
 fn unread(round: Round) -> List<Unread> {
+  claim every name: Text {
+    result.count(entry => entry.household == name)
+      == round.folders.sum(folder => folder.places_of(name))
+  }
+
   var found = List<Unread>()
   for index, folder in round.folders {
     for position, reader in folder.queue {
