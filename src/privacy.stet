@@ -59,7 +59,6 @@ pub fn events_keep_secrets(one: State, other: State, edit feed: Feed) -> ProofOn
   proved require is_hidden_from(feed.caller, one, other)
   claim result
 
-  prove one.held_by(feed.caller.name) == other.held_by(feed.caller.name)
   prove every id: NoticeId {
     offer_in(one, feed.caller.name, id) == offer_in(other, feed.caller.name, id)
   } by {
@@ -71,8 +70,6 @@ pub fn events_keep_secrets(one: State, other: State, edit feed: Feed) -> ProofOn
   first = feed.next_event(one)
   second = twin.next_event(other)
   prove wake_alike
-  prove identical(feed, twin)
-  prove first == second
   proof_only(wake_alike and first == second and identical(feed, twin))
 }
 

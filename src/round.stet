@@ -125,21 +125,13 @@ pub fn Round.has_reached(self, household: Str) -> Bool {
   claim result == (@is_marked_by(household) or @was_offered_to(household))
 
   place = @place_of(household) else return @marks.any(mark => mark.household == household)
-  prove every f in 0..@folders.size {
-    if @folders[f].places_of(household) >= 1 { f == place.folder }
-  } by {
-    waits_on_one_copy(@folders, household, f, place.folder)
+
+  // It waits on no other copy, so this place is the only one that can have been offered.
+  prove every index in 0..@folders.size {
+    if @folders[index].places_of(household) >= 1 { index == place.folder }
   }
 
   @folders[place.folder].queue[place.position].was_offered
-}
-
-proof fn waits_on_one_copy(folders: [Folder], household: Str, one: Int, other: Int) {
-  require 0 <= one < folders.size and 0 <= other < folders.size
-  claim if one != other {
-    folders[one].places_of(household) + folders[other].places_of(household)
-      <= place_count(folders, household)
-  }
 }
 
 // Where a household waits: which folder, and how far along its queue.

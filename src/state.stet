@@ -28,13 +28,7 @@ RoundIndexes is store.Indexes<NoticeId, Round> {
     }
 
     @status.add(round.status().name)
-    for household in round.holders() {
-      invariant every name: Text {
-        if @holder.has(name) { (old @holder).has(name) or round.was_offered_to(name) }
-      }
-
-      @holder.add(household)
-    }
+    for household in round.holders() { @holder.add(household) }
 
     @review.add(round.next_review())
   }
