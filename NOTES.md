@@ -6,6 +6,8 @@ SPEC.md is silent on these. Each says what the program does for now.
 - **Who excuses a household?** Only an organizer. An absence never does, however long it is.
 - **Which comments does a household see after a split?** All that have been made so far, on any copy.
 - **May a household confirm after it was skipped?** Yes, if it was ever offered the notice, since it may have been reading as its turn ran out.
+- **May a household know that a notice exists before it can see it?** Yes. One that's listed gets `not_offered` and not `missing`, and notices are numbered in order, so a gap in the numbers shows that there were others.
+- **Is text made only of invisible characters blank?** Only if they're all white space. A comment that's just a zero-width space is accepted.
 
 ## Rules that must always hold
 1. A notice is complete only when every listed household has confirmed it or been excused.
@@ -15,6 +17,8 @@ SPEC.md is silent on these. Each says what the program does for now.
 5. An absent household never holds up its neighbors, and the notice comes back to it.
 6. If everyone reads at their usual pace, and the slowest has time to, the notice meets its deadline. It isn't split if one round would do.
 7. Only organizers and the households that a notice has reached can see it and its comments.
+8. A notice keeps the text, the households and the deadline that it was posted with.
+9. Only an organizer posts, excuses or removes, and an organizer never acts as a household, even one of the same name.
 
 ## Other rules
 - A notice is planned with the typical delays as they were when it was posted. What's learned meanwhile applies to later notices.

@@ -83,6 +83,26 @@ These are proved of a notice's round (src/round.stet and src/folder.stet), whate
 - Only confirming marks a household as having read it, and only that household. Skips, absences and splits change no mark, and no mark is ever changed or lost.
 - No copy is held by a household that the round has down as away, or lies idle while it has one down as at home.
 
-These are checked at every change, which isn't saved if it breaks one: until a notice is removed, it keeps its text, its households, its marks and its comments.
+These are proved of every change that a request or a timer makes (src/state.stet and src/authors.stet). They're also checked as it runs, and a change that broke one wouldn't be saved:
+- Until a notice is removed, it keeps its text, its households, its deadline, its marks and its comments.
+- Only a household itself adds its confirmation or its comment, or changes the absence and the delays that are kept under its name. An organizer of the same name can't.
+- Only an organizer posts, excuses or removes.
 
-The rest is only tested. That includes when skips, returns and splits happen, that readers who keep their pace meet the deadline, the learning of delays, who may send or see what, that each request acts on the right round and household, what reports and events say, and that acknowledged changes survive a crash. test/largest.py runs the built server at its limits.
+These are proved of requests and their replies (src/requests.stet and src/views.stet):
+- A household that has been offered a notice, and has no mark, isn't refused when it confirms it, and its confirmation and comment are recorded. No other request counts as a confirmation. Saving it may still fail.
+- A report has each listed household just once, as confirmed, excused or unread. It lists as confirmed exactly those that did confirm, and says `complete` exactly when every listed household is confirmed or excused.
+- Of the requests that read, a household is answered only with an inbox or a notice, and an organizer with neither.
+
+This is proved of secrets (src/privacy.stet): no reply, refusal or event for a household depends on the title, body, organizer or comments of a notice that it hasn't been offered or excused from. It doesn't cover timing, or the rest of what's known of such a notice: that it exists, its deadline and how far it has got. Those are only tested, apart from timing.
+
+**Where the proofs stop.** They begin with a caller and a decoded request, and end with a reply that has yet to be encoded. "Offered" means that the round has it down as offered. They cover calls that don't panic, and trust the store's library to keep rows and indexes as it says.
+
+The rest is only tested:
+- That a token gives the right caller, and that a connection passes on that caller's requests and sends their replies and events.
+- That a household is down as offered only once it has held a copy.
+- When skips, returns and splits happen, that readers who keep their pace meet the deadline, and the learning of delays.
+- That an absence reaches every incomplete notice and outlasts a confirmation, and the limits on notices and on text.
+- That `post`, `excuse`, `remove`, `away` and `back` do what was asked, that a read which should be answered is, the rest of what replies say, and when events are sent.
+- That acknowledged changes survive a crash.
+
+src/views.tests plays random steps on several notices, and compares what everyone is shown with a plain record. test/largest.py runs the built server at its limits.
