@@ -98,7 +98,7 @@ This is proved of secrets (src/privacy.stet): no reply, refusal or event for a h
 **Where the proofs stop.** They begin with a caller and a decoded request, and end with a reply that has yet to be encoded. "Offered" means that the round has it down as offered. They cover calls that don't panic, and trust the store's library to keep rows and indexes as it says.
 
 The rest is only tested:
-- That a token gives the right caller, and that a connection passes on that caller's requests and sends their replies and events.
+- That a token gives the right caller, that each role is let through to its own requests, and that a connection passes on that caller's requests and sends their replies and events.
 - That a household is down as offered only once it has held a copy.
 - When skips, returns and splits happen, that readers who keep their pace meet the deadline, and the learning of delays.
 - That an absence reaches every incomplete notice and outlasts a confirmation, and the limits on notices and on text.

@@ -22,7 +22,7 @@ data Options is cli.Cli {
   shortest_turn: Delay = 12h,  // how long a silent household keeps a notice, at the least
 }
 
-// Only the first two can change the data, and both call `check_author`.
+// Every use of the store. Only the first two can change the data, and both call `check_author`.
 claim never uses saved_state.Store except [
   requests.save,
   review_rounds,
@@ -41,6 +41,8 @@ fn review_rounds() {
 }
 
 fn review_round(edit state: State, id: NoticeId, edit tx: saved_state.Tx) {
+  claim check_author called
+
   before = copy state
   state.review(id, tx.now)
   check_author(before, state, none, edit tx)

@@ -59,6 +59,7 @@ pub fn events_keep_secrets(one: State, other: State, edit feed: Feed) -> ProofOn
   proved require is_hidden_from(feed.caller, one, other)
   claim result
 
+  // Both feeds pick the same notice, so what's left is that it reads the same.
   prove every id: NoticeId {
     offer_in(one, feed.caller.name, id) == offer_in(other, feed.caller.name, id)
   } by {

@@ -67,6 +67,8 @@ fn apply_and_check(
   request: Request,
   edit tx: Tx,
 ) -> Reply {
+  claim if succeeds { check_author called }
+
   before = copy state
   reply = apply(edit state, building, caller, request, tx.now)
   check_author(before, state, caller, edit tx)
