@@ -510,6 +510,31 @@ test "an organizer is sent the report at the deadline, and again when the notice
   })
 }
 
+// Has 101 confirm just as a watching connection sends this request many times. Returns the events
+// that the connection is sent.
+fn events_amid(name: Str, request: Str) -> List<Text> {
+  _ = sign_in("tablet", "101")
+  (reply, received) = simulate(
+    only: [],
+    () => tasks.all(
+      () => send("tablet", `{'op':'confirm','notice':1}`),
+      () => send("watch-{name}", List.filled(100, request).join("\n")),
+    ),
+  )
+
+  expect reply == ok
+  lines = received.lines().map(line => Text(line)) + events(name)
+  lines.filter(line => line.starts_with(`{'event':`))
+}
+
+test "a tablet that asks to watch again is still told when a notice moves on" {
+  with_server(() => {
+    post(["101"])
+    expect is_offer(watch("101"))
+    expect events_amid("101", `{'op':'watch'}`).has(moved_on)
+  })
+}
+
 test "a shutdown doesn't wait for a watching tablet" {
   with_server(() => {
     _ = watch("101")
