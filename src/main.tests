@@ -535,6 +535,28 @@ test "a tablet that asks to watch again is still told when a notice moves on" {
   })
 }
 
+test "whatever a watching connection is asking meanwhile, it's sent each event just once" {
+  with_server(() => {
+    request = each(
+      "hello",
+      read_line,
+      `{'op':'inbox'}`,
+      `{'op':'back'}`,
+      `{'op':'list'}`,
+      `{'op':'report','notice':1}`,
+      `{'op':'households'}`,
+      `{'op':'watch'}`,
+    )
+    name = each("101", "sato")
+    post(["101"])
+    _ = watch(name)
+
+    found = events_amid(name, request)
+    completion = report().replace(`{'reply':`, `{'event':`)
+    expect found == [if name == "sato" { completion } else { moved_on }]
+  })
+}
+
 test "a shutdown doesn't wait for a watching tablet" {
   with_server(() => {
     _ = watch("101")
