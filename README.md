@@ -57,7 +57,7 @@ Each message is one line of JSON, in UTF-8. Times are RFC 3339, and the server s
 
 A `status` is `circulating`, `overdue` or `complete`. A comment has `household`, `at`, `copy_number` and `text`. An entry in `unread` has `household`, `copy_number`, `is_holding`, `skips`, and `away_until` if it's away.
 
-**Events** come between replies on a connection that watches, and name their `event`. A household gets `offer`, with the fields of `read`'s reply, for each notice that it holds or comes to hold, and `moved_on` with the `notice` once it doesn't. An organizer gets `report` for each notice that is or becomes overdue, and for each that becomes complete. `list` shows those that were completed while nobody watched. A connection that doesn't watch is closed after five silent minutes.
+**Events** come between replies on a connection that watches, and name their `event`. A household gets `offer`, with the fields of `read`'s reply, for each notice that it holds or comes to hold, and `moved_on` with the `notice` once it doesn't. An organizer gets `report` for each notice that is or becomes overdue, and for each that becomes complete. `list` shows those that were completed while nobody watched. A second `watch` on a connection changes nothing. A connection that doesn't watch is closed after five silent minutes.
 
 **Errors** are `{"reply":"error","code":…,"message":…}`.
 

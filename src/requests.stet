@@ -26,7 +26,8 @@ pub fn respond(building: Building, caller: Caller, edit feed: Feed?, request: Re
   if not may_send(caller.role, request) { fail Rejection.forbidden }
 
   if request is :watch {
-    feed = Feed(caller, database.state())
+    // A new feed would forget the events that this one has yet to send.
+    if feed is none { feed = Feed(caller, database.state()) }
     return :ok
   }
 
