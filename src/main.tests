@@ -1,7 +1,7 @@
 // These tests run the real main on a simulated network, disk and clock.
 import tasks
 import server/scenarios {
-  checkpoint, power_loss, send_sigterm, set_disk_fault, start, wait, write_bytes,
+  checkpoint, close, power_loss, send_sigterm, set_disk_fault, start, wait, write_bytes,
 }
 import ./helpers {
   ask, column, confirm, events, excuse, watch, go_away, report, holders, households_setting,
@@ -634,6 +634,19 @@ test "whatever fails, a confirmation is saved whole or not at all, and an acknow
     power_loss()
     start([])
     expect column(report(), "comments", "text") == ["Hello."]
+  })
+}
+
+fn listed_notices() -> List<Text> { column(ask("sato", `{'op':'list'}`), "notices", "notice") }
+
+test "a post that loses its connection on a slow disk is in the organizer's next list" {
+  with_server(() => {
+    _ = sign_in("laptop", "sato")
+    set_disk_fault(:slow(2s))
+    line = post_line(["101"], 24h).replace("'", "\"")
+    expect write_bytes("laptop", "{line}\n", 100ms).bytes().is_empty()
+    close("laptop")
+    expect listed_notices() == ["1"]
   })
 }
 
