@@ -639,13 +639,50 @@ test "whatever fails, a confirmation is saved whole or not at all, and an acknow
 
 fn listed_notices() -> List<Text> { column(ask("sato", `{'op':'list'}`), "notices", "notice") }
 
+// Sends a change, and hangs up while a slow disk is saving it.
+fn send_and_hang_up(name: Str, line: Str) {
+  _ = sign_in("cut-off", name)
+  set_disk_fault(:slow(2s))
+  expect write_bytes("cut-off", "{line.replace("'", "\"")}\n", 100ms).bytes().is_empty()
+  close("cut-off")
+}
+
 test "a post that loses its connection on a slow disk is in the organizer's next list" {
   with_server(() => {
+    send_and_hang_up("sato", post_line(["101"], 24h))
+    expect listed_notices() == ["1"]
+  })
+}
+
+test "whichever change loses its connection, its caller's next read shows what became of it" {
+  with_server(() => {
+    post(["101"])
+    (name, change) = each(
+      ("101", `{'op':'confirm','notice':1}`),
+      ("101", `{'op':'away','until':'2099-01-01T00:00:00Z'}`),
+      ("sato", `{'op':'excuse','notice':1,'household':'101'}`),
+      ("sato", `{'op':'remove','notice':1}`),
+    )
+    look = if name == "sato" { `{'op':'list'}` } else { `{'op':'inbox'}` }
+    before = ask(name, look)
+
+    send_and_hang_up(name, change)
+    seen = ask(name, look)
+    wait(10s)
+    expect seen != before and seen == ask(name, look)
+  })
+}
+
+test "whatever fails, an organizer who checks the list before posting again posts just once" {
+  with_server(() => {
+    line = post_line(["101"], 24h)
     _ = sign_in("laptop", "sato")
-    set_disk_fault(:slow(2s))
-    line = post_line(["101"], 24h).replace("'", "\"")
-    expect write_bytes("laptop", "{line}\n", 100ms).bytes().is_empty()
-    close("laptop")
+    reply = simulate(() => send("laptop", line))
+    if not reply.contains("posted") and listed_notices().is_empty() { post(["101"], 24h) }
+
+    wait(10s)
+    power_loss()
+    start([])
     expect listed_notices() == ["1"]
   })
 }
