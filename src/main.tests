@@ -687,6 +687,28 @@ test "whatever fails, an organizer who checks the list before posting again post
   })
 }
 
+test "a household that sends changes on many connections doesn't put them all ahead of others'" {
+  with_server(() => {
+    post(["101", "102"])
+    years = List.filled_by(20, i => 2_080 + i)
+    for year in years { _ = sign_in("tablet-{year}", "101") }
+
+    set_disk_fault(:slow(1s))
+    for year in years {
+      line = "\{\"op\":\"away\",\"until\":\"{year}-01-01T00:00:00Z\"}\n"
+      _ = write_bytes("tablet-{year}", line, 1ms)
+    }
+
+    // The year shows how many of them were saved first.
+    expect excuse("102") == ok
+    [until] = column(report(), "unread", "away_until") else panic("101 is unread")
+    expect "2080" < until < "2083"
+
+    wait(1m)
+    expect column(report(), "unread", "away_until") == ["2099-01-01T00:00:00.000Z"]
+  })
+}
+
 test "a confirmation that can't be saved passes nothing on" {
   with_server(() => {
     post(["101", "102"])
