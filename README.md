@@ -72,7 +72,7 @@ A `status` is `circulating`, `overdue` or `complete`. A comment has `household`,
 | `past`, `full` | The time has passed, or there are too many notices |
 | `try_later`, `unsure` | Nothing was done, or the change may or may not have been saved |
 
-A change is answered only once it's on disk. After `unsure` or no reply, it's safe to send any request again except `post`, for which you should check `list` first.
+A change is answered only once it's on disk. After `unsure` or no reply, it's safe to send any request again except `post`, for which the same organizer should check `list` first. Each household's or organizer's requests are carried out one at a time, across all of its connections, so a read waits for a change that it sent earlier.
 
 **Limits.** The server keeps 2,000 notices, of which 50 may be incomplete. A notice lists up to 500 households. A title takes up to 300 bytes, a body 16,000 and a comment 1,000.
 

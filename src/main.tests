@@ -622,6 +622,8 @@ test "whatever fails, a confirmation is saved whole or not at all, and an acknow
     _ = sign_in("tablet", "101")
     reply = simulate(() => send("tablet", `{'op':'confirm','notice':1,'comment':'Hello.'}`))
 
+    // If there was no reply, the change may still be on its way. The tablet's next request waits.
+    _ = ask("101", `{'op':'inbox'}`)
     comments = column(report(), "comments", "text")
     was_saved = comments == ["Hello."] and holders() == ["102"]
     was_dropped = comments.is_empty() and holders() == ["101"]

@@ -4,6 +4,7 @@ import json
 import net
 import tasks
 import server/listener
+import server/slots
 import ./feed { Feed }
 import ./protocol { Greeting, problem, Reply, Request, Welcome }
 import ./rejection { Rejection }
@@ -35,7 +36,8 @@ pub fn handle_connection(edit connection: listener.Connection, building: Buildin
       connection.read_line(max_line_size)
     }
 
-    connection.send(line_of(reply_to(building, caller, edit feed, line)))
+    reply = in_turn(caller, () => reply_to(building, caller, edit feed, line))
+    connection.send(line_of(reply))
   }
 }
 
@@ -78,6 +80,13 @@ fn sign_in(edit connection: listener.Connection, roster: Roster) -> Caller? {
 
   connection.send(line_of(refusal))
   none
+}
+
+// A caller's requests are carried out one at a time, however many connections it has. So a read
+// comes after any change whose connection was lost, and nobody can crowd the store's queue.
+fn in_turn(caller: Caller, make_reply: fn() -> Reply) -> Reply {
+  slots.run_when_free("{caller.role} {caller.name}", () => 1, forever, make_reply)
+    else problem("try_later", "nothing was done")
 }
 
 fn reply_to(building: Building, caller: Caller, edit feed: Feed?, line: [u8]) -> Reply {
