@@ -25,10 +25,13 @@ pub fn send(connection: Str, line: Str) -> Text {
   reply.bytes().utf8_lossy().trim_end().replace("\"", "'")
 }
 
-pub fn sign_in(connection: Str, name: Str) -> Text {
+pub fn sign_in(connection: Str, name: Str) -> Text { show_token(token_of(name), connection) }
+
+// Opens the named connection afresh, and tries to sign in on it.
+pub fn show_token(token: Str, connection: Str = "visitor") -> Text {
   _ = write_bytes(connection, "", 1ms)  // Only a connection that has been used can be closed.
   close(connection)
-  send(connection, "\{'op':'sign_in','token':'{token_of(name)}'}")
+  send(connection, "\{'op':'sign_in','token':'{token}'}")
 }
 
 // Sends one request on a new connection.

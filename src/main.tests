@@ -1,11 +1,12 @@
 // These tests run the real main on a simulated network, disk and clock.
+import net { Net, PeerKey }
 import tasks
 import server/scenarios {
   checkpoint, close, power_loss, send_sigterm, set_disk_fault, start, wait, write_bytes,
 }
 import ./helpers {
   ask, column, confirm, events, excuse, watch, go_away, report, holders, households_setting,
-  namesake, is_error, ok, post, post_line, send, server_settings, sign_in, token_of,
+  namesake, is_error, ok, post, post_line, send, server_settings, show_token, sign_in, token_of,
 }
 
 with scenarios
@@ -28,6 +29,31 @@ test "anything but a right token closes the connection, and the lines after it a
     second = "\{\"op\":\"sign_in\",\"token\":\"{token_of("sato")}\"}"
     reply = write_bytes("a", "{first}\n{second}\n", 1s)
     expect reply.contains("not_signed_in") and not reply.contains("welcome") and reply.is_closed()
+  })
+}
+
+// A scenario's clients are local, and so could guess tokens without limit. This makes the next
+// connections seem to come from one address on the Internet.
+fn call_from_outside() {
+  for _ in 0..1_000 {
+    Net.peer_key.answer_next(PeerKey { network: 1, subnet: 1, is_public: true })
+  }
+}
+
+test "only wrong tokens count against an address, and each counts once" {
+  with_server(() => {
+    send_sigterm()
+    start(["HOUSEHOLDS=101:short-101", "ORGANIZERS=sato:short-sato"])
+    call_from_outside()
+    for _ in 0..40 {
+      expect show_token("short-sato").contains("welcome")
+      expect show_token("short-101").contains("welcome")
+    }
+
+    // An address gets 30 tries, and another every two seconds.
+    for _ in 0..30 { expect is_error(show_token("a-guess"), "not_signed_in") }
+    for _ in 0..10 { _ = show_token("a-guess") }
+    expect is_error(show_token("short-101"), "try_later")
   })
 }
 
