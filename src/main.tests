@@ -33,7 +33,7 @@ test "anything but a right token closes the connection, and the lines after it a
 }
 
 // A scenario's clients are local, and so could guess tokens without limit. This makes the next
-// connections seem to come from one address on the Internet.
+// connections seem to come from one address on the Internet. Some answers are left over.
 fn call_from_outside() {
   for _ in 0..1_000 {
     Net.peer_key.answer_next(PeerKey { network: 1, subnet: 1, is_public: true })
@@ -43,7 +43,7 @@ fn call_from_outside() {
 test "only wrong tokens count against an address, and each counts once" {
   with_server(() => {
     send_sigterm()
-    start(["HOUSEHOLDS=101:short-101", "ORGANIZERS=sato:short-sato"])
+    start(["HOUSEHOLDS=101:short-101,102:{token_of("102")}", "ORGANIZERS=sato:short-sato"])
     call_from_outside()
     for _ in 0..40 {
       expect show_token("short-sato").contains("welcome")
@@ -52,8 +52,9 @@ test "only wrong tokens count against an address, and each counts once" {
 
     // An address gets 30 tries, and another every two seconds.
     for _ in 0..30 { expect is_error(show_token("a-guess"), "not_signed_in") }
-    for _ in 0..10 { _ = show_token("a-guess") }
+    for _ in 0..3 { _ = show_token("a-guess") }
     expect is_error(show_token("short-101"), "try_later")
+    expect sign_in("a", "102").contains("welcome")  // A long token can't be locked out.
   })
 }
 

@@ -1,6 +1,7 @@
 // Who may use the server. The operator gives each household's tablet and each organizer a token.
 import net
 import settings
+import server/auth
 import server/auth_throttle
 import server/config
 
@@ -26,16 +27,16 @@ pub fn Roster.household_names(self) -> List<Text> { @households.names() }
 
 pub fn Roster.has_household(self, name: Str) -> Bool { @households.has(name) }
 
+// Both lists are searched in one attempt, or an organizer's token would count as a wrong try.
 pub fn Roster.sign_in(self, socket: net.Conn, token: Str) -> auth_throttle.Outcome<Caller> {
-  match auth_throttle.verify_token_text(socket, token, @households) {
-    :valid(name) => return :valid(Caller { name, role: :household })
-    :try_later => return :try_later
-    :invalid => {}
+  source = auth_throttle.from_conn(socket).unless_long_token_text(token)
+  auth_throttle.attempt(source, () => @owner_of(token))
+}
+
+fn Roster.owner_of(self, token: Str) -> Caller? {
+  if auth.verify_token_text(token, @households) is some(proof) {
+    return Caller { name: proof.id, role: :household }
   }
 
-  match auth_throttle.verify_token_text(socket, token, @organizers) {
-    :valid(name) => :valid(Caller { name, role: :organizer })
-    :try_later => :try_later
-    :invalid => :invalid
-  }
+  Caller { name: (try auth.verify_token_text(token, @organizers)).id, role: :organizer }
 }
