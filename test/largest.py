@@ -120,6 +120,34 @@ def most_notices():
     assert organizer.ask("post", **extra)["reply"] == "posted"
 
 
+def cpu_ticks():
+    """How much processor time the server has used, which a busy machine hardly changes."""
+    with open(f"/proc/{server.pid}/stat") as stat:
+        return sum(int(field) for field in stat.read().split(")")[-1].split()[11:13])
+
+
+def absences_cost(size, count):
+    """The time for that many absences, each of which changes the most notices that can be open."""
+    organizer, tablet = Client("sato"), Client(HOUSEHOLDS[0])
+    notices = [organizer.post(HOUSEHOLDS[:size], after(days=3650)) for _ in range(50)]
+    before = cpu_ticks()
+    for days in range(1, count + 1):
+        assert tablet.ask("away", until=after(days=days))["reply"] == "ok"
+
+    spent = cpu_ticks() - before
+    assert tablet.ask("back")["reply"] == "ok"
+    for notice in notices:
+        assert organizer.ask("remove", notice=notice)["reply"] == "ok"
+    return spent
+
+
+def cost_is_in_proportion():
+    """A change to rounds of 500 households costs about as much as ten to rounds of 50."""
+    small, large = absences_cost(50, 400), absences_cost(500, 40)
+    print(f"400 small absences took {small} ticks, and 40 large ones {large}")
+    assert large < 1.6 * small
+
+
 def timed(name, work):
     began = time.monotonic()
     result = work()
@@ -134,6 +162,7 @@ try:
     assert server.wait(30) == 0, "the server didn't stop cleanly"
 
     server = start_server()
+    timed("absences", cost_is_in_proportion)
     report = timed("the longest round", longest_round)
     timed("the widest rounds", widest_rounds)
     timed("the most notices", most_notices)
