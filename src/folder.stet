@@ -35,9 +35,9 @@ pub spec fn Folder.places_of(self, household: Str) -> Int {
 }
 
 // If anyone in the queue is at home, a household that's at home is holding the folder.
-pub spec fn Folder.is_moving(self) -> Bool {
+pub fn Folder.is_moving(self) -> Bool {
   if @offered_at is none {
-    every reader in @queue { reader.away_until is not none }
+    @queue.all(reader => reader.away_until is not none)
   } else {
     @queue.size > 0 and @queue[0].away_until is none and @queue[0].was_offered
   }

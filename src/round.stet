@@ -43,6 +43,77 @@ pub type Round {
 
 pub Round is store.Row
 
+// The store checks a round each time that it saves or loads one. Testing the claims as they're
+// written would search the whole round for each household, so it's given a quicker way.
+data SavedRound {
+  listed: Route,
+  deadline: Moment,
+  folders: List<Folder>,
+  marks: List<Mark> = [],
+  reviewed_at: Moment,
+}
+
+pub Round is StandIn {
+  fn stand_in(self) -> SavedRound {
+    SavedRound {
+      listed: @listed,
+      deadline: @deadline,
+      folders: @folders,
+      marks: @marks,
+      reviewed_at: @reviewed_at,
+    }
+  }
+
+  fn from_stand_in(take saved: SavedRound) -> Round? {
+    SavedRound { listed, deadline, folders, marks, reviewed_at } = take saved
+    if not accounts_for_all(listed, marks, folders) { return none }
+    if not folders.all(folder => folder.is_moving()) { return none }
+    Round { listed, deadline, folders, marks, reviewed_at }
+  }
+}
+
+// Whatever is saved can be loaded again.
+pub proof fn is_loaded_as_saved(round: Round) {
+  claim Round.from_stand_in(round.stand_in()) is some(loaded) and identical(loaded, round)
+}
+
+// Ticks each mark and each place off the list.
+fn accounts_for_all(listed: [Text], marks: [Mark], folders: [Folder]) -> Bool {
+  claim result == every household: Text {
+    mark_count(marks, household) + place_count(folders, household) == Int(listed.has(household))
+  }
+
+  var left = Set.of(listed)
+  for done, mark in marks {
+    invariant every name: Text {
+      mark_count(marks[..done], name) + Int(left.has(name)) == Int(listed.has(name))
+    }
+
+    if not left.swap_remove(mark.household) { return false }
+  }
+
+  for done, folder in folders {
+    invariant every name: Text {
+      mark_count(marks, name) + place_count(folders[..done], name) + Int(left.has(name))
+        == Int(listed.has(name))
+    }
+
+    for seen, reader in folder.queue {
+      invariant every name: Text {
+        mark_count(marks, name)
+            + place_count(folders[..done], name)
+            + folder.queue[..seen].count(other => other.household == name)
+            + Int(left.has(name))
+          == Int(listed.has(name))
+      }
+
+      if not left.swap_remove(reader.household) { return false }
+    }
+  }
+
+  left.is_empty()
+}
+
 spec fn mark_count(marks: [Mark], household: Str) -> Int {
   marks.count(mark => mark.household == household)
 }

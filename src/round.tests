@@ -326,3 +326,22 @@ test "whatever happens, the round agrees with what people did" (steps: List<Step
   for name in round.holders() { _ = round.confirm(name, now) }
   expect round.is_complete()
 }
+
+// ## Loading
+
+fn is_loaded(damage: fn(edit SavedRound)) -> Bool {
+  var round = round_of(["a", "b", "c"], 2h)
+  _ = round.confirm("a", start)
+  var saved = round.stand_in()
+  damage(edit saved)
+  Round.from_stand_in(saved) is not none
+}
+
+test "a saved round isn't loaded if a household is missing, repeated or kept waiting" {
+  expect is_loaded(_ => {})
+  expect not is_loaded(saved => saved.marks.clear())
+  expect not is_loaded(saved => saved.marks.push(copy saved.marks[0]))
+  expect not is_loaded(saved => saved.folders.push(copy saved.folders[0]))
+  expect not is_loaded(saved => { saved.listed = ["a", "b"] })
+  expect not is_loaded(saved => { saved.folders[0] = Folder(copy saved.folders[0].queue) })
+}

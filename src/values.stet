@@ -13,7 +13,9 @@ pub type Route = List<Text>
   where 1 <= it.size <= 500 and has_no_repeats(it), "must name 1 to 500 households, each once"
 
 fn has_no_repeats(names: [Text]) -> Bool {
-  names.all(name => names.count(other => other == name) == 1)
+  claim result == every name in names { names.count(other => other == name) == 1 }
+
+  Set.of(names).size == names.size
 }
 
 // Sizes are in bytes of UTF-8, where most Japanese characters take three.
