@@ -270,9 +270,11 @@ fn Round.mark(edit self, place: Place, outcome: Outcome, now: Moment) {
 // ## Moving on
 
 // Records that a household is away until then, or with none that it's back. Returns false, and does
-// nothing, if the round isn't waiting for it.
+// nothing, if the round isn't waiting for it or already has it down that way.
 pub fn Round.set_away(edit self, household: Str, until: Moment?, now: Moment) -> Bool {
   place = @place_of(household) else return false
+  if @folders[place.folder].queue[place.position].away_until == until { return false }
+
   @folders[place.folder].set_away(place.position, until)
   move_on(edit @folders, @deadline, now)
   @reviewed_at = now

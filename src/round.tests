@@ -126,6 +126,14 @@ test "a holder that leaves hands the notice on, and can come back early" {
   expect not round.set_away("b", start + 50h, start + 4m)
 }
 
+test "saying again that a household is away, or at home, leaves nothing to save" {
+  var round = round_of(["a", "b"])
+  expect not round.set_away("a", none, start)
+  expect round.set_away("a", start + 50h, start)
+  expect not round.set_away("a", start + 50h, start + 1m)
+  expect round.set_away("a", start + 51h, start + 2m)
+}
+
 test "an absence that outlasts the deadline leaves the notice overdue" {
   var round = round_of(["a"])
   expect round.set_away("a", start + 1_000_000h, start)
