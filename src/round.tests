@@ -194,8 +194,13 @@ type Door = Int where 0 <= it < 6
 fn names_up_to(count: Size) -> List<Text> { List.filled_by(count, i => "{i}") }
 
 // Plays a round in which each household confirms once it has held the notice for its typical delay,
-// unless it's the silent one. Stops at the deadline.
-fn play(delays: [Duration], time_allowed: Duration, silent: Str = "") -> Round {
+// unless it's the silent one. The first few begin with these absences. Stops at the deadline.
+fn play(
+  delays: [Duration],
+  time_allowed: Duration,
+  silent: Str = "",
+  absences: [Duration] = [],
+) -> Round {
   names = names_up_to(delays.size)
   delay_of = Map.of_pairs(List.filled_by(names.size, i => (names[i], delays[i])))
   var round = Round(
@@ -203,7 +208,7 @@ fn play(delays: [Duration], time_allowed: Duration, silent: Str = "") -> Round {
     start + time_allowed,
     start,
     name => Pace { typical: delay_of[name], patience: delay_of[name] * 2 },
-    _ => none,
+    name => start + try absences.get(try names.find(name)),
   )
 
   loop {
@@ -214,7 +219,10 @@ fn play(delays: [Duration], time_allowed: Duration, silent: Str = "") -> Round {
 
     // Several households may confirm at the deadline itself, after the first has made it overdue.
     due = min(round.next_review() else round.deadline, round.deadline)
-    if readings.min() is some((at, name)) and at <= due {
+
+    // Ties go in the order of the list, where "10" comes after "9".
+    if readings.min_by(((at, name)) => (at, name.size, name[..])) is some((at, name))
+        and at <= due {
       _ = round.confirm(name, at)
     } else if round.status() is :circulating {
       round.review(due)
@@ -254,6 +262,38 @@ test "a silent household makes nobody else miss the deadline" (
   expect round.holders() == [silent] and round.status() is :overdue
   expect round.marks.size == delays.size - 1
   expect round.marks.all(mark => mark.at <= start + time_allowed)
+}
+
+test "each household that's back in time to read at its pace meets the deadline" (
+  first: (Minutes, Minutes),
+  others: List<(Minutes, Minutes, Bool)>,
+  time: Minutes,
+) {
+  delays = [1m * first.0] + others.map(other => 1m * other.0)
+  absences = [1m * first.1] + others.map(other => if other.2 { 1m * other.1 } else { 0s })
+  time_allowed = 2m * time
+
+  round = play(delays, time_allowed, absences: absences)
+  for door, delay in delays {
+    is_in_time = round.marks.any(mark => mark.household == "{door}" and mark.at <= round.deadline)
+    expect is_in_time == (absences[door] + delay <= time_allowed)
+  }
+}
+
+test "a household that's away throughout changes nothing for its neighbors" (
+  first: Minutes,
+  others: List<Minutes>,
+  time: Minutes,
+  door: Door,
+) {
+  delays = ([first] + others).map(minutes => 1m * minutes)
+  position = door % (delays.size + 1)
+  absences = List.filled(position, 0s) + [1_000h]
+  with_it = play(delays[..position] + [1h] + delays[position..], 2m * time, absences: absences)
+  without_it = play(delays, 2m * time)
+
+  expect with_it.marks.map(mark => mark.at) == without_it.marks.map(mark => mark.at)
+  expect with_it.folders.size == without_it.folders.size
 }
 
 type Step =
