@@ -2,12 +2,15 @@
 
 ## Open questions
 SPEC.md is silent on these. Each says what the program does for now.
+- **Should a household's connections be limited?** They aren't. Whoever has a token can fill the server with watching connections, and everyone else is then told that it's full. A limit would need the most tablets that a household may have.
+- **Should a long silence count as a reading delay?** It does. A new household that confirms its first notice after a month's unannounced trip is taken to need a month, and may keep the next one for two, as far as the deadline allows. The alternative is to cap each delay.
+- **Does a household that gets a notice back need its whole typical delay again?** The plan assumes so, however long it held the notice before. So a round may be split where one would just have done. Counting the earlier turns would split less, and risk the deadline more.
 - **What happens at the deadline?** The notice becomes overdue and the organizer gets its report, but it stays open until everyone has confirmed it or been excused.
 - **Who excuses a household?** Only an organizer. An absence never does, however long it is.
 - **Which comments does a household see after a split?** All that have been made so far, on any copy.
 - **May a household confirm after it was skipped?** Yes, if it was ever offered the notice, since it may have been reading as its turn ran out.
 - **May a household know that a notice exists before it can see it?** Yes. One that's listed gets `not_offered` and not `missing`, and notices are numbered in order, so a gap in the numbers shows that there were others.
-- **Is text made only of invisible characters blank?** Only if they're all white space. A comment that's just a zero-width space is accepted.
+- **Is text made only of invisible characters blank?** Only if they're all white space. A title, body or comment that's just a zero-width space is accepted.
 
 ## Rules that must always hold
 1. A notice is complete only when every listed household has confirmed it or been excused.
@@ -29,4 +32,5 @@ SPEC.md is silent on these. Each says what the program does for now.
 - Every organizer can see and act on every notice. A resident who is also an organizer needs two different tokens.
 - A household is its name. Whoever has its token inherits its history and its notices, and one that's taken out of `HOUSEHOLDS` stays on its notices until it's excused.
 - A title, body or comment can't be blank, or hold a control character or a mark that changes the direction of text. A body or a comment may have line feeds.
+- An Internet address gets 30 wrong tokens, and then one every two seconds. While it has none left, only a token of 16 bytes or more can sign in from it. Local addresses aren't limited.
 - A request with a field that it doesn't take is rejected.

@@ -85,7 +85,7 @@ These are proved of a notice's round (src/round.stet and src/folder.stet), whate
 
 These are proved of every change that a request or a timer makes (src/state.stet and src/authors.stet). They're also checked as it runs, and a change that broke one wouldn't be saved:
 - Until a notice is removed, it keeps its text, its households, its deadline, its marks and its comments.
-- Only a household itself adds its confirmation or its comment, or changes the absence and the delays that are kept under its name. An organizer of the same name can't.
+- Only a household itself adds its confirmation or its comment, or changes its delays or the absence that new notices start from. An organizer of the same name can't.
 - Only an organizer posts, excuses or removes.
 
 These are proved of requests and their replies (src/requests.stet and src/views.stet):
@@ -95,14 +95,14 @@ These are proved of requests and their replies (src/requests.stet and src/views.
 
 This is proved of secrets (src/privacy.stet): no reply, refusal or event for a household depends on the title, body, organizer or comments of a notice that it hasn't been offered or excused from. It doesn't cover timing, or the rest of what's known of such a notice: that it exists, its deadline and how far it has got. Those are only tested, apart from timing.
 
-**Where the proofs stop.** They begin with a caller and a decoded request, and end with a reply that has yet to be encoded. "Offered" means that the round has it down as offered. They cover calls that don't panic, and trust the store's library to keep rows and indexes as it says.
+**Where the proofs stop.** They begin with a caller and a decoded request, and end with a reply that has yet to be encoded. "Offered" means that the round has it down as offered. They cover calls that don't panic, and trust the store's library to keep rows and indexes as it says, and to change none in its own upkeep.
 
 The rest is only tested:
 - That a token gives the right caller, that each role is let through to its own requests, and that a connection passes on that caller's requests and sends their replies and events.
 - That a household is down as offered only once it has held a copy.
 - When skips, returns and splits happen, that readers who keep their pace meet the deadline, and the learning of delays.
-- That an absence reaches every incomplete notice and outlasts a confirmation, and the limits on notices and on text.
+- That an absence reaches every incomplete notice and outlasts a confirmation, that a notice has a household down as away only if it said so, and the limits on notices, text and wrong tokens.
 - That `post`, `excuse`, `remove`, `away` and `back` do what was asked, that a read which should be answered is, the rest of what replies say, and when events are sent.
-- That acknowledged changes survive a crash.
+- That acknowledged changes survive a crash, and that a caller's requests are carried out one at a time.
 
-src/views.tests plays random steps on several notices, and compares what everyone is shown with a plain record. test/largest.py runs the built server at its limits.
+src/views.tests plays random steps on several notices, and compares what everyone is shown with a plain record. test/largest.py runs the built server at its limits, and checks that a change costs time in proportion to its households.
