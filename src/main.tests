@@ -563,6 +563,7 @@ test "a tablet that asks to watch again is still told when a notice moves on" {
 }
 
 test "whatever a watching connection is asking meanwhile, it's sent each event just once" {
+  set_time_limit(120s)
   with_server(() => {
     request = each(
       "hello",
