@@ -1,6 +1,7 @@
 """What the scripts share. The test runner sets PROGRAM and PORT, and starts each in an empty folder."""
 import json
 import os
+import resource
 import socket
 import subprocess
 from datetime import datetime, timedelta, timezone
@@ -14,14 +15,15 @@ def token_of(name):
     return f"the-secret-token-of-{name}"
 
 
-def start_server(*flags):
+def start_server(*flags, open_files=None):
     settings = {
         "HOUSEHOLDS": ",".join(f"{name}:{token_of(name)}" for name in HOUSEHOLDS),
         "BACKUP_SENT": "none",
         "ORGANIZERS": f"sato:{token_of('sato')}",
     }
     command = [os.environ["PROGRAM"], "--listen", f"127.0.0.1:{PORT}", *flags]
-    server = subprocess.Popen(command, env=os.environ | settings, stdout=subprocess.PIPE)
+    limit = open_files and (lambda: resource.setrlimit(resource.RLIMIT_NOFILE, (open_files,) * 2))
+    server = subprocess.Popen(command, env=os.environ | settings, stdout=subprocess.PIPE, preexec_fn=limit)
     assert server.stdout.readline().startswith(b"listening"), "the server didn't start"
     return server
 
@@ -34,7 +36,8 @@ class Client:
     def __init__(self, name):
         self.socket = socket.create_connection(("127.0.0.1", PORT), timeout=60)
         self.lines = self.socket.makefile("rb")
-        assert self.ask("sign_in", token=token_of(name))["reply"] == "welcome"
+        reply = self.ask("sign_in", token=token_of(name))
+        assert reply["reply"] == "welcome", f"{name} wasn't let in: {reply}"
 
     def send(self, op, **fields):
         self.socket.sendall(json.dumps({"op": op, **fields}).encode() + b"\n")
