@@ -3,6 +3,7 @@ import net { Net, PeerKey }
 import tasks
 import server/scenarios {
   checkpoint, close, power_loss, send_sigterm, set_disk_fault, start, wait, write_bytes,
+  write_bytes_until,
 }
 import ./helpers {
   ask, column, confirm, events, excuse, watch, go_away, report, holders, households_setting,
@@ -72,6 +73,133 @@ test "a line that's too long closes the connection" {
     _ = sign_in("a", "101")
     reply = write_bytes("a", "x".repeat(200_000), 1s)
     expect reply.contains("too_long") and reply.is_closed()
+  })
+}
+
+// ## Many connections
+
+const inbox_line = `{'op':'inbox'}`
+
+const replaced =
+  `{'reply':'error','code':'replaced','message':'a newer connection has taken this one's place'}`
+
+// Opens connections named "tablet-0" and so on, in that order.
+fn sign_in_tablets(name: Str, first: Int, count: Int) {
+  for i in first..first + count { expect sign_in("tablet-{i}", name).contains("welcome") }
+}
+
+// Returns the lines that a connection is sent, once the server has closed it.
+fn last_lines(connection: Str) -> List<Text> {
+  reply = write_bytes_until(connection, "", 3s, reply => reply.is_closed())
+  expect reply.is_closed()
+  reply.bytes().utf8_lossy().lines().map(line => line.replace("\"", "'"))
+}
+
+fn is_answered(connection: Str) -> Bool { is_error(send(connection, "hello"), "bad_request") }
+
+test "a ninth sign-in replaces the earliest connection, and changes nobody's turn" {
+  with_server(() => {
+    post(["101", "102"])
+    before = report()
+    for i in 0..8 {
+      sign_in_tablets("101", i, 1)
+      expect send("tablet-{i}", `{'op':'watch'}`).starts_with(ok)
+    }
+
+    for i in 0..8 {
+      expect column(send("tablet-{i}", inbox_line), "notices", "notice") == ["1"]
+    }
+
+    sign_in_tablets("101", 8, 1)
+    expect last_lines("tablet-0") == [replaced]
+    for i in 1..=8 {
+      expect column(send("tablet-{i}", inbox_line), "notices", "notice") == ["1"]
+    }
+
+    expect report() == before
+    expect before.contains(`{'household':'101','copy_number':1,'is_holding':true,'skips':0}`)
+    expect send("tablet-8", `{'op':'watch'}`).starts_with("{ok}\n\{'event':'offer','notice':1,")
+  })
+}
+
+test "a closed connection doesn't count, and a failed sign-in replaces nothing" {
+  with_server(() => {
+    sign_in_tablets("101", 0, 8)
+    close("tablet-2")
+    wait(1s)
+    sign_in_tablets("101", 8, 1)
+    expect is_error(show_token("a-guess"), "not_signed_in")
+    for i in [0, 1, 3, 4, 5, 6, 7, 8] { expect is_answered("tablet-{i}") }
+
+    sign_in_tablets("101", 9, 1)
+    expect last_lines("tablet-0") == [replaced]
+    for i in [1, 3, 4, 5, 6, 7, 8, 9] { expect is_answered("tablet-{i}") }
+  })
+}
+
+test "a household and an organizer of the same name have eight connections each" {
+  with_server(() => {
+    sign_in_tablets("101", 0, 8)
+    sign_in_tablets(namesake, 8, 8)
+    for i in 0..16 { expect is_answered("tablet-{i}") }
+  })
+}
+
+table Person | name_in_token: Str {
+  resident   | "101"
+  neighbor   | "102"
+  organizer  | namesake
+}
+
+type Several = Int where 1 <= it <= 9
+type Position = Int where 0 <= it < 8
+
+type Visit =
+  | sign_in(Person, Several)
+  | watch(Person, Position)
+  | hang_up(Person, Position)
+  | overflow(Person, Position)
+  | guess
+
+type Visits = List<Visit> where it.size <= 10
+
+// Returns each person's connections that should be open after these visits, earliest first.
+fn play_visits(visits: [Visit]) -> Map<Person, List<Text>> {
+  var open = Map.of(Person.all, person => (person, List<Text>())), count = 0
+  for visit in visits {
+    match visit {
+      :sign_in(person, times) => for _ in 0..times {
+        sign_in_tablets(person.name_in_token, count, 1)
+        open[person].push("tablet-{count}")
+        count += 1
+        if open[person].size > 8 { expect last_lines(open[person].remove(0)) == [replaced] }
+      }
+      :watch(person, at) => if at < open[person].size {
+        expect send(open[person][at], `{'op':'watch'}`) == ok
+      }
+      :hang_up(person, at) => if at < open[person].size { close(open[person].remove(at)) }
+      :overflow(person, at) => if at < open[person].size {
+        expect is_error(send(open[person].remove(at), "x".repeat(140_000)), "too_long")
+      }
+      :guess => expect is_error(show_token("a-guess"), "not_signed_in")
+    }
+
+    wait(100ms)
+  }
+
+  open
+}
+
+test "whoever comes and goes, each caller keeps just its newest eight connections" (
+  visits: Visits,
+) {
+  set_time_limit(120s)
+  with_server(() => {
+    open = play_visits([Visit.sign_in(:resident, 8)] + visits)
+    wait(5s)
+    for _, connections in open {
+      for connection in connections { expect is_answered(connection) }
+    }
   })
 }
 

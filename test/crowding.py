@@ -1,6 +1,9 @@
 #!/usr/bin/env python3
 """Has one household sign in again and again, on a built server that may open only 1,024 files."""
+import os
 import resource
+import socket
+import time
 
 from harness import HOUSEHOLDS, Client, after, start_server
 
@@ -23,13 +26,59 @@ def others_get_in():
     assert tablets[-1].ask("confirm", notice=notice)["reply"] == "ok"
     offer = neighbor.receive()
     assert (offer["event"], offer["notice"]) == ("offer", notice)
+    assert Client("sato").ask("remove", notice=notice)["reply"] == "ok"
+
+
+def open_files():
+    return len(os.listdir(f"/proc/{server.pid}/fd"))
+
+
+def falls_to(count):
+    """Whether the server has at most that many files open, within a few seconds."""
+    end = time.monotonic() + 10
+    while open_files() > count and time.monotonic() < end:
+        time.sleep(0.05)
+    return open_files() <= count
+
+
+def stop_reading(tablet):
+    tablet.socket.setsockopt(socket.SOL_SOCKET, socket.SO_RCVBUF, 1024)
+    tablet.send("watch")
+
+
+def leave_changes_waiting(tablet):
+    for days in range(1, 10):
+        tablet.send("away", until=after(days=days))
+
+
+def leave_half_a_line(tablet):
+    tablet.socket.sendall(b'{"op":')
+
+
+def room_is_left(misbehave):
+    """Whatever its connections are doing when they're replaced, a caller holds only a few."""
+    assert falls_to(files_at_start)
+    tablets = []
+    for _ in range(1000):
+        tablets.append(Client(FAULTY))
+        misbehave(tablets[-1])
+        assert open_files() < files_at_start + 100, misbehave.__name__
+
+    assert Client(NEIGHBOR).ask("inbox")["reply"] == "inbox"
+    assert falls_to(files_at_start + 8), misbehave.__name__
 
 
 _, most_files = resource.getrlimit(resource.RLIMIT_NOFILE)
 resource.setrlimit(resource.RLIMIT_NOFILE, (min(most_files, 4096), most_files))
 server = start_server(open_files=1024)
 try:
+    files_at_start = open_files()
     others_get_in()
+
+    for _ in range(20):
+        Client("sato").post([FAULTY], after(days=7))
+    for misbehave in [stop_reading, leave_half_a_line, leave_changes_waiting]:
+        room_is_left(misbehave)
 finally:
     server.kill()
     server.wait()
