@@ -2,7 +2,6 @@
 
 ## Open questions
 SPEC.md is silent on these. Each says what the program does for now.
-- **Should a household's connections be limited?** They aren't. Whoever has a token can fill the server with watching connections, and everyone else is then told that it's full. A limit would need the most tablets that a household may have.
 - **Should a long silence count as a reading delay?** It does. A new household that confirms its first notice after a month's unannounced trip is taken to need a month, and may keep the next one for two, as far as the deadline allows. The alternative is to cap each delay.
 - **Does a household that gets a notice back need its whole typical delay again?** The plan assumes so, however long it held the notice before. So a round may be split where one would just have done. Counting the earlier turns would split less, and risk the deadline more.
 - **What happens at the deadline?** The notice becomes overdue and the organizer gets its report, but it stays open until everyone has confirmed it or been excused.
@@ -22,6 +21,8 @@ SPEC.md is silent on these. Each says what the program does for now.
 7. Only organizers and the households that a notice has reached can see it and its comments.
 8. A notice keeps the text, the households and the deadline that it was posted with.
 9. Only an organizer posts, excuses or removes, and an organizer never acts as a household, even one of the same name.
+10. No household or organizer, however often it signs in, keeps another out or closes another's connection.
+11. Replacing a connection never loses an acknowledged confirmation or comment, and changes nobody's turn.
 
 ## Other rules
 - A notice is planned with the typical delays as they were when it was posted. What's learned meanwhile applies to later notices.
@@ -32,5 +33,8 @@ SPEC.md is silent on these. Each says what the program does for now.
 - Every organizer can see and act on every notice. A resident who is also an organizer needs two different tokens.
 - A household is its name. Whoever has its token inherits its history and its notices, and one that's taken out of `HOUSEHOLDS` stays on its notices until it's excused.
 - A title, body or comment can't be blank, or hold a control character or a mark that changes the direction of text. A body or a comment may have line feeds.
+- A household and an organizer of the same name have eight connections each. A closed connection no longer counts, and a failed sign-in replaces nothing.
+- A replaced connection finishes the request that's being carried out, without a reply, and begins no other. The caller's next read waits for that request.
+- A replaced connection that's behind with its reading gets two seconds to catch up, unless eight of that caller's are already doing so. Then it's cut off at once.
 - An Internet address gets 30 wrong tokens, and then one every two seconds. While it has none left, only a token of 16 bytes or more can sign in from it. Local addresses aren't limited.
 - A request with a field that it doesn't take is rejected.

@@ -16,7 +16,7 @@ A TCP server that passes notices from household to household, like a Japanese ci
 | `--first-guess 8h` | How long a new household is expected to take |
 | `--shortest-turn 12h` | How long a silent household keeps a notice, at the least |
 
-Connections aren't encrypted, so use a network that you trust, or a tunnel.
+Connections aren't encrypted, so use a network that you trust, or a tunnel. The server takes about two connections for every three files that it may open, so set `ulimit -n` to leave room for eight for each household and organizer.
 
 Try it from a second terminal, in bash:
 
@@ -59,11 +59,14 @@ A `status` is `circulating`, `overdue` or `complete`. A comment has `household`,
 
 **Events** come between replies on a connection that watches, and name their `event`. A household gets `offer`, with the fields of `read`'s reply, for each notice that it holds or comes to hold, and `moved_on` with the `notice` once it doesn't. An organizer gets `report` for each notice that is or becomes overdue, and for each that becomes complete. `list` shows those that were completed while nobody watched. A second `watch` on a connection changes nothing. A connection that doesn't watch is closed after five silent minutes.
 
+**Connections.** Each household, and each organizer, may have 8 signed-in connections open. A ninth is welcomed, and that caller's earliest is sent the error `replaced` and closed, within about two seconds. A client that's behind with its reading may be cut off before the error reaches it.
+
 **Errors** are `{"reply":"error","code":…,"message":…}`.
 
 | `code` | Meaning |
 |-|-|
 | `not_signed_in`, `too_long` | A bad first line or token, or a line over 128 KB (1 KB for the first). The connection closes |
+| `replaced` | A newer connection has taken this one's place, and this one closes. It can come at any time, and isn't a request's reply |
 | `bad_request`, `forbidden` | It isn't a valid request, or it's for the other role |
 | `missing` | There's no such notice, or it isn't for this household |
 | `not_offered` | The notice hasn't reached this household yet |
@@ -72,7 +75,7 @@ A `status` is `circulating`, `overdue` or `complete`. A comment has `household`,
 | `past`, `full` | The time has passed, or there are too many notices |
 | `try_later`, `unsure` | Nothing was done, or the change may or may not have been saved |
 
-A change is answered only once it's on disk. After `unsure` or no reply, it's safe to send any request again except `post`, for which the same organizer should check `list` first. Each household's or organizer's requests are carried out one at a time, across all of its connections, so a read waits for a change that it sent earlier.
+A change is answered only once it's on disk. After `unsure`, `replaced` or no reply, it's safe to send any request again except `post`, for which the same organizer should check `list` first. Each household's or organizer's requests are carried out one at a time, across all of its connections, so a read waits for a change that it sent earlier.
 
 **Limits.** The server keeps 2,000 notices, of which 50 may be incomplete. A notice lists up to 500 households. A title takes up to 300 bytes, a body 16,000 and a comment 1,000.
 
@@ -95,14 +98,17 @@ These are proved of requests and their replies (src/requests.stet and src/views.
 
 This is proved of secrets (src/privacy.stet): no reply, refusal or event for a household depends on the title, body, organizer or comments of a notice that it hasn't been offered or excused from. It doesn't cover timing, or the rest of what's known of such a notice: that it exists, its deadline and how far it has got. Those are only tested, apart from timing.
 
-**Where the proofs stop.** They begin with a caller and a decoded request, and end with a reply that has yet to be encoded. "Offered" means that the round has it down as offered. They cover calls that don't panic, and trust the store's library to keep rows and indexes as it says, and to change none in its own upkeep.
+This is proved of the list of signed-in connections (src/sessions.stet): it has at most 8 for each caller. A sign-in is always added, and takes off only that caller's earliest, and only if it had 8. Taking off a connection that has closed leaves all the others.
+
+**Where the proofs stop.** Those of requests begin with a caller and a decoded request, and end with a reply that has yet to be encoded. "Offered" means that the round has it down as offered. They cover calls that don't panic, and trust the store's library to keep rows and indexes as it says, and to change none in its own upkeep.
 
 The rest is only tested:
 - That a token gives the right caller, that each role is let through to its own requests, and that a connection passes on that caller's requests and sends their replies and events.
+- That a connection is on that list from its sign-in until it ends, and that one which was replaced is told and closed, and finishes a change that it had begun.
 - That a household is down as offered only once it has held a copy.
 - When skips, returns and splits happen, that readers who keep their pace meet the deadline, and the learning of delays.
 - That an absence reaches every incomplete notice and outlasts a confirmation, that a notice has a household down as away only if it said so, and the limits on notices, text and wrong tokens.
 - That `post`, `excuse`, `remove`, `away` and `back` do what was asked, that a read which should be answered is, the rest of what replies say, and when events are sent.
 - That acknowledged changes survive a crash, and that a caller's requests are carried out one at a time.
 
-src/views.tests plays random steps on several notices, and compares what everyone is shown with a plain record. test/largest.py runs the built server at its limits, and checks that a change costs time in proportion to its households.
+src/views.tests plays random steps on several notices, and compares what everyone is shown with a plain record. test/largest.py runs the built server at its limits, and checks that a change costs time in proportion to its households. test/crowding.py has one household sign in thousands of times, on a server that may open 1,024 files.

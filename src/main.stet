@@ -12,6 +12,7 @@ import ./pace { Delay, Timing }
 import ./privacy
 import ./requests { Building }
 import ./roster
+import ./sessions { Register, Sessions }
 import ./state { check_author, database, State }
 import ./talk
 import ./values { NoticeId }
@@ -68,7 +69,7 @@ fn main() {
   options = cli.read<Options>("kairanban")
   timing = Timing { first_guess: options.first_guess, shortest_turn: options.shortest_turn }
   building = Building { roster: roster.from_env(), timing }
-  with saved_state.Store = database.open() {
+  with saved_state.Store = database.open(), Sessions = Register() {
     database.upkeep().run(() => serve(options.listen, building))
   }
 }

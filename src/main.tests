@@ -145,6 +145,60 @@ test "a household and an organizer of the same name have eight connections each"
   })
 }
 
+test "when many sign in at once, all are welcomed and eight stay" {
+  set_time_limit(120s)
+  with_server(() => {
+    greeting = "\{'op':'sign_in','token':'{token_of("101")}'}"
+    heard = simulate(only: [], () => tasks.map_index(20, i => send("tablet-{i}", greeting)))
+    wait(3s)
+
+    var open = 0
+    for i, first in heard {
+      later = write_bytes("tablet-{i}", "", 1ms).bytes().utf8_lossy().replace("\"", "'")
+      lines = first.lines() + later.lines()
+      expect lines[0].contains("welcome")
+      if lines[1..] != [replaced] {
+        expect lines.size == 1 and is_answered("tablet-{i}")
+        open += 1
+      }
+    }
+
+    expect open == 8
+  })
+}
+
+// Has the earliest of eight connections watch, and then offers it more than it has room for.
+fn clog_first_tablet() {
+  sign_in_tablets("101", 0, 8)
+  expect send("tablet-0", `{'op':'watch'}`) == ok
+  line = post_line(["101"], 24h).replace("No water on Monday.", "x".repeat(16_000))
+  for _ in 0..20 { expect ask("sato", line).contains("posted") }
+}
+
+test "a replaced connection that's slow to read gets whole lines, and the error last" {
+  with_server(() => {
+    clog_first_tablet()
+    sign_in_tablets("101", 8, 1)
+    wait(1s)
+    lines = last_lines("tablet-0")
+    expect lines.last() == replaced and lines.size > 1
+    for line in lines[..lines.size - 1] {
+      expect line.starts_with(`{'event':'offer'`) and line.ends_with(`'comments':[]}`)
+    }
+  })
+}
+
+test "a replaced connection is closed even if it isn't reading" {
+  with_server(() => {
+    clog_first_tablet()
+    sign_in_tablets("101", 8, 1)
+    wait(3s)
+
+    // If the server were still waiting to write, this would let it finish.
+    expect not last_lines("tablet-0").has(replaced)
+  })
+}
+
 table Person | name_in_token: Str {
   resident   | "101"
   neighbor   | "102"
@@ -848,7 +902,7 @@ test "whatever fails, an organizer who checks the list before posting again post
 test "a household that sends changes on many connections doesn't put them all ahead of others'" {
   with_server(() => {
     post(["101", "102"])
-    years = List.filled_by(20, i => 2_080 + i)
+    years = List.filled_by(8, i => 2_080 + i)
     for year in years { _ = sign_in("tablet-{year}", "101") }
 
     set_disk_fault(:slow(1s))
@@ -863,7 +917,78 @@ test "a household that sends changes on many connections doesn't put them all ah
     expect "2080" < until < "2083"
 
     wait(1m)
-    expect column(report(), "unread", "away_until") == ["2099-01-01T00:00:00.000Z"]
+    expect column(report(), "unread", "away_until") == ["2087-01-01T00:00:00.000Z"]
+  })
+}
+
+// Sends a line without waiting for its reply.
+fn send_only(connection: Str, line: Str) {
+  expect write_bytes(connection, "{line.replace("'", "\"")}\n", 1ms).bytes().is_empty()
+}
+
+test "a change that's being saved as its connection is replaced is in the caller's next read" {
+  with_server(() => {
+    post(["101", "102"])
+    sign_in_tablets("101", 0, 8)
+    set_disk_fault(:slow(each(1s, 8s)))
+    send_only("tablet-0", `{'op':'confirm','notice':1,'comment':'Hello.'}`)
+
+    // Neither the newcomer nor the goodbye waits for the disk.
+    began = Clock.now()
+    sign_in_tablets("101", 8, 1)
+    expect last_lines("tablet-0") == [replaced] and Clock.now() - began < 1s
+
+    expect send("tablet-8", inbox_line) == `{'reply':'inbox','notices':[]}`
+    expect column(report(), "comments", "text") == ["Hello."]
+  })
+}
+
+test "a change that's waiting for its turn as its connection is replaced is never made" {
+  with_server(() => {
+    post(["101", "102"])
+    sign_in_tablets("101", 0, 8)
+    set_disk_fault(:slow(each(1s, 8s)))
+    send_only("tablet-1", `{'op':'back'}`)
+    send_only("tablet-0", `{'op':'confirm','notice':1}`)
+    sign_in_tablets("101", 8, 1)
+
+    expect column(send("tablet-8", inbox_line), "notices", "notice") == ["1"]
+    wait(20s)
+    expect holders() == ["101"] and last_lines("tablet-0") == [replaced]
+  })
+}
+
+test "a shutdown doesn't wait long for a change, even on a connection that was replaced" {
+  with_server(() => {
+    sign_in_tablets("101", 0, 8)
+    set_disk_fault(:slow(8s))
+    send_only("tablet-0", `{'op':'back'}`)
+    sign_in_tablets("101", 8, each(0, 1))
+    since = checkpoint()
+    send_sigterm()
+    expect since.exit_codes() == [0] and checkpoint().at - since.at <= 4_000
+  })
+}
+
+test "whatever fails as a connection is replaced, a confirmation that it acknowledged is kept" {
+  set_time_limit(120s)
+  with_server(() => {
+    post(["101", "102"])
+    sign_in_tablets("101", 0, 8)
+    (reply, _) = simulate(
+      () => tasks.all(
+        () => send("tablet-0", `{'op':'confirm','notice':1,'comment':'Hello.'}`),
+        () => send("tablet-8", "\{'op':'sign_in','token':'{token_of("101")}'}"),
+      )
+    )
+
+    was_saved = column(ask("101", inbox_line), "notices", "notice").is_empty()
+    expect was_saved or not reply.starts_with(ok)
+    wait(10s)
+    power_loss()
+    start([])
+    expect column(report(), "comments", "text") == if was_saved { ["Hello."] } else { [] }
+    expect holders() == if was_saved { ["102"] } else { ["101"] }
   })
 }
 

@@ -10,11 +10,20 @@ import ./protocol { Greeting, problem, Reply, Request, Welcome }
 import ./rejection { Rejection }
 import ./requests { Building }
 import ./roster { Caller, Roster }
+import ./sessions { Session }
 import ./state { database }
 
 // The largest notice fits, even if every character of its text is written as an escape.
 const max_line_size = 128 << 10
 const max_greeting_size = 1_024
+
+// A replaced connection that's behind gets time to read its last lines. Only a few of a caller's do
+// at once, or one that signed in fast enough could fill the server with those.
+const time_to_linger = 2s
+const lingering = slots.Limit { name: "lingering", max_per_key: sessions.max_per_caller }
+
+// After a plain close the system holds unsent bytes for minutes, so any more are discarded.
+const max_left_unsent = 1_024
 
 pub const options: listener.Options = listener.Options {
   idle_timeout: 5m,
@@ -27,26 +36,59 @@ pub const options: listener.Options = listener.Options {
 
 pub fn handle_connection(edit connection: listener.Connection, building: Building) {
   caller = sign_in(edit connection, building.roster) else return
+  session = Session(caller)
+  connection.send(line_of(:welcome(Welcome { name: caller.name, role: caller.role })))
+  connection.flush()
+
+  // A second task hangs up, since this one may be waiting for its client or for the disk.
+  socket = connection.socket
+  tasks.cancel_when(
+    () => answer_requests(edit connection, building, session) catch reason {
+      if not session.is_replaced() { fail reason }
+      _ = tasks.sleep(forever)  // Returning now would cancel `hang_up`.
+    },
+    () => if session.wait_until_replaced() {
+      hang_up(socket, session)
+
+      // A change that was canceled could still be saved, after its caller's next read.
+      _ = session.wait_for_end_of(:carrying_out)
+    },
+  )
+}
+
+fn answer_requests(edit connection: listener.Connection, building: Building, session: Session) {
   var feed: Feed? = none
   loop {
     connection.mark_idle()  // A shutdown doesn't wait for a connection that is between requests.
     line = if edit feed is some(active) {
-      push_until_request(edit connection, edit active)
+      push_until_request(edit connection, session, edit active)
     } else {
       connection.read_line(max_line_size)
     }
 
-    reply = in_turn(caller, () => reply_to(building, caller, edit feed, line))
-    connection.send(line_of(reply))
+    reply = in_turn(session, () => reply_to(building, session.caller, edit feed, line))
+    send(edit connection, session, line_of(reply))
   }
 }
 
+fn send(edit connection: listener.Connection, session: Session, line: Str) {
+  _busy = session.begin(:sending)
+  connection.send(line)
+
+  // Otherwise the next read would write what's held back, and `hang_up` wouldn't wait for that.
+  if not connection.buffered().has('\n') { connection.flush() }
+}
+
 // Sends events as they come, and returns the client's next line.
-fn push_until_request(edit connection: listener.Connection, edit feed: Feed) -> List<u8> {
+fn push_until_request(
+  edit connection: listener.Connection,
+  session: Session,
+  edit feed: Feed,
+) -> List<u8> {
   connection.idle_timeout = forever  // A tablet may wait for weeks. TCP keepalive drops a dead one.
   loop {
     while feed.next_event(database.state()) is some(event) {
-      connection.send("{json.encode(event)}\n")
+      send(edit connection, session, "{json.encode(event)}\n")
       connection.mark_idle()
     }
 
@@ -59,7 +101,7 @@ fn push_until_request(edit connection: listener.Connection, edit feed: Feed) -> 
   }
 }
 
-// Reads and answers the first line. If this returns none, the connection has to end, since the
+// Reads the first line. If this refuses it and returns none, the connection has to end, since the
 // client may be guessing tokens or speaking another protocol.
 fn sign_in(edit connection: listener.Connection, roster: Roster) -> Caller? {
   connection.mark_idle()
@@ -70,10 +112,7 @@ fn sign_in(edit connection: listener.Connection, roster: Roster) -> Caller? {
   }
 
   refusal = match roster.sign_in(connection.socket, credentials.token) {
-    :valid(caller) => {
-      connection.send(line_of(:welcome(Welcome { name: caller.name, role: caller.role })))
-      return caller
-    }
+    :valid(caller) => return caller
     :invalid => problem("not_signed_in", "that token isn't known")
     :try_later => problem("try_later", "too many wrong tokens have come from this address")
   }
@@ -84,10 +123,14 @@ fn sign_in(edit connection: listener.Connection, roster: Roster) -> Caller? {
 
 // A caller's requests are carried out one at a time, however many connections it has. So a read
 // comes after any change whose connection was lost, and nobody can crowd the store's queue.
-fn in_turn(caller: Caller, make_reply: fn() -> Reply) -> Reply {
-  slots.run_when_free("{caller.role} {caller.name}", () => 1, forever, make_reply)
-    else problem("try_later", "nothing was done")
+fn in_turn(session: Session, make_reply: fn() -> Reply) -> Reply {
+  slots.run_when_free(slot_key(session.caller), () => 1, forever, () => {
+    _busy = session.begin(:carrying_out)
+    make_reply()
+  }) else problem("try_later", "nothing was done")
 }
+
+fn slot_key(caller: Caller) -> Text { "{caller.role} {caller.name}" }
 
 fn reply_to(building: Building, caller: Caller, edit feed: Feed?, line: [u8]) -> Reply {
   request = json.decode_strict<Request>(line) catch e { return problem("bad_request", "{e}") }
@@ -107,6 +150,34 @@ fn reply_to(building: Building, caller: Caller, edit feed: Feed?, line: [u8]) ->
 }
 
 fn line_of(reply: Reply) -> Text { "{json.encode(reply)}\n" }
+
+// Tells a client that its connection has been replaced, and closes it. The listener's own way of
+// closing would let a client that's sending or isn't reading keep its place for a while.
+fn hang_up(socket: net.Conn, session: Session) {
+  goodbye = line_of(problem("replaced", "a newer connection has taken this one's place"))
+
+  // Closing with unread input resets a connection, which could lose the goodbye.
+  needs_time = is_behind(socket, session) or Net.peek(socket) is :has_input
+  has_lingered = needs_time
+    and slots.try_run(lingering, slot_key(session.caller), () => linger(socket, session, goodbye))
+      is not none
+
+  if not has_lingered and not session.is_busy(:sending) { _ = Net.write_some(socket, goodbye) }
+  if is_behind(socket, session) { net.reset(socket) } else { Net.close(socket) }
+}
+
+fn is_behind(socket: net.Conn, session: Session) -> Bool {
+  session.is_busy(:sending) or Net.unacked_bytes(socket) > max_left_unsent
+}
+
+fn linger(socket: net.Conn, session: Session, goodbye: Str) {
+  tasks.limit_waits(time_to_linger, () => {
+    if session.wait_for_end_of(:sending) and Net.write(socket, goodbye) is :sent {
+      Net.shutdown(socket)
+      _ = Net.wait_for_close(socket)
+    }
+  })
+}
 
 // The listener calls this whenever a connection ends, unless handle_connection returned normally.
 pub fn send_goodbye(socket: net.Conn, reason: listener.EndReason) {

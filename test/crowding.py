@@ -1,5 +1,6 @@
 #!/usr/bin/env python3
 """Has one household sign in again and again, on a built server that may open only 1,024 files."""
+import json
 import os
 import resource
 import socket
@@ -68,12 +69,34 @@ def room_is_left(misbehave):
     assert falls_to(files_at_start + 8), misbehave.__name__
 
 
+def slow_reader_is_told():
+    """One that's replaced partway through the longest reply gets the rest of it, and then the error."""
+    notice = Client("sato").post(HOUSEHOLDS, after(days=3650))
+    for name in HOUSEHOLDS:
+        assert Client(name).ask("confirm", notice=notice, comment="覧" * 333)["reply"] == "ok"
+
+    idle = [Client(FAULTY) for _ in range(8)]
+    tablet = Client(FAULTY)
+    for _ in range(30):
+        tablet.send("inbox")
+        tablet.send("read", notice=notice)
+    time.sleep(0.5)
+
+    newer = [Client(FAULTY) for _ in range(8)]
+    *replies, last = [json.loads(line) for line in tablet.lines]
+    assert len(replies[-1]["comments"]) == 500 and last["code"] == "replaced"
+    assert all([json.loads(line)["code"] for line in client.lines] == ["replaced"] for client in idle)
+    assert all(client.ask("inbox")["reply"] == "inbox" for client in newer)
+
+
 _, most_files = resource.getrlimit(resource.RLIMIT_NOFILE)
 resource.setrlimit(resource.RLIMIT_NOFILE, (min(most_files, 4096), most_files))
 server = start_server(open_files=1024)
 try:
     files_at_start = open_files()
     others_get_in()
+    assert falls_to(files_at_start)
+    slow_reader_is_told()
 
     for _ in range(20):
         Client("sato").post([FAULTY], after(days=7))
