@@ -414,6 +414,53 @@ test "an overdue notice counts as open" {
   })
 }
 
+// ## Text
+
+// Each text here is written as it is inside a JSON string.
+fn post_text(title: Str, body: Str) -> Text {
+  terms = "'deadline':'{Clock.now() + 168h}','households':['101','102']"
+  ask("sato", "\{'op':'post','title':'{title}','body':'{body}',{terms}}")
+}
+
+fn confirm_with(household: Str, comment: Str) -> Text {
+  ask(household, "\{'op':'confirm','notice':1,'comment':'{comment}'}")
+}
+
+fn is_refusal(reply: Str, field: Str, reason: Str) -> Bool {
+  is_error(reply, "bad_request") and reply.contains(field) and reply.contains(reason)
+}
+
+test "tabs and Windows line ends come back as they were sent, after a restart" {
+  with_server(() => {
+    (body, comment) = (`日時\t4月1日\r\n場所\t集会室`, `はい\r\n\t2名`)
+    expect post_text("t", body).contains("posted") and confirm_with("101", comment) == ok
+    power_loss()
+    start([])
+    notice = ask("102", read_line)
+    expect notice.contains("'body':'{body}'") and notice.contains("'text':'{comment}'")
+  })
+}
+
+test "a blank comment confirms and adds nothing, and a forbidden one does neither" {
+  with_server(() => {
+    post(["101", "102"])
+    expect is_refusal(confirm_with("101", `\u001b`), "comment", "U+001B")
+    expect column(report(), "unread", "household") == ["101", "102"]
+
+    expect confirm_with("101", "") == ok and confirm_with("102", `\u3000`) == ok
+    expect report().contains(`'status':'complete'`) and report().contains(`'comments':[]`)
+  })
+}
+
+test "a refused post names its field and what's wrong with it" {
+  with_server(() => {
+    expect is_refusal(post_text(`a\tb`, "b"), "title", "U+0009")
+    expect is_refusal(post_text("t", `a\rb`), "body", "U+000D")
+    expect is_refusal(post_text("t", `\u001b` + "x".repeat(16_000)), "body", "16000")
+    expect listed_notices().is_empty()
+  })
+}
+
 // ## Passing it on
 
 const read_line = `{'op':'read','notice':1}`
