@@ -1,4 +1,5 @@
 // These tests run the real main on a simulated network, disk and clock.
+import json
 import net { Net, PeerKey }
 import tasks
 import server/scenarios {
@@ -458,6 +459,87 @@ test "a refused post names its field and what's wrong with it" {
     expect is_refusal(post_text("t", `a\rb`), "body", "U+000D")
     expect is_refusal(post_text("t", `\u001b` + "x".repeat(16_000)), "body", "16000")
     expect listed_notices().is_empty()
+  })
+}
+
+// What text is drawn from. The last two columns are the character that's named if it's refused.
+table Piece      | text: Str  | is_visible: Bool | in_title: Str | elsewhere: Str {
+  letter         | "a"        | true             | ""            | ""
+  kanji          | "断"       | true             | ""            | ""
+  emoji          | "🚰"       | true             | ""            | ""
+  space          | " "        | false            | ""            | ""
+  wide_space     | "\u{3000}" | false            | ""            | ""
+  tab            | "\t"       | false            | "U+0009"      | ""
+  line_feed      | "\n"       | false            | "U+000A"      | ""
+  windows_line   | "\r\n"     | false            | "U+000D"      | ""
+  lone_return    | "\r "      | false            | "U+000D"      | "U+000D"
+  doubled_return | "\r\r\n"   | false            | "U+000D"      | "U+000D"
+  form_feed      | "\u{c}"    | false            | "U+000C"      | "U+000C"
+  escape         | "\u{1b}"   | false            | "U+001B"      | "U+001B"
+  line_separator | "\u{2028}" | false            | "U+2028"      | "U+2028"
+  right_to_left  | "\u{202e}" | false            | "U+202E"      | "U+202E"
+}
+
+table Place | limit: Int {
+  title     | 300
+  body      | 16_000
+  comment   | 1_000
+}
+
+type Pieces = List<Piece> where it.size <= 5
+
+// Spaces may be added to bring the text to its limit, or to a byte over.
+type Length = as_drawn | at_limit | over_limit
+
+// The words that the refusal should have, by README.md, or none if there shouldn't be one.
+fn expected_reason(place: Place, pieces: [Piece], length: Length) -> Text? {
+  if length is :over_limit { return "{place.limit}" }
+  for piece in pieces {
+    named = if place is :title { piece.in_title } else { piece.elsewhere }
+    if named != "" { return named }
+  }
+
+  if place is :comment or pieces.any(piece => piece.is_visible) { none } else { "blank" }
+}
+
+test "any text comes back exactly, or is refused for its first fault" (
+  place: Place,
+  pieces: Pieces,
+  length: Length,
+) {
+  set_time_limit(120s)
+  var text = pieces.map(piece => Text(piece.text)).join("")
+  if length is not :as_drawn { text.add(" ".repeat(place.limit - text.size)) }
+  if length is :over_limit { text.add(" ") }
+
+  quoted = json.quote(text)
+  written = quoted[1..quoted.size - 1]
+  with_server(() => {
+    if place is :comment { post(["101", "102"]) }
+    before = report()
+    reply = match place {
+      :title => post_text(written, "b")
+      :body => post_text("t", written)
+      :comment => confirm_with("101", written)
+    }
+
+    if expected_reason(place, pieces, length) is some(reason) {
+      expect is_refusal(reply, place.name, reason) and report() == before
+      expect ["{place.limit}", "U+", "blank"].count(sign => reply.contains(sign)) == 1
+      return
+    }
+
+    expect reply == if place is :comment { ok } else { `{'reply':'posted','notice':1}` }
+    power_loss()
+    start([])
+    notice = json.parse(ask("101", read_line).replace("'", "\""))
+    if place is :comment {
+      kept: List<Text> = if pieces.any(piece => piece.is_visible) { [text] } else { [] }
+      expect notice.at("comments").items().map(comment => Text(comment.at("text").text())) == kept
+      expect holders() == ["102"]
+    } else {
+      expect notice.at(place.name).text() == text
+    }
   })
 }
 
