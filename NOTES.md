@@ -23,6 +23,7 @@ SPEC.md is silent on these. Each says what the program does for now.
 9. Only an organizer posts, excuses or removes, and an organizer never acts as a household, even one of the same name.
 10. No household or organizer, however often it signs in, keeps another out or closes another's connection.
 11. Replacing a connection never loses an acknowledged confirmation or comment, and changes nobody's turn.
+12. Accepted text comes back byte for byte, also after a restart, except that a blank comment is left out.
 
 ## Other rules
 - A notice is planned with the typical delays as they were when it was posted. What's learned meanwhile applies to later notices.
@@ -32,7 +33,7 @@ SPEC.md is silent on these. Each says what the program does for now.
 - An excused household can read the notice, but can't confirm it or comment.
 - Every organizer can see and act on every notice. A resident who is also an organizer needs two different tokens.
 - A household is its name. Whoever has its token inherits its history and its notices, and one that's taken out of `HOUSEHOLDS` stays on its notices until it's excused.
-- A title, body or comment can't be blank, or hold a control character or a mark that changes the direction of text. A body or a comment may have line feeds.
+- A blank comment is still refused if it's too long or holds a forbidden character, and then the household isn't confirmed.
 - A household and an organizer of the same name have eight connections each. A closed connection no longer counts, and a failed sign-in replaces nothing.
 - A replaced connection finishes the request that's being carried out, without a reply, and begins no other. The caller's next read waits for that request.
 - A replaced connection that's behind with its reading gets two seconds to catch up, unless eight of that caller's are already doing so. Then it's cut off at once.

@@ -77,6 +77,8 @@ A `status` is `circulating`, `overdue` or `complete`. A comment has `household`,
 
 A change is answered only once it's on disk. After `unsure`, `replaced` or no reply, it's safe to send any request again except `post`, for which the same organizer should check `list` first. Each household's or organizer's requests are carried out one at a time, across all of its connections, so a read waits for a change that it sent earlier.
 
+**Text.** A title, body or comment is kept and shown exactly as it was sent. It can't hold a control character, a line or paragraph separator, or a mark that changes the direction of text, except that a body or a comment may have tabs, line feeds, and a carriage return directly before a line feed. A title or a body can't be blank, and a blank comment counts as no comment. A refusal is a `bad_request` that names the field and the first of these that applies: it's too long (with the limit), it holds a forbidden character (the first, as in `U+001B`), or it's `blank`.
+
 **Limits.** The server keeps 2,000 notices, of which 50 may be incomplete. A notice lists up to 500 households. A title takes up to 300 bytes, a body 16,000 and a comment 1,000.
 
 ## What's proved, and what's tested
@@ -92,7 +94,7 @@ These are proved of every change that a request or a timer makes (src/state.stet
 - Only an organizer posts, excuses or removes.
 
 These are proved of requests and their replies (src/requests.stet and src/views.stet):
-- A household that has been offered a notice, and has no mark, isn't refused when it confirms it, and its confirmation and comment are recorded. No other request counts as a confirmation. Saving it may still fail.
+- A household that has been offered a notice, and has no mark, isn't refused when it confirms it, and its confirmation is recorded, with its comment unless that's blank. No other request counts as a confirmation. Saving it may still fail.
 - A report has each listed household just once, as confirmed, excused or unread. It lists as confirmed exactly those that did confirm, and says `complete` exactly when every listed household is confirmed or excused.
 - Of the requests that read, a household is answered only with an inbox or a notice, and an organizer with neither.
 
@@ -108,6 +110,7 @@ The rest is only tested:
 - That a household is down as offered only once it has held a copy.
 - When skips, returns and splits happen, that readers who keep their pace meet the deadline, and the learning of delays.
 - That an absence reaches every incomplete notice and outlasts a confirmation, that a notice has a household down as away only if it said so, and the limits on notices, text and wrong tokens.
+- Which text is blank or forbidden, what a refusal of it says, and that accepted text comes back byte for byte.
 - That `post`, `excuse`, `remove`, `away` and `back` do what was asked, that a read which should be answered is, the rest of what replies say, and when events are sent.
 - That acknowledged changes survive a crash, and that a caller's requests are carried out one at a time.
 

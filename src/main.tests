@@ -337,9 +337,15 @@ test "a bad notice is rejected, and the connection carries on" {
   with_server(() => {
     expect ask("sato", post_line(["101"], -1s))
       == `{'reply':'error','code':'past','message':'that time has already passed'}`
-    for title in ["", "\u{3000}", `a\nb`, `\u001b[2J`, "x".repeat(301)] {
+    for (title, reason) in [
+      ("", "blank"),
+      ("\u{3000}", "blank"),
+      (`a\nb`, "U+000A"),
+      (`\u001b[2J`, "U+001B"),
+      ("x".repeat(301), "300"),
+    ] {
       reply = send("sato", post_line(["101"], 24h).replace("断水", title))
-      expect is_error(reply, "bad_request") and reply.contains("must be one line of text")
+      expect is_refusal(reply, "title", reason)
     }
 
     expect is_error(send("sato", "hello"), "bad_request")
@@ -347,13 +353,13 @@ test "a bad notice is rejected, and the connection carries on" {
   })
 }
 
-test "a body or a comment that's blank, unsafe or too long is rejected, and nothing is saved" {
+test "a blank body, or a body or a comment that's unsafe or too long, is rejected and not saved" {
   with_server(() => {
     post(["101", "102"])
     for text in [" ", `\u001b[2J`, `a\u202eb`, "x".repeat(16_001)] {
       line = post_line(["101"], 24h).replace("No water on Monday.", text)
       expect is_error(ask("sato", line), "bad_request")
-      expect is_error(confirm("101", text), "bad_request")
+      if text != " " { expect is_error(confirm("101", text), "bad_request") }
     }
 
     expect is_error(confirm("101", "x".repeat(1_001)), "bad_request")
@@ -459,6 +465,22 @@ test "a refused post names its field and what's wrong with it" {
     expect is_refusal(post_text("t", `a\rb`), "body", "U+000D")
     expect is_refusal(post_text("t", `\u001b` + "x".repeat(16_000)), "body", "16000")
     expect listed_notices().is_empty()
+  })
+}
+
+test "a text isn't blamed when something else is wrong" {
+  with_server(() => {
+    post(["101", "102"])
+    for line in [
+      `{'op':'confirm','notice':1,'title':''}`,
+      `{'op':'confirm','notice':1,'comment':7}`,
+      `{'op':'confirm','notice':1,'comment':'\ud800'}`,
+      `{'op':'confirm','comment':'','notice':0}`,
+      `{'op':'confirm','notice':1,'comment':'','comment':''}`,
+    ] {
+      reply = ask("101", line)
+      expect is_error(reply, "bad_request") and not reply.contains("blank")
+    }
   })
 }
 

@@ -3,7 +3,7 @@ import json { Json }
 import time
 import ./roster { Role }
 import ./round { Status }
-import ./values { Body, CommentText, NoticeId, Route, Time, Title }
+import ./values { Body, CommentText, Field, NewBody, NewTitle, NoticeId, Route, Time, Title }
 
 // ## Requests
 
@@ -29,10 +29,22 @@ pub type Request =
 
 pub Request is Json { tag = :member("op") }
 
-pub data Post { title: Title, body: Body, deadline: Time, households: Route }
+pub data Post { title: NewTitle, body: NewBody, deadline: Time, households: Route }
 pub data Confirmation { notice: NoticeId, comment: CommentText? }
 pub data Absence { until: Time }
 pub data Excuse { notice: NoticeId, household: Text }
+
+// Says why a line isn't a Request. A type's own message is the same for every text that it refuses.
+pub fn explain(failure: json.Error, line: [u8]) -> Text {
+  if failure.has_own_message() and Field.from_name(failure.path) is some(field) {
+    request = json.parse(line) catch e { return "{e}" }
+    if request.at(field.name).as_text() is some(text) and field.fault(text) is some(fault) {
+      return "\"{field.name}\": {fault}"
+    }
+  }
+
+  "{failure}"
+}
 
 // ## Replies
 

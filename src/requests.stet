@@ -9,7 +9,7 @@ import ./rejection { Rejection }
 import ./roster { Caller, Role, Roster }
 import ./state { check_author, database, Notice, State }
 import ./views
-import ./values { NoticeId }
+import ./values { is_blank, NoticeId }
 
 // What the operator set up.
 pub data Building { roster: Roster, timing: Timing }
@@ -92,10 +92,16 @@ pub fn apply(
       == ((old state).round_row(mark.notice) is some(round) and round.was_offered_to(caller.name))
   }
 
-  // That records its confirmation and its comment.
+  // That records its confirmation and its comment, exactly as it was sent. A blank one adds
+  // nothing.
   claim if succeeds and request is :confirm(mark) {
     state.has_confirmed(mark.notice, caller.name)
-      and (mark.comment is none or state.comment(mark.notice, caller.name) == mark.comment)
+      and state.comment(mark.notice, caller.name)
+        == if mark.comment is some(text) and not is_blank(text) {
+          mark.comment
+        } else {
+          (old state).comment(mark.notice, caller.name)
+        }
   }
 
   // No other request counts as a confirmation, and nor does this one for another notice.

@@ -8,7 +8,7 @@ import ./pace { History, Timing }
 import ./rejection { Rejection }
 import ./roster { Caller }
 import ./round { Round, Status }
-import ./values { Body, CommentText, NoticeId, Route, Title }
+import ./values { Body, CommentText, is_blank, NoticeId, Route, Title }
 
 const max_notices = 2_000
 const max_open_notices = 50
@@ -171,7 +171,7 @@ pub fn State.confirm(edit self, id: NoticeId, household: Str, comment: CommentTe
   // A household isn't told that a notice for others exists.
   delay = round.confirm(household, now) catch :not_listed { fail Rejection.missing }
   @rounds.put(id, round)
-  if comment is some(text) { @comments.insert((id, household), text) }
+  if comment is some(text) and not is_blank(text) { @comments.insert((id, household), text) }
 
   var row = @household(household)
   row.history.record(delay)

@@ -133,7 +133,10 @@ fn in_turn(session: Session, make_reply: fn() -> Reply) -> Reply {
 fn slot_key(caller: Caller) -> Text { "{caller.role} {caller.name}" }
 
 fn reply_to(building: Building, caller: Caller, edit feed: Feed?, line: [u8]) -> Reply {
-  request = json.decode_strict<Request>(line) catch e { return problem("bad_request", "{e}") }
+  request = json.decode_strict<Request>(line) catch e {
+    return problem("bad_request", protocol.explain(e, line))
+  }
+
   requests.respond(building, caller, edit feed, request) catch e {
     match e {
       Rejection(reason) => problem(reason.name, reason.message)

@@ -18,19 +18,51 @@ fn has_no_repeats(names: [Text]) -> Bool {
   Set.of(names).size == names.size
 }
 
+// ## Text
+
 // Sizes are in bytes of UTF-8, where most Japanese characters take three.
-pub type Title = Text
-  where it.size <= 300 and is_readable(it) and not it.has('\n'),
-    "must be one line of text, of at most 300 bytes"
+pub table Field | max_size: Int | is_one_line: Bool {
+  title         | 300           | true
+  body          | 16_000        | false
+  comment       | 1_000         | false
+}
 
-pub type Body = Text
-  where it.size <= 16_000 and is_readable(it), "must be text of at most 16000 bytes"
+// These are saved, so they can never be narrowed. That's why they leave out what counts as blank.
+// A client is told `Field.fault` in place of their messages.
+pub type Body = Text where Field.body.can_hold(it), "isn't allowed"
+pub type CommentText = Text where Field.comment.can_hold(it), "isn't allowed"
 
-pub type CommentText = Text
-  where it.size <= 1_000 and is_readable(it), "must be text of at most 1000 bytes"
+pub type Title = Body
+  where it.size <= Field.title.max_size and not it.has('\n') and not it.char_list().has('\t'),
+    "isn't allowed"
 
-// Neighbors' tablets show this text, so it mustn't be blank or able to control a display.
-fn is_readable(text: Str) -> Bool {
-  not text.chars.all(c => c.is_space())
-    and text.chars.all(c => c == '\n' or not c.is_unsafe_to_print())
+// What a new notice may have.
+pub type NewTitle = Title where not is_blank(it), "isn't allowed"
+pub type NewBody = Body where not is_blank(it), "isn't allowed"
+
+fn Field.can_hold(self, text: Str) -> Bool {
+  text.size <= @max_size and @first_forbidden(text) is none
+}
+
+// Neighbors' tablets show this text, so it mustn't be able to control a display.
+fn Field.first_forbidden(self, text: Str) -> Char? {
+  chars = text.char_list()
+  for at, c in chars {
+    is_layout = c is '\t' | '\n' or (c == '\r' and chars.get(at + 1) == '\n')
+    if c.is_unsafe_to_print() and (@is_one_line or not is_layout) { return c }
+  }
+
+  none
+}
+
+pub fn is_blank(text: Str) -> Bool { text.chars.all(c => c.is_space()) }
+
+// Says why a text can't be posted or kept, or returns none if it can.
+pub fn Field.fault(self, text: Str) -> Text? {
+  if text.size > @max_size { return "is too long, at over {@max_size} bytes" }
+  if @first_forbidden(text) is some(c) {
+    return "holds the forbidden character U+{Int(c).hex(4).upper_ascii()}"
+  }
+
+  if is_blank(text) { "is blank" } else { none }
 }

@@ -1,15 +1,15 @@
 // Whether a text can be a title, a body and a comment.
 fn accepted_as(text: Text) -> (Bool, Bool, Bool) {
-  (Title.of(text) is not none, Body.of(text) is not none, CommentText.of(text) is not none)
+  (NewTitle.of(text) is not none, NewBody.of(text) is not none, CommentText.of(text) is not none)
 }
 
-test "blank text is rejected" {
+test "only a comment may be blank" {
   blank = each("", " ", "\n", " \n ", "\u{a0}", "\u{3000}\u{3000}")
-  expect accepted_as(blank) == (false, false, false)
+  expect accepted_as(blank) == (false, false, true)
 }
 
 test "a control character or a mark of direction is rejected, wherever it is" {
-  controls = [(0, 0x09), (0x0b, 0x1f), (0x7f, 0x9f)]
+  controls = [(0, 0x08), (0x0b, 0x1f), (0x7f, 0x9f)]
   directions = [(0x61c, 0x61c), (0x200e, 0x200f), (0x202a, 0x202e), (0x2066, 0x2069)]
   (first, last) = each(controls[..] + directions)
   for code in first..=last {
@@ -18,9 +18,9 @@ test "a control character or a mark of direction is rejected, wherever it is" {
   }
 }
 
-test "only a body and a comment may have line feeds" {
+test "only a body and a comment may have tabs and line ends" {
   expect accepted_as("断水 のお知らせ 🚰") == (true, true, true)
-  expect accepted_as("one\ntwo\n") == (false, true, true)
+  expect accepted_as(each("one\ntwo\n", "one\r\ntwo\r\n", "\ta\tb\t")) == (false, true, true)
 }
 
 test "each text has its limit, in bytes" {
