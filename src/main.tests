@@ -454,7 +454,7 @@ test "a blank comment confirms and adds nothing, and a forbidden one does neithe
     expect is_refusal(confirm_with("101", `\u001b`), "comment", "U+001B")
     expect column(report(), "unread", "household") == ["101", "102"]
 
-    expect confirm_with("101", "") == ok and confirm_with("102", `\u3000`) == ok
+    expect confirm_with("101", "") == ok and confirm_with("102", `\u3000\u200b`) == ok
     expect report().contains(`'status':'complete'`) and report().contains(`'comments':[]`)
   })
 }
@@ -465,6 +465,17 @@ test "a refused post names its field and what's wrong with it" {
     expect is_refusal(post_text("t", `a\rb`), "body", "U+000D")
     expect is_refusal(post_text("t", `\u001b` + "x".repeat(16_000)), "body", "16000")
     expect listed_notices().is_empty()
+  })
+}
+
+test "a notice with nothing to see is refused, though emoji and names may hold what isn't seen" {
+  with_server(() => {
+    expect is_refusal(post_text(`\u200b`, "b"), "title", "blank")
+    expect is_refusal(post_text("t", ` \ufeff\r\n`), "body", "blank")
+    expect listed_notices().is_empty()
+
+    expect post_text(`❤\ufe0f`, `葛\udb40\udd00飾区`).contains("posted")
+    expect ask("101", read_line).contains("'title':'❤\u{fe0f}','body':'葛\u{e0100}飾区'")
   })
 }
 
