@@ -496,21 +496,23 @@ test "a text isn't blamed when something else is wrong" {
 }
 
 // What text is drawn from. The last two columns are the character that's named if it's refused.
-table Piece      | text: Str  | is_visible: Bool | in_title: Str | elsewhere: Str {
-  letter         | "a"        | true             | ""            | ""
-  kanji          | "断"       | true             | ""            | ""
-  emoji          | "🚰"       | true             | ""            | ""
-  space          | " "        | false            | ""            | ""
-  wide_space     | "\u{3000}" | false            | ""            | ""
-  tab            | "\t"       | false            | "U+0009"      | ""
-  line_feed      | "\n"       | false            | "U+000A"      | ""
-  windows_line   | "\r\n"     | false            | "U+000D"      | ""
-  lone_return    | "\r "      | false            | "U+000D"      | "U+000D"
-  doubled_return | "\r\r\n"   | false            | "U+000D"      | "U+000D"
-  form_feed      | "\u{c}"    | false            | "U+000C"      | "U+000C"
-  escape         | "\u{1b}"   | false            | "U+001B"      | "U+001B"
-  line_separator | "\u{2028}" | false            | "U+2028"      | "U+2028"
-  right_to_left  | "\u{202e}" | false            | "U+202E"      | "U+202E"
+table Piece      | text: Str   | is_visible: Bool | in_title: Str | elsewhere: Str {
+  letter         | "a"         | true             | ""            | ""
+  kanji          | "断"        | true             | ""            | ""
+  emoji          | "🚰"        | true             | ""            | ""
+  space          | " "         | false            | ""            | ""
+  wide_space     | "\u{3000}"  | false            | ""            | ""
+  zero_width     | "\u{200b}"  | false            | ""            | ""
+  selector       | "\u{e0100}" | false            | ""            | ""
+  tab            | "\t"        | false            | "U+0009"      | ""
+  line_feed      | "\n"        | false            | "U+000A"      | ""
+  windows_line   | "\r\n"      | false            | "U+000D"      | ""
+  lone_return    | "\r "       | false            | "U+000D"      | "U+000D"
+  doubled_return | "\r\r\n"    | false            | "U+000D"      | "U+000D"
+  form_feed      | "\u{c}"     | false            | "U+000C"      | "U+000C"
+  escape         | "\u{1b}"    | false            | "U+001B"      | "U+001B"
+  line_separator | "\u{2028}"  | false            | "U+2028"      | "U+2028"
+  right_to_left  | "\u{202e}"  | false            | "U+202E"      | "U+202E"
 }
 
 table Place | limit: Int {

@@ -8,6 +8,42 @@ test "only a comment may be blank" {
   expect accepted_as(blank) == (false, false, true)
 }
 
+// From README.md, apart from the white space that's forbidden in a title.
+const unseen: List<(Int, Int)> = [
+  (0x20, 0x20),
+  (0xa0, 0xa0),
+  (0x1680, 0x1680),
+  (0x2000, 0x200a),
+  (0x202f, 0x202f),
+  (0x205f, 0x205f),
+  (0x3000, 0x3000),
+  (0xad, 0xad),
+  (0x34f, 0x34f),
+  (0x115f, 0x1160),
+  (0x200b, 0x200d),
+  (0x2060, 0x2064),
+  (0x3164, 0x3164),
+  (0xfe00, 0xfe0f),
+  (0xfeff, 0xfeff),
+  (0xffa0, 0xffa0),
+  (0xe0100, 0xe01ef),
+]
+
+test "of all the characters, just the listed ones are blank, and only without visible text" {
+  set_time_limit(120s)
+  for code in 0..=0x10_ffff {
+    c = Char.of(u32(code)) else continue
+    if c.is_unsafe_to_print() { continue }
+
+    is_unseen = unseen.any(((first, last)) => first <= code <= last)
+    expect is_blank("{c}") == is_unseen
+    if is_unseen {
+      expect accepted_as("{c} {c}") == (false, false, true)
+      expect accepted_as("{c}a{c}") == (true, true, true)
+    }
+  }
+}
+
 test "a control character or a mark of direction is rejected, wherever it is" {
   controls = [(0, 0x08), (0x0b, 0x1f), (0x7f, 0x9f)]
   directions = [(0x61c, 0x61c), (0x200e, 0x200f), (0x202a, 0x202e), (0x2066, 0x2069)]
