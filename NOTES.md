@@ -9,7 +9,6 @@ SPEC.md is silent on these. Each says what the program does for now.
 - **Which comments does a household see after a split?** All that have been made so far, on any copy.
 - **May a household confirm after it was skipped?** Yes, if it was ever offered the notice, since it may have been reading as its turn ran out.
 - **May a household know that a notice exists before it can see it?** Yes. One that's listed gets `not_offered` and not `missing`, and notices are numbered in order, so a gap in the numbers shows that there were others.
-- **Is text made only of invisible characters blank?** Only if they're all white space. A title, body or comment that's just a zero-width space is accepted.
 
 ## Rules that must always hold
 1. A notice is complete only when every listed household has confirmed it or been excused.
@@ -33,6 +32,7 @@ SPEC.md is silent on these. Each says what the program does for now.
 - An excused household can read the notice, but can't confirm it or comment.
 - Every organizer can see and act on every notice. A resident who is also an organizer needs two different tokens.
 - A household is its name. Whoever has its token inherits its history and its notices, and one that's taken out of `HOUSEHOLDS` stays on its notices until it's excused.
+- Text that's already saved is shown as it was, even if it would now be blank.
 - A blank comment is still refused if it's too long or holds a forbidden character, and then the household isn't confirmed.
 - A household and an organizer of the same name have eight connections each. A closed connection no longer counts, and a failed sign-in replaces nothing.
 - A replaced connection finishes the request that's being carried out, without a reply, and begins no other. The caller's next read waits for that request.

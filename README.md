@@ -79,6 +79,8 @@ A change is answered only once it's on disk. After `unsure`, `replaced` or no re
 
 **Text.** A title, body or comment is kept and shown exactly as it was sent. It can't hold a control character, a line or paragraph separator, or a mark that changes the direction of text, except that a body or a comment may have tabs, line feeds, and a carriage return directly before a line feed. A title or a body can't be blank, and a blank comment counts as no comment. A refusal is a `bad_request` that names the field and the first of these that applies: it's too long (with the limit), it holds a forbidden character (the first, as in `U+001B`), or it's `blank`.
 
+Text is blank if it has nothing but white space and these: U+00AD, U+034F, U+115F, U+1160, U+200B to U+200D, U+2060 to U+2064, U+3164, U+FE00 to U+FE0F, U+FEFF, U+FFA0 and U+E0100 to U+E01EF. They're accepted beside visible text. Other characters that look empty aren't caught.
+
 **Limits.** The server keeps 2,000 notices, of which 50 may be incomplete. A notice lists up to 500 households. A title takes up to 300 bytes, a body 16,000 and a comment 1,000.
 
 ## What's proved, and what's tested
@@ -114,4 +116,4 @@ The rest is only tested:
 - That `post`, `excuse`, `remove`, `away` and `back` do what was asked, that a read which should be answered is, the rest of what replies say, and when events are sent.
 - That acknowledged changes survive a crash, and that a caller's requests are carried out one at a time.
 
-src/views.tests plays random steps on several notices, and compares what everyone is shown with a plain record. test/largest.py runs the built server at its limits, and checks that a change costs time in proportion to its households. test/crowding.py has one household sign in thousands of times, on a server that may open 1,024 files.
+src/views.tests plays random steps on several notices, and compares what everyone is shown with a plain record. test/largest.py runs the built server at its limits, and checks that a change costs time in proportion to its households. test/crowding.py has one household sign in thousands of times, on a server that may open 1,024 files. test/old_data.py starts it on data that an earlier build saved.

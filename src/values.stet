@@ -55,7 +55,17 @@ fn Field.first_forbidden(self, text: Str) -> Char? {
   none
 }
 
-pub fn is_blank(text: Str) -> Bool { text.chars.all(c => c.is_space()) }
+pub fn is_blank(text: Str) -> Bool { text.chars.all(c => c.is_space() or is_invisible(c)) }
+
+// These show nothing by themselves, but emoji and some names need them beside other characters.
+fn is_invisible(c: Char) -> Bool {
+  match Int(c) {
+    0xad | 0x34f | 0x200b..=0x200d | 0x2060..=0x2064 | 0xfeff => true  // joiners and breaks
+    0x115f | 0x1160 | 0x3164 | 0xffa0 => true                          // Hangul fillers
+    0xfe00..=0xfe0f | 0xe0100..=0xe01ef => true                        // variation selectors
+    else => false
+  }
+}
 
 // Says why a text can't be posted or kept, or returns none if it can.
 pub fn Field.fault(self, text: Str) -> Text? {

@@ -1,0 +1,34 @@
+#!/usr/bin/env python3
+"""Starts the built server on data that an earlier build saved, with text that would now be blank.
+
+In old_data.tar.xz, the build of commit 1985ad5 has posted a notice for the first two households,
+and the first has confirmed it with a comment.
+"""
+import tarfile
+from pathlib import Path
+
+from harness import HOUSEHOLDS, Client, start_server
+
+with tarfile.open(Path(__file__).with_name("old_data.tar.xz")) as archive:
+    archive.extractall()
+
+
+def check_text():
+    notice = Client(HOUSEHOLDS[1]).ask("read", notice=1)
+    assert (notice["title"], notice["body"]) == ("\u200b", "\u200b")
+    assert [comment["text"] for comment in notice["comments"]] == ["\u200d"]
+
+
+server = start_server()
+try:
+    check_text()
+    assert Client(HOUSEHOLDS[1]).ask("confirm", notice=1)["reply"] == "ok"
+    server.terminate()
+    assert server.wait(30) == 0, "the server didn't stop cleanly"
+
+    server = start_server()
+    check_text()
+    assert Client("sato").ask("report", notice=1)["status"] == "complete"
+finally:
+    server.kill()
+    server.wait()
