@@ -1,14 +1,7 @@
 # Notes
 
 ## Open questions
-SPEC.md is silent on these. Each says what the program does for now.
-- **Should a long silence count as a reading delay?** It does. A new household that confirms its first notice after a month's unannounced trip is taken to need a month, and may keep the next one for two, as far as the deadline allows. The alternative is to cap each delay.
-- **Does a household that gets a notice back need its whole typical delay again?** The plan assumes so, however long it held the notice before. So a round may be split where one would just have done. Counting the earlier turns would split less, and risk the deadline more.
-- **What happens at the deadline?** The notice becomes overdue and the organizer gets its report, but it stays open until everyone has confirmed it or been excused.
-- **Who excuses a household?** Only an organizer. An absence never does, however long it is.
-- **Which comments does a household see after a split?** All that have been made so far, on any copy.
-- **May a household confirm after it was skipped?** Yes, if it was ever offered the notice, since it may have been reading as its turn ran out.
-- **May a household know that a notice exists before it can see it?** Yes. One that's listed gets `not_offered` and not `missing`, and notices are numbered in order, so a gap in the numbers shows that there were others.
+There are none.
 
 ## Rules that must always hold
 1. A notice is complete only when every listed household has confirmed it or been excused.
@@ -16,7 +9,7 @@ SPEC.md is silent on these. Each says what the program does for now.
 3. Being skipped never counts as having read it. Only a household itself can confirm.
 4. A confirmation or a comment that the server has acknowledged is never lost, changed or counted twice.
 5. An absent household never holds up its neighbors, and the notice comes back to it.
-6. If everyone reads at their usual pace, and the slowest has time to, the notice meets its deadline. It isn't split if one round would do.
+6. If everyone reads at their usual pace, and the slowest has time to, the notice meets its deadline. It isn't split if one round would do, reckoning a whole typical delay for a household that gets it back.
 7. Only organizers and the households that a notice has reached can see it and its comments.
 8. A notice keeps the text, the households and the deadline that it was posted with.
 9. Only an organizer posts, excuses or removes, and an organizer never acts as a household, even one of the same name.
@@ -27,6 +20,13 @@ SPEC.md is silent on these. Each says what the program does for now.
 ## Other rules
 - A notice is planned with the typical delays as they were when it was posted. What's learned meanwhile applies to later notices.
 - A reading delay adds up all of a household's turns with that notice, including any time that the server was down, and leaves out the time between turns.
+- A long silence counts as a reading delay, with no cap. So a new household that takes a month over its first notice may keep the next for two, as far as the deadline allows.
+- A household that gets a notice back is planned its whole typical delay again, however long it held it before.
+- At the deadline a notice becomes overdue, and stays open until everyone has confirmed it or been excused.
+- Only an organizer excuses a household. An absence never does, however long it is.
+- After a split, a household is shown the comments from all copies.
+- A household that was skipped may still confirm, if it was ever offered the notice.
+- A household may know that a notice exists before it can see it. One that's listed gets `not_offered` and not `missing`, and a gap in the numbers shows that there were others.
 - Copies are never joined again, and a household never moves to an older copy. `copies` counts all that were started.
 - An absence applies to every incomplete notice and to those posted during it. A new one replaces the last, and confirming doesn't end it.
 - An excused household can read the notice, but can't confirm it or comment.
