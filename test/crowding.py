@@ -1,12 +1,13 @@
 #!/usr/bin/env python3
 """Has one household sign in again and again, on a built server that may open only 1,024 files."""
+import contextlib
 import json
 import os
 import resource
 import socket
 import time
 
-from harness import HOUSEHOLDS, Client, after, start_server
+from harness import HOUSEHOLDS, PORT, Client, after, start_server
 
 FAULTY, NEIGHBOR = HOUSEHOLDS[:2]
 
@@ -89,6 +90,32 @@ def slow_reader_is_told():
     assert all(client.ask("inbox")["reply"] == "inbox" for client in newer)
 
 
+def send_too_much():
+    tablet = Client(FAULTY)
+    tablet.socket.sendall(b"x" * 140_000)
+    assert tablet.receive()["code"] == "too_long"
+    return tablet.socket
+
+
+def send_wrong_token():
+    connection = socket.create_connection(("127.0.0.1", PORT), timeout=60)
+    connection.sendall(b'{"op":"sign_in","token":"a-guess"}\n')
+    assert b"not_signed_in" in connection.recv(1024)
+    return connection
+
+
+def refused_connections_leave(get_refused):
+    """Connections that go on sending once they've been refused don't take the server's places."""
+    assert falls_to(files_at_start)
+    refused = []
+    for _ in range(300):
+        refused.append(get_refused())
+        for connection in refused:
+            with contextlib.suppress(ConnectionError):
+                connection.send(b"x")
+        assert open_files() < files_at_start + 100, get_refused.__name__
+
+
 _, most_files = resource.getrlimit(resource.RLIMIT_NOFILE)
 resource.setrlimit(resource.RLIMIT_NOFILE, (min(most_files, 4096), most_files))
 server = start_server(open_files=1024)
@@ -102,6 +129,8 @@ try:
         Client("sato").post([FAULTY], after(days=7))
     for misbehave in [stop_reading, leave_half_a_line, leave_changes_waiting]:
         room_is_left(misbehave)
+    for get_refused in [send_too_much, send_wrong_token]:
+        refused_connections_leave(get_refused)
 finally:
     server.kill()
     server.wait()
