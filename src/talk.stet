@@ -22,6 +22,9 @@ const max_greeting_size = 1_024
 const time_to_linger = 2s
 const lingering = slots.Limit { name: "lingering", max_per_key: sessions.max_per_caller }
 
+// Refused connections get that time too. They may have no caller, so they share one limit.
+const refusing = slots.Limit { name: "refusing", max_per_key: 32 }
+
 // After a plain close the system holds unsent bytes for minutes, so any more are discarded.
 const max_left_unsent = 1_024
 
@@ -76,7 +79,7 @@ fn send(edit connection: listener.Connection, session: Session, line: Str) {
   connection.send(line)
 
   // Otherwise the next read would write what's held back, and `hang_up` wouldn't wait for that.
-  if not connection.buffered().has('\n') { connection.flush() }
+  if not connection.buffered().first_items(max_line_size).has('\n') { connection.flush() }
 }
 
 // Sends events as they come, and returns the client's next line.
@@ -101,13 +104,13 @@ fn push_until_request(
   }
 }
 
-// Reads the first line. If this refuses it and returns none, the connection has to end, since the
-// client may be guessing tokens or speaking another protocol.
+// Reads the first line. If this returns none it has closed the connection, since the client may be
+// guessing tokens or speaking another protocol.
 fn sign_in(edit connection: listener.Connection, roster: Roster) -> Caller? {
   connection.mark_idle()
   line = connection.read_line(max_greeting_size)
   :sign_in(credentials) = json.decode_strict<Greeting>(line) catch _ {
-    connection.send(line_of(problem("not_signed_in", "the first request must be sign_in")))
+    refuse(connection.socket, problem("not_signed_in", "the first request must be sign_in"))
     return none
   }
 
@@ -117,7 +120,7 @@ fn sign_in(edit connection: listener.Connection, roster: Roster) -> Caller? {
     :try_later => problem("try_later", "too many wrong tokens have come from this address")
   }
 
-  connection.send(line_of(refusal))
+  refuse(connection.socket, refusal)
   none
 }
 
@@ -165,8 +168,9 @@ fn hang_up(socket: net.Conn, session: Session) {
     and slots.try_run(lingering, slot_key(session.caller), () => linger(socket, session, goodbye))
       is not none
 
-  if not has_lingered and not session.is_busy(:sending) { _ = Net.write_some(socket, goodbye) }
-  if is_behind(socket, session) { net.reset(socket) } else { Net.close(socket) }
+  if session.is_busy(:sending) { return net.reset(socket) }
+  if not has_lingered { _ = Net.write_some(socket, goodbye) }
+  close(socket)
 }
 
 fn is_behind(socket: net.Conn, session: Session) -> Bool {
@@ -182,13 +186,33 @@ fn linger(socket: net.Conn, session: Session, goodbye: Str) {
   })
 }
 
+// Sends an error and closes the connection. What the client is still sending is read meanwhile, so
+// that it doesn't meet a reset first.
+fn refuse(socket: net.Conn, refusal: Reply) {
+  lingered = slots.try_run(refusing, "anyone", () => tasks.limit_waits(time_to_linger, () => {
+    if Net.write(socket, line_of(refusal)) is not :sent { return }
+    Net.shutdown(socket)
+
+    // A shutdown waits for this, so it ends as soon as the client falls silent.
+    var ignored = List<u8>()
+    while tasks.limit_waits(250ms, () => Net.read(socket, edit ignored, max_line_size)) is :ok(_) {
+      ignored.clear()
+    }
+  }))
+
+  if lingered is none { _ = Net.write_some(socket, line_of(refusal)) }
+  close(socket)
+}
+
+fn close(socket: net.Conn) {
+  if Net.unacked_bytes(socket) > max_left_unsent { net.reset(socket) } else { Net.close(socket) }
+}
+
 // The listener calls this whenever a connection ends, unless handle_connection returned normally.
 pub fn send_goodbye(socket: net.Conn, reason: listener.EndReason) {
-  reply = match reason {
-    :full => problem("try_later", "the server is full")
-    :too_long => problem("too_long", "the line is too long")
-    :draining | :idle | :stopped(_) | :closed | :aborted => return
+  match reason {
+    :full => _ = Net.write(socket, line_of(problem("try_later", "the server is full")))
+    :too_long => refuse(socket, problem("too_long", "the line is too long"))
+    :draining | :idle | :stopped(_) | :closed | :aborted => {}
   }
-
-  _ = Net.write(socket, line_of(reply))
 }
