@@ -31,16 +31,21 @@ def others_get_in():
     assert Client("sato").ask("remove", notice=notice)["reply"] == "ok"
 
 
-def open_files():
-    return len(os.listdir(f"/proc/{server.pid}/fd"))
+def connections():
+    """How many sockets the server has open, apart from the one that it listens on."""
+    count = -1
+    for file in os.scandir(f"/proc/{server.pid}/fd"):
+        with contextlib.suppress(FileNotFoundError):  # It has just been closed.
+            count += os.readlink(file).startswith("socket:")
+    return count
 
 
 def falls_to(count):
-    """Whether the server has at most that many files open, within a few seconds."""
+    """Whether the server has at most that many connections, within a few seconds."""
     end = time.monotonic() + 10
-    while open_files() > count and time.monotonic() < end:
+    while connections() > count and time.monotonic() < end:
         time.sleep(0.05)
-    return open_files() <= count
+    return connections() <= count
 
 
 def stop_reading(tablet):
@@ -59,15 +64,15 @@ def leave_half_a_line(tablet):
 
 def room_is_left(misbehave):
     """Whatever its connections are doing when they're replaced, a caller holds only a few."""
-    assert falls_to(files_at_start)
+    assert falls_to(0)
     tablets = []
     for _ in range(1000):
         tablets.append(Client(FAULTY))
         misbehave(tablets[-1])
-        assert open_files() < files_at_start + 100, misbehave.__name__
+        assert connections() < 100, misbehave.__name__
 
     assert Client(NEIGHBOR).ask("inbox")["reply"] == "inbox"
-    assert falls_to(files_at_start + 8), misbehave.__name__
+    assert falls_to(8), misbehave.__name__
 
 
 def slow_reader_is_told():
@@ -106,23 +111,22 @@ def send_wrong_token():
 
 def refused_connections_leave(get_refused):
     """Connections that go on sending once they've been refused don't take the server's places."""
-    assert falls_to(files_at_start)
+    assert falls_to(0)
     refused = []
     for _ in range(300):
         refused.append(get_refused())
         for connection in refused:
             with contextlib.suppress(ConnectionError):
                 connection.send(b"x")
-        assert open_files() < files_at_start + 100, get_refused.__name__
+        assert connections() < 100, get_refused.__name__
 
 
 _, most_files = resource.getrlimit(resource.RLIMIT_NOFILE)
 resource.setrlimit(resource.RLIMIT_NOFILE, (min(most_files, 4096), most_files))
 server = start_server(open_files=1024)
 try:
-    files_at_start = open_files()
     others_get_in()
-    assert falls_to(files_at_start)
+    assert falls_to(0)
     slow_reader_is_told()
 
     for _ in range(20):
