@@ -37,6 +37,6 @@ There are none.
 - A household and an organizer of the same name have eight connections each. A closed connection no longer counts, and a failed sign-in replaces nothing.
 - A replaced connection finishes the request that's being carried out, without a reply, and begins no other. The caller's next read waits for that request.
 - A replaced connection that's behind with its reading gets two seconds to catch up, unless eight of that caller's are already doing so. Then it's cut off at once.
-- A connection that's refused for its first line, or for a line that's too long, gets up to two seconds to finish sending before it's closed. If 32 are already doing so, it's sent the error and closed at once.
+- A connection that's refused for its first line, or for a line that's too long, gets up to two seconds to finish sending and reading before it's closed. If 32 are already doing so, it's sent the error and closed at once.
 - An Internet address gets 30 wrong tokens, and then one every two seconds. While it has none left, only a token of 16 bytes or more can sign in from it. Local addresses aren't limited.
 - A request with a field that it doesn't take is rejected.

@@ -174,7 +174,7 @@ fn hang_up(socket: net.Conn, session: Session) {
 }
 
 fn is_behind(socket: net.Conn, session: Session) -> Bool {
-  session.is_busy(:sending) or Net.unacked_bytes(socket) > max_left_unsent
+  session.is_busy(:sending) or has_backlog(socket)
 }
 
 fn linger(socket: net.Conn, session: Session, goodbye: Str) {
@@ -193,10 +193,14 @@ fn refuse(socket: net.Conn, refusal: Reply) {
     if Net.write(socket, line_of(refusal)) is not :sent { return }
     Net.shutdown(socket)
 
-    // A shutdown waits for this, so it ends as soon as the client falls silent.
-    var ignored = List<u8>()
-    while tasks.limit_waits(250ms, () => Net.read(socket, edit ignored, max_line_size)) is :ok(_) {
-      ignored.clear()
+    // A shutdown waits for this, so it ends as soon as the client is silent and has caught up.
+    loop {
+      var ignored = List<u8>()
+      match tasks.limit_waits(250ms, () => Net.read(socket, edit ignored, max_line_size)) {
+        :ok(_) => {}
+        :timed_out if has_backlog(socket) => {}
+        else => return
+      }
     }
   }))
 
@@ -205,8 +209,10 @@ fn refuse(socket: net.Conn, refusal: Reply) {
 }
 
 fn close(socket: net.Conn) {
-  if Net.unacked_bytes(socket) > max_left_unsent { net.reset(socket) } else { Net.close(socket) }
+  if has_backlog(socket) { net.reset(socket) } else { Net.close(socket) }
 }
+
+fn has_backlog(socket: net.Conn) -> Bool { Net.unacked_bytes(socket) > max_left_unsent }
 
 // The listener calls this whenever a connection ends, unless handle_connection returned normally.
 pub fn send_goodbye(socket: net.Conn, reason: listener.EndReason) {

@@ -95,6 +95,20 @@ def slow_reader_is_told():
     assert all(client.ask("inbox")["reply"] == "inbox" for client in newer)
 
 
+def slow_reader_is_refused():
+    """A line that's too long doesn't cost a slow client the replies that were sent before it."""
+    tablet = Client(FAULTY)
+    notice = tablet.ask("inbox")["notices"][0]["notice"]
+    tablet.socket.setsockopt(socket.SOL_SOCKET, socket.SO_RCVBUF, 32_768)
+    for _ in range(6):
+        tablet.send("read", notice=notice)
+    tablet.socket.sendall(b"x" * 140_000)
+    time.sleep(0.5)
+
+    *replies, last = [json.loads(line) for line in tablet.lines]
+    assert len(replies) == 6 and last["code"] == "too_long"
+
+
 def send_too_much():
     tablet = Client(FAULTY)
     tablet.socket.sendall(b"x" * 140_000)
@@ -131,6 +145,7 @@ try:
 
     for _ in range(20):
         Client("sato").post([FAULTY], after(days=7))
+    slow_reader_is_refused()
     for misbehave in [stop_reading, leave_half_a_line, leave_changes_waiting]:
         room_is_left(misbehave)
     for get_refused in [send_too_much, send_wrong_token]:
