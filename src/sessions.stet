@@ -25,6 +25,9 @@ pub type Register {
   busy: Map<Int, Activity> = Map(),
 }
   claim every _, own in @open { own.size <= 8 }
+  claim every _, own in @open {
+    every id in own { id <= @last_id }
+  }
 
 pub fn Register.new() -> Register { Register {} }
 
@@ -37,6 +40,9 @@ fn Register.add(edit self, caller: Caller) -> Int {
   claim every other: Caller {
     if other != caller { @open_for(other) == (old self).open_for(other) }
   }
+
+  // Its number is new, so removing another connection can't remove this one.
+  claim result == @last_id and @last_id > old @last_id
 
   @last_id += 1
   edit own = @open.get_or_insert(caller, [])
