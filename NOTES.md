@@ -1,7 +1,8 @@
 # Notes
 
 ## Open questions
-There are none.
+1. Should `choose` or `assign` with no `choice` get `bad_choice`? It gets `bad_request`, as any request does that lacks a field. Only `confirm` gets `bad_choice` for that.
+2. Should two labels that only look alike count as the same? They're compared byte for byte, so `出席` and `出席 ` may both be choices.
 
 ## Rules that must always hold
 1. A notice is complete only when every listed household has confirmed it or been excused.
@@ -11,11 +12,15 @@ There are none.
 5. An absent household never holds up its neighbors, and the notice comes back to it.
 6. If everyone reads at their usual pace, and the slowest has time to, the notice meets its deadline. It isn't split if one round would do, reckoning a whole typical delay for a household that gets it back.
 7. Only organizers and the households that a notice has reached can see it and its comments.
-8. A notice keeps the text, the households and the deadline that it was posted with.
-9. Only an organizer posts, excuses or removes, and an organizer never acts as a household, even one of the same name.
+8. A notice keeps the text, the choices, the households and the deadline that it was posted with.
+9. Only an organizer posts, excuses, assigns or removes, and an organizer never acts as a household, even one of the same name.
 10. No household or organizer, however often it signs in, keeps another out or closes another's connection.
 11. Replacing a connection never loses an acknowledged confirmation or comment, and changes nobody's turn.
 12. Accepted text comes back byte for byte, also after a restart, except that a blank comment is left out.
+13. No choice ever has more households than places, however the round is split, and a household that has yet to answer always has a choice with room.
+14. On a notice with choices, each confirmed household has exactly one answer, which only it can change. An excused one has at most one, and an unread one has none.
+15. A household learns nothing of its neighbors' answers but the places left, and nothing of a notice's choices before it may read the notice.
+16. An answer that the server has acknowledged outlasts a crash, and a refused request changes nothing.
 
 ## Other rules
 - A notice is planned with the typical delays as they were when it was posted. What's learned meanwhile applies to later notices.
@@ -29,7 +34,9 @@ There are none.
 - A household may know that a notice exists before it can see it. One that's listed gets `not_offered` and not `missing`, and a gap in the numbers shows that there were others.
 - Copies are never joined again, and a household never moves to an older copy. `copies` counts all that were started.
 - An absence applies to every incomplete notice and to those posted during it. A new one replaces the last, and confirming doesn't end it.
-- An excused household can read the notice, but can't confirm it or comment.
+- An excused household can read the notice, but can't confirm it, comment or choose.
+- An answer can be changed, but never taken back. No place is kept for a household that's away or later on the round.
+- Picking the choice that a household already has changes nothing, so no fresh report is sent. Nor is one sent for an answer on a notice that's still incomplete.
 - Every organizer can see and act on every notice. A resident who is also an organizer needs two different tokens.
 - A household is its name. Whoever has its token inherits its history and its notices, and one that's taken out of `HOUSEHOLDS` stays on its notices until it's excused.
 - Text that's already saved is shown as it was, even if it would now be blank.
