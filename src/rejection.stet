@@ -9,4 +9,6 @@ pub table Rejection | message: Str {
   not_offered       | "the notice hasn't reached that household yet"
   already_confirmed | "that household has already confirmed the notice"
   already_excused   | "that household has been excused"
+  bad_choice        | "the notice has no such choice, or needs one"
+  choice_full       | "that choice has no places left"
 }
