@@ -44,18 +44,22 @@ Each message is one line of JSON, in UTF-8. Times are RFC 3339, and the server s
 | anyone, first | `sign_in` | `token` | `welcome`: `name`, `role` |
 | both | `watch` | | `ok`, and then events |
 | household | `inbox` | | `inbox`: the `notices` that it holds, each with `notice`, `title`, `deadline`, `status` |
-| household | `read` | `notice` | `notice`: `notice`, `title`, `body`, `organizer`, `deadline`, `comments` |
+| household | `read` | `notice` | `notice`: `notice`, `title`, `body`, `organizer`, `deadline`, `comments`, and any `choices` and `my_choice` |
 | household | `confirm` | `notice`, and optionally `comment` | `ok` |
 | household | `away` | `until` | `ok` |
 | household | `back` | | `ok` |
-| organizer | `post` | `title`, `body`, `deadline`, `households` | `posted`: `notice`, its number |
+| organizer | `post` | `title`, `body`, `deadline`, `households`, and optionally `choices` | `posted`: `notice`, its number |
 | organizer | `list` | | `list`: all `notices`, as in `inbox` |
-| organizer | `report` | `notice` | `report`: `notice`, `title`, `deadline`, `status`, `copies`, `confirmed`, `excused`, `unread`, `comments` |
+| organizer | `report` | `notice` | `report`: `notice`, `title`, `deadline`, `status`, `copies`, `confirmed`, `excused`, `unread`, `comments`, and any `choices` |
 | organizer | `excuse` | `notice`, `household` | `ok` |
 | organizer | `remove` | `notice` | `ok`. It's deleted with its comments, complete or not |
 | organizer | `households` | | `households`: a list of that name, each with `household`, `typical_seconds` |
 
 A `status` is `circulating`, `overdue` or `complete`. A comment has `household`, `at`, `copy_number` and `text`. An entry in `unread` has `household`, `copy_number`, `is_holding`, `skips`, and `away_until` if it's away.
+
+**Choices.** A notice may ask a question, with 2 to 12 `choices`, as in `[{"label":"土曜","places":2},{"label":"日曜"}]`. They're numbered from 1, and never change. A label follows a title's rules, and no two are the same. `places` is from 1 to 500 households, and if every choice has it, they must add up to at least the number of households. A post that breaks these gets a `bad_request` that names `choices`.
+- In `read` and `offer`, each choice has its `label`, and if it's limited, `places` and `left`. `my_choice` is the household's own answer, if it has one.
+- In `report`, each has its `label`, any `places`, and its `households`, in the order that the notice lists them.
 
 **Events** come between replies on a connection that watches, and name their `event`. A household gets `offer`, with the fields of `read`'s reply, for each notice that it holds or comes to hold, and `moved_on` with the `notice` once it doesn't. An organizer gets `report` for each notice that is or becomes overdue, and for each that becomes complete. `list` shows those that were completed while nobody watched. A second `watch` on a connection changes nothing. A connection that doesn't watch is closed after five silent minutes.
 
@@ -81,7 +85,7 @@ A change is answered only once it's on disk. After `unsure`, `replaced` or no re
 
 Text is blank if it has nothing but white space and these: U+00AD, U+034F, U+115F, U+1160, U+200B to U+200D, U+2060 to U+2064, U+3164, U+FE00 to U+FE0F, U+FEFF, U+FFA0 and U+E0100 to U+E01EF. They're accepted beside visible text. Other characters that look empty aren't caught.
 
-**Limits.** The server keeps 2,000 notices, of which 50 may be incomplete. A notice lists up to 500 households. A title takes up to 300 bytes, a body 16,000 and a comment 1,000.
+**Limits.** The server keeps 2,000 notices, of which 50 may be incomplete. A notice lists up to 500 households. A title takes up to 300 bytes, a body 16,000, a comment 1,000 and a label 100.
 
 ## What's proved, and what's tested
 These are proved of a notice's round (src/round.stet and src/folder.stet), whatever is done to it:

@@ -940,6 +940,91 @@ test "a shutdown doesn't wait for a watching tablet" {
   })
 }
 
+// ## Choices
+
+const four: List<Text> = ["101", "102", "103", "104"]
+
+const cleaning =
+  `[{'label':'土曜午前','places':1},{'label':'土曜午後','places':1},{'label':'日曜','places':2}]`
+
+fn post_choices(choices: Str, route: [Text] = four, time_allowed: Duration = 168h) -> Text {
+  line = post_line(route.map(name => name[..]), time_allowed)
+  ask("sato", line.replace("'households'", "'choices':{choices},'households'"))
+}
+
+fn post_cleaning(time_allowed: Duration = 168h) {
+  expect post_choices(cleaning, four, time_allowed).contains("posted")
+}
+
+fn unlimited(labels: [Text]) -> Text { "[{labels.map(label => "\{'label':'{label}'}").join(",")}]" }
+
+fn numbered(count: Int) -> Text { unlimited(List.filled_by(count, i => "{i}")) }
+
+test "a notice's choices are in what's read, offered and reported, also after a restart" {
+  with_server(() => {
+    expect post_choices(`[{'label':' 出席 ','places':3},{'label':'欠席'}]`).contains("posted")
+    power_loss()
+    start([])
+
+    shown = `'comments':[],'choices':[{'label':' 出席 ','places':3,'left':3},{'label':'欠席'}]}`
+    expect ask("101", read_line).ends_with(shown)
+    expect watch("101") is [offer] and offer.ends_with(shown)
+    expect report().ends_with(
+      `'choices':[{'label':' 出席 ','places':3,'households':[]},{'label':'欠席','households':[]}]}`
+    )
+  })
+}
+
+test "a post with bad choices is refused, and adds nothing" {
+  with_server(() => {
+    for choices in [
+      "[]",
+      numbered(1),
+      numbered(13),
+      unlimited(["出席", "出席"]),
+      unlimited(["a", `\u200b`]),
+      unlimited(["a", "x".repeat(101)]),
+      `[{'label':'a','places':0},{'label':'b'}]`,
+      `[{'label':'a','places':501},{'label':'b'}]`,
+      `[{'label':'a','places':1.5},{'label':'b'}]`,
+      `[{'label':'a','places':null},{'label':'b'}]`,
+      `[{'label':'a','left':1},{'label':'b'}]`,
+      `[{'places':4},{'label':'b'}]`,
+      `[{'label':'a','places':1},{'label':'b','places':1},{'label':'c','places':1}]`,
+      `['a','b']`,
+      "null",
+    ] {
+      expect is_refusal(post_choices(choices), `'choices`, "")
+    }
+
+    expect listed_notices().is_empty()
+    for choices in [
+      `[{'label':'a','places':1},{'label':'b','places':1},{'label':'c'}]`,
+      `[{'label':'a','places':500},{'label':'b','places':500}]`,
+      cleaning,
+      numbered(12),
+      unlimited(["a", "x".repeat(100)]),
+    ] {
+      expect post_choices(choices).contains("posted")
+    }
+  })
+}
+
+test "a label is refused for its first fault, as a title is" {
+  with_server(() => {
+    for (label, reason) in [
+      ("", "blank"),
+      (`\u3000\u200b`, "blank"),
+      (`\t`, "U+0009"),
+      (`a\nb`, "U+000A"),
+      (`a\u202eb`, "U+202E"),
+      (`\u001b` + "断".repeat(33) + "x", "100 bytes"),
+    ] {
+      expect is_refusal(post_choices(unlimited(["a", label])), "choices[1].label", reason)
+    }
+  })
+}
+
 // ## Secrets
 
 // What's become of a notice that hasn't reached 102.

@@ -3,7 +3,8 @@ import json { Json }
 import time
 import ./roster { Role }
 import ./round { Status }
-import ./values { Body, CommentText, Field, NewBody, NewTitle, NoticeId, Route, Time, Title }
+import ./sheet { has_places_for, NewChoices, Places }
+import ./values { Body, CommentText, Field, Label, NewBody, NewTitle, NoticeId, Route, Time, Title }
 
 // ## Requests
 
@@ -29,21 +30,49 @@ pub type Request =
 
 pub Request is Json { tag = :member("op") }
 
-pub data Post { title: NewTitle, body: NewBody, deadline: Time, households: Route }
+pub data Post {
+  title: NewTitle,
+  body: NewBody,
+  deadline: Time,
+  households: Route,
+  choices: NewChoices?,
+}
+  where choices is none or (choices is some(given) and has_places_for(given, households.size)),
+    `"choices": must have places for all of the households`
+
+pub Post is Json { null_is_none = false }
+
 pub data Confirmation { notice: NoticeId, comment: CommentText? }
 pub data Absence { until: Time }
 pub data Excuse { notice: NoticeId, household: Text }
 
 // Says why a line isn't a Request. A type's own message is the same for every text that it refuses.
 pub fn explain(failure: json.Error, line: [u8]) -> Text {
-  if failure.has_own_message() and Field.from_name(failure.path) is some(field) {
-    request = json.parse(line) catch e { return "{e}" }
-    if request.at(field.name).as_text() is some(text) and field.fault(text) is some(fault) {
-      return "\"{field.name}\": {fault}"
-    }
+  if not failure.has_own_message() { return "{failure}" }
+  request = json.parse(line) catch e { return "{e}" }
+  fault = if failure.path.starts_with("choices") {
+    label_fault(request.at("choices"))
+  } else if Field.from_name(failure.path) is some(field) {
+    text_fault(field, field.name, request.at(field.name))
+  } else {
+    none
   }
 
-  "{failure}"
+  fault else "{failure}"
+}
+
+fn text_fault(field: Field, path: Str, value: json.Node) -> Text? {
+  fault = try field.fault(try value.as_text())
+  "\"{path}\": {fault}"
+}
+
+fn label_fault(choices: json.Node) -> Text? {
+  for index, choice in try choices.as_list() {
+    fault = text_fault(:label, "choices[{index}].label", choice.at("label"))
+    if fault is not none { return fault }
+  }
+
+  none
 }
 
 // ## Replies
@@ -75,7 +104,11 @@ pub data Offer {
   organizer: Text,
   deadline: Moment,
   comments: List<Comment>,
+  choices: List<OfferedChoice>?,
+  my_choice: Int?,
 }
+
+pub data OfferedChoice { label: Label, places: Places?, left: Int? }
 
 pub data Comment { household: Text, at: Moment, copy_number: Int, text: CommentText }
 
@@ -90,7 +123,10 @@ pub data Report {
   excused: List<Text>,
   unread: List<Unread>,
   comments: List<Comment>,
+  choices: List<Tally>?,
 }
+
+pub data Tally { label: Label, places: Places?, households: List<Text> }
 
 pub data Unread {
   household: Text,

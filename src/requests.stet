@@ -137,6 +137,6 @@ fn post(
   }
 
   notice = Notice { title: draft.title, body: draft.body, organizer: organizer.name }
-  id = state.post(notice, draft.households, draft.deadline, building.timing, now)
+  id = state.post(notice, draft.households, draft.deadline, building.timing, now, draft.choices)
   :posted(NoticeRef { notice: id })
 }

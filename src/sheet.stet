@@ -2,17 +2,22 @@
 // of who may answer, or when.
 must only panic explicitly
 
+import json { Json }
 import server/store
 import ./rejection { Rejection }
-import ./values { Label }
+import ./values { is_blank, Label }
 
 pub type Places = Int where 1 <= it <= 500
 
 // A choice with no `places` takes any number of households.
 pub data Choice { label: Label, places: Places? }
+pub Choice is Json { null_is_none = false }
 
 pub type Choices = List<Choice>
   where 2 <= it.size <= 12 and has_distinct_labels(it), "must be 2 to 12, with different labels"
+
+// What a new notice may have. As with a title, what counts as blank is kept out of the saved type.
+pub type NewChoices = Choices where not it.any(choice => is_blank(choice.label)), "aren't allowed"
 
 fn has_distinct_labels(choices: [Choice]) -> Bool {
   Set.of(choices.map(choice => choice.label)).size == choices.size

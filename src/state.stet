@@ -8,6 +8,7 @@ import ./pace { History, Timing }
 import ./rejection { Rejection }
 import ./roster { Caller }
 import ./round { Round, Status }
+import ./sheet { Choices, Sheet }
 import ./values { Body, CommentText, is_blank, NoticeId, Route, Title }
 
 const max_notices = 2_000
@@ -40,6 +41,7 @@ pub type State {
   notices: store.Table<NoticeId, Notice> = store.Table(),
   rounds: store.Table<NoticeId, Round, store.InMemory, RoundIndexes> = store.Table(),
   comments: store.Table<(NoticeId, Text), CommentText> = store.Table(),  // by household
+  sheets: store.Table<NoticeId, Sheet> = store.Table(),  // for the notices that have choices
 }
 
 pub State is store.Tables
@@ -119,6 +121,8 @@ pub fn State.comment(self, id: NoticeId, household: Str) -> CommentText? {
   @comments.get((id, household))
 }
 
+pub fn State.sheet(self, id: NoticeId) -> Sheet? { @sheets.get(id) }
+
 pub fn State.notice_ids(self) -> List<NoticeId> { @notices.all().keys() }
 
 pub fn State.with_status(self, status: Status) -> List<NoticeId> {
@@ -145,6 +149,7 @@ pub fn State.post(
   deadline: Moment,
   timing: Timing,
   now: Moment,
+  choices: Choices? = none,
 ) -> NoticeId {
   if deadline <= now { fail Rejection.past }
   if @notices.size() >= max_notices or @open_ids().size >= max_open_notices { fail Rejection.full }
@@ -152,6 +157,7 @@ pub fn State.post(
   id = @next_id
   @next_id += 1
   @notices.insert(id, notice)
+  if choices is some(given) { @sheets.insert(id, Sheet(given)) }
   @rounds.insert(
     id,
     Round(
@@ -216,10 +222,12 @@ pub fn State.review(edit self, id: NoticeId, now: Moment) {
   if not @rounds.update(id, round => round.review(now)) { panic("a round that's due is there") }
 }
 
-// Deletes a notice and its comments, whether or not it's complete. Its ID isn't used again.
+// Deletes a notice with its comments and answers, whether or not it's complete. Its ID isn't used
+// again.
 pub fn State.remove(edit self, id: NoticeId) {
   if not @notices.has(id) { fail Rejection.missing }
   @notices.remove(id)
   @rounds.remove(id)
+  @sheets.remove(id)
   _ = @comments.remove_range(:under(id))
 }

@@ -1,8 +1,11 @@
 // What callers are shown of the stored data.
 import ./pace { Delay }
-import ./protocol { Comment, Directory, Profile, Heading, Listing, Offer, Report, Unread }
+import ./protocol {
+  Comment, Directory, Profile, Heading, Listing, Offer, OfferedChoice, Report, Tally, Unread,
+}
 import ./rejection { Rejection }
 import ./round { Outcome, Round }
+import ./sheet { Sheet }
 import ./state { State }
 import ./values { NoticeId }
 
@@ -40,6 +43,7 @@ pub fn offer(state: State, id: NoticeId, household: Str) -> Offer {
   if not round.has_reached(household) { fail Rejection.not_offered }
 
   notice = state.notice(id)
+  sheet = state.sheet(id)
   Offer {
     notice: id,
     title: notice.title,
@@ -47,7 +51,17 @@ pub fn offer(state: State, id: NoticeId, household: Str) -> Offer {
     organizer: notice.organizer,
     deadline: round.deadline,
     comments: comments(state, id, round),
+    choices: sheet.map(found => offered_choices(found)),
+    my_choice: sheet?.answers.get(household),
   }
+}
+
+fn offered_choices(sheet: Sheet) -> List<OfferedChoice> {
+  List.filled_by(sheet.choices.size, i => OfferedChoice {
+    label: sheet.choices[i].label,
+    places: sheet.choices[i].places,
+    left: sheet.places_left(i + 1),
+  })
 }
 
 // What an organizer is told about a notice.
@@ -83,7 +97,16 @@ pub fn report(state: State, id: NoticeId) -> Report {
     excused: marked(round, :excused),
     unread: unread(round),
     comments: comments(state, id, round),
+    choices: state.sheet(id).map(sheet => tallies(sheet, round.listed)),
   }
+}
+
+fn tallies(sheet: Sheet, listed: [Text]) -> List<Tally> {
+  List.filled_by(sheet.choices.size, i => Tally {
+    label: sheet.choices[i].label,
+    places: sheet.choices[i].places,
+    households: listed.filter(name => sheet.answers.get(name) == i + 1),
+  })
 }
 
 fn marked(round: Round, outcome: Outcome) -> List<Text> {
