@@ -47,3 +47,4 @@
 - A connection that's refused for its first line, or for a line that's too long, gets up to two seconds to finish sending and reading before it's closed. If 32 are already doing so, it's sent the error and closed at once.
 - An Internet address gets 30 wrong tokens, and then one every two seconds. While it has none left, only a token of 16 bytes or more can sign in from it. Local addresses aren't limited.
 - A request with a field that it doesn't take is rejected.
+- A `choice`, `choices` or `places` that's null is a `bad_request`. So is a `choice` that has a point or an exponent, or doesn't fit in 64 bits, as a notice's number is.

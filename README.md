@@ -45,7 +45,7 @@ Each message is one line of JSON, in UTF-8. Times are RFC 3339, and the server s
 | both | `watch` | | `ok`, and then events |
 | household | `inbox` | | `inbox`: the `notices` that it holds, each with `notice`, `title`, `deadline`, `status` |
 | household | `read` | `notice` | `notice`: `notice`, `title`, `body`, `organizer`, `deadline`, `comments`, and any `choices` and `my_choice` |
-| household | `confirm` | `notice`, and optionally `comment` | `ok` |
+| household | `confirm` | `notice`, optionally `comment`, and `choice` if the notice has choices | `ok` |
 | household | `away` | `until` | `ok` |
 | household | `back` | | `ok` |
 | organizer | `post` | `title`, `body`, `deadline`, `households`, and optionally `choices` | `posted`: `notice`, its number |
@@ -58,7 +58,8 @@ Each message is one line of JSON, in UTF-8. Times are RFC 3339, and the server s
 A `status` is `circulating`, `overdue` or `complete`. A comment has `household`, `at`, `copy_number` and `text`. An entry in `unread` has `household`, `copy_number`, `is_holding`, `skips`, and `away_until` if it's away.
 
 **Choices.** A notice may ask a question, with 2 to 12 `choices`, as in `[{"label":"土曜","places":2},{"label":"日曜"}]`. They're numbered from 1, and never change. A label follows a title's rules, and no two are the same. `places` is from 1 to 500 households, and if every choice has it, they must add up to at least the number of households. A post that breaks these gets a `bad_request` that names `choices`.
-- In `read` and `offer`, each choice has its `label`, and if it's limited, `places` and `left`. `my_choice` is the household's own answer, if it has one.
+- `confirm` needs a `choice`, and records both together. Places go first come, first served, across all copies, also after the deadline. If it's refused, the household is still unread and keeps its turn.
+- In `read` and `offer`, each choice has its `label`, and if it's limited, `places` and `left`. `my_choice` is the household's own answer, if it has one. No new `offer` is sent when `left` changes.
 - In `report`, each has its `label`, any `places`, and its `households`, in the order that the notice lists them.
 
 **Events** come between replies on a connection that watches, and name their `event`. A household gets `offer`, with the fields of `read`'s reply, for each notice that it holds or comes to hold, and `moved_on` with the `notice` once it doesn't. An organizer gets `report` for each notice that is or becomes overdue, and for each that becomes complete. `list` shows those that were completed while nobody watched. A second `watch` on a connection changes nothing. A connection that doesn't watch is closed after five silent minutes.
@@ -76,6 +77,7 @@ A `status` is `circulating`, `overdue` or `complete`. A comment has `household`,
 | `not_offered` | The notice hasn't reached this household yet |
 | `already_confirmed`, `already_excused` | The household has its mark, which is final |
 | `unknown_household`, `not_listed` | The household isn't in `HOUSEHOLDS`, or isn't on this notice |
+| `bad_choice`, `choice_full` | The notice has no such choice or needs one, or the choice has no places left |
 | `past`, `full` | The time has passed, or there are too many notices |
 | `try_later`, `unsure` | Nothing was done, or the change may or may not have been saved |
 

@@ -1025,6 +1025,102 @@ test "a label is refused for its first fault, as a title is" {
   })
 }
 
+fn confirm_choice(household: Str, choice: Int, comment: Str = "") -> Text {
+  ask(household, "\{'op':'confirm','notice':1,'choice':{choice},'comment':'{comment}'}")
+}
+
+fn places_left(household: Str) -> List<Text> {
+  column(ask(household, read_line), "choices", "left")
+}
+
+// The report's households for each choice, as in "[101] [] [102,104]".
+fn tally() -> Text { column(report(), "choices", "households").join(" ") }
+
+test "a confirmation takes a place, and one that's refused leaves the household its turn" {
+  with_server(() => {
+    post_cleaning()
+    expect watch("102").is_empty()
+    expect places_left("101") == ["1", "1", "2"] and not ask("101", read_line).contains("my_choice")
+    expect confirm_choice("101", 1) == ok
+    expect events("102") is [offer] and column(offer, "choices", "left") == ["0", "1", "2"]
+
+    before = (report(), ask("sato", `{'op':'households'}`))
+    expect is_error(confirm_choice("102", 1, "朝で"), "choice_full")
+    expect is_error(confirm("102"), "bad_choice")
+      and is_error(confirm_choice("102", 4), "bad_choice")
+    expect is_error(confirm_choice("102", 0), "bad_request")
+    expect (report(), ask("sato", `{'op':'households'}`)) == before and events("102").is_empty()
+    expect column(report(), "unread", "is_holding") == ["true", "false", "false"]
+    expect holders() == ["102"] and report().contains(`'comments':[]`)
+
+    expect is_error(confirm_choice("103", 9), "not_offered")
+    expect confirm_choice("102", 3) == ok and confirm_choice("103", 2) == ok
+    expect confirm_choice("104", 3) == ok
+    expect report().contains(`'status':'complete'`) and tally() == "[101] [103] [102,104]"
+  })
+}
+
+test "a choice has to be a whole number of at least 1, though a comment may be null" {
+  with_server(() => {
+    post_cleaning()
+    for choice in ["0", "-1", "1.5", "'1'", "true", "null", "[1]"] {
+      line = "\{'op':'confirm','notice':1,'choice':{choice}}"
+      expect is_refusal(ask("101", line), "choice", "")
+    }
+
+    expect is_error(confirm_choice("101", Int.max_value()), "bad_choice")
+    expect ask("101", `{'op':'confirm','notice':1,'choice':1,'comment':null}`) == ok
+    expect is_error(confirm_choice("101", 9), "already_confirmed")
+  })
+}
+
+test "when four copies want two places at once, two get them, and keep them after a crash" {
+  with_server(() => {
+    post_cleaning(1h)
+    expect holders() == four
+    replies = simulate(only: [], () => tasks.map(four, name => confirm_choice(name, 3)))
+    winners = four.filter(name => four.find(name) is some(i) and replies[i] == ok)
+    expect winners.size == 2 and replies.count(reply => is_error(reply, "choice_full")) == 2
+
+    power_loss()
+    start([])
+    expect tally() == "[] [] [{winners.join(",")}]"
+    expect column(report(), "unread", "household") == holders()
+    expect holders() == four.filter(name => not winners.has(name))
+  })
+}
+
+test "a tablet isn't offered the notice again when a neighbor takes a place" {
+  with_server(() => {
+    post_cleaning(1h)
+    expect is_offer(watch("102"))
+    expect confirm_choice("101", 1) == ok and events("102").is_empty()
+  })
+}
+
+test "a report lists a choice's households in the notice's order" {
+  with_server(() => {
+    expect post_choices(numbered(2), ["103", "101", "102"], 1h).contains("posted")
+    for name in ["102", "101", "103"] { expect confirm_choice(name, 2) == ok }
+    expect tally() == "[] [103,101,102]"
+  })
+}
+
+test "whatever fails, a confirmation and its answer are saved together or not at all" {
+  with_server(() => {
+    post_cleaning()
+    _ = sign_in("tablet", "101")
+    reply = simulate(() => send("tablet", `{'op':'confirm','notice':1,'choice':2}`))
+
+    _ = ask("101", inbox_line)  // This waits for a change that's still on its way.
+    power_loss()
+    start([])
+    was_saved = tally() == "[] [101] []" and holders() == ["102"]
+    was_dropped = tally() == "[] [] []" and holders() == ["101"]
+    expect was_saved or (was_dropped and reply != ok)
+  })
+}
+
 // ## Secrets
 
 // What's become of a notice that hasn't reached 102.

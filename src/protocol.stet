@@ -3,7 +3,7 @@ import json { Json }
 import time
 import ./roster { Role }
 import ./round { Status }
-import ./sheet { has_places_for, NewChoices, Places }
+import ./sheet { ChoiceNumber, has_places_for, NewChoices, Places }
 import ./values { Body, CommentText, Field, Label, NewBody, NewTitle, NoticeId, Route, Time, Title }
 
 // ## Requests
@@ -42,7 +42,10 @@ pub data Post {
 
 pub Post is Json { null_is_none = false }
 
-pub data Confirmation { notice: NoticeId, comment: CommentText? }
+// A null `comment` counts as none, but a null `choice` isn't a number, and so is refused.
+pub data Confirmation { notice: NoticeId, comment: CommentText??, choice: ChoiceNumber? }
+pub Confirmation is Json { null_is_none = false }
+
 pub data Absence { until: Time }
 pub data Excuse { notice: NoticeId, household: Text }
 

@@ -97,8 +97,8 @@ pub fn apply(
   claim if succeeds and request is :confirm(mark) {
     state.has_confirmed(mark.notice, caller.name)
       and state.comment(mark.notice, caller.name)
-        == if mark.comment is some(text) and not is_blank(text) {
-          mark.comment
+        == if mark.comment is some(some(text)) and not is_blank(text) {
+          some(text)
         } else {
           (old state).comment(mark.notice, caller.name)
         }
@@ -113,7 +113,8 @@ pub fn apply(
 
   match request {
     :post(draft) => return post(edit state, building, caller, draft, now)
-    :confirm(mark) => state.confirm(mark.notice, caller.name, mark.comment, now)
+    :confirm(mark) =>
+      state.confirm(mark.notice, caller.name, mark.comment else none, now, mark.choice)
     :away(absence) => state.set_away(caller.name, absence.until, now)
     :back => state.set_away(caller.name, none, now)
     :excuse(mark) => state.excuse(mark.notice, mark.household, now)

@@ -8,7 +8,7 @@ import ./pace { History, Timing }
 import ./rejection { Rejection }
 import ./roster { Caller }
 import ./round { Round, Status }
-import ./sheet { Choices, Sheet }
+import ./sheet { ChoiceNumber, Choices, Sheet }
 import ./values { Body, CommentText, is_blank, NoticeId, Route, Title }
 
 const max_notices = 2_000
@@ -171,12 +171,25 @@ pub fn State.post(
   id
 }
 
-pub fn State.confirm(edit self, id: NoticeId, household: Str, comment: CommentText?, now: Moment) {
+pub fn State.confirm(
+  edit self,
+  id: NoticeId,
+  household: Str,
+  comment: CommentText?,
+  now: Moment,
+  choice: ChoiceNumber? = none,
+) {
   var round = @round(id)
 
   // A household isn't told that a notice for others exists.
   delay = round.confirm(household, now) catch :not_listed { fail Rejection.missing }
   @rounds.put(id, round)
+  if choice is some(number) {
+    @record_answer(id, household, number)
+  } else if @sheets.has(id) {
+    fail Rejection.bad_choice
+  }
+
   if comment is some(text) and not is_blank(text) { @comments.insert((id, household), text) }
 
   var row = @household(household)
@@ -188,6 +201,12 @@ pub fn State.excuse(edit self, id: NoticeId, household: Str, now: Moment) {
   var round = @round(id)
   round.excuse(household, now)
   @rounds.put(id, round)
+}
+
+fn State.record_answer(edit self, id: NoticeId, household: Str, number: ChoiceNumber) {
+  var sheet = @sheet(id) else fail Rejection.bad_choice
+  sheet.record(household, number)
+  @sheets.put(id, sheet)
 }
 
 // Records that a household is away until then, or with none that it's back.
