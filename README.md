@@ -46,6 +46,7 @@ Each message is one line of JSON, in UTF-8. Times are RFC 3339, and the server s
 | household | `inbox` | | `inbox`: the `notices` that it holds, each with `notice`, `title`, `deadline`, `status` |
 | household | `read` | `notice` | `notice`: `notice`, `title`, `body`, `organizer`, `deadline`, `comments`, and any `choices` and `my_choice` |
 | household | `confirm` | `notice`, optionally `comment`, and `choice` if the notice has choices | `ok` |
+| household | `choose` | `notice`, `choice` | `ok` |
 | household | `away` | `until` | `ok` |
 | household | `back` | | `ok` |
 | organizer | `post` | `title`, `body`, `deadline`, `households`, and optionally `choices` | `posted`: `notice`, its number |
@@ -59,6 +60,7 @@ A `status` is `circulating`, `overdue` or `complete`. A comment has `household`,
 
 **Choices.** A notice may ask a question, with 2 to 12 `choices`, as in `[{"label":"土曜","places":2},{"label":"日曜"}]`. They're numbered from 1, and never change. A label follows a title's rules, and no two are the same. `places` is from 1 to 500 households, and if every choice has it, they must add up to at least the number of households. A post that breaks these gets a `bad_request` that names `choices`.
 - `confirm` needs a `choice`, and records both together. Places go first come, first served, across all copies, also after the deadline. If it's refused, the household is still unread and keeps its turn.
+- A household that has confirmed may `choose` again before the deadline, even on a complete notice. That frees its old place, and leaves its confirmation, comment and reading delay as they were. Picking the choice that it already has never gets `choice_full`.
 - In `read` and `offer`, each choice has its `label`, and if it's limited, `places` and `left`. `my_choice` is the household's own answer, if it has one. No new `offer` is sent when `left` changes.
 - In `report`, each has its `label`, any `places`, and its `households`, in the order that the notice lists them.
 
@@ -76,6 +78,7 @@ A `status` is `circulating`, `overdue` or `complete`. A comment has `household`,
 | `missing` | There's no such notice, or it isn't for this household |
 | `not_offered` | The notice hasn't reached this household yet |
 | `already_confirmed`, `already_excused` | The household has its mark, which is final |
+| `not_confirmed` | The household has to confirm before it can change its answer |
 | `unknown_household`, `not_listed` | The household isn't in `HOUSEHOLDS`, or isn't on this notice |
 | `bad_choice`, `choice_full` | The notice has no such choice or needs one, or the choice has no places left |
 | `past`, `full` | The time has passed, or there are too many notices |

@@ -1121,6 +1121,75 @@ test "whatever fails, a confirmation and its answer are saved together or not at
   })
 }
 
+fn choose(household: Str, choice: Int) -> Text {
+  ask(household, "\{'op':'choose','notice':1,'choice':{choice}}")
+}
+
+fn has_answer(household: Str, choice: Int) -> Bool {
+  ask(household, read_line).ends_with("'my_choice':{choice}}")
+}
+
+test "a household changes its answer, which frees its place and leaves the rest as it was" {
+  with_server(() => {
+    post_cleaning()
+    expect confirm_choice("101", 1, "朝で") == ok and confirm_choice("102", 2) == ok
+    (notice, delays) = (ask("101", read_line), ask("sato", `{'op':'households'}`))
+    wait(1h, jumps: 2)
+
+    expect is_error(choose("101", 2), "choice_full") and has_answer("101", 1)
+    expect choose("101", 1) == ok and choose("101", 3) == ok
+    expect places_left("101") == ["1", "0", "1"] and has_answer("101", 3)
+    expect column(ask("101", read_line), "comments", "text") == ["朝で"]
+    expect column(ask("101", read_line), "comments", "at") == column(notice, "comments", "at")
+    expect ask("sato", `{'op':'households'}`) == delays and holders() == ["103"]
+
+    expect is_error(choose("103", 1), "not_confirmed") and is_error(choose("104", 1), "not_offered")
+    expect confirm_choice("103", 1) == ok
+  })
+}
+
+test "a change of answer gets the first refusal that applies" {
+  with_server(() => {
+    expect is_error(choose("101", 9), "missing") and go_away("104", 48h) == ok
+    post_cleaning(1h)
+    expect confirm_choice("101", 1) == ok and excuse("102") == ok
+    wait(2h, jumps: 2)
+
+    for (name, code) in [
+      (namesake, "forbidden"),
+      ("105", "missing"),
+      ("104", "not_offered"),
+      ("102", "already_excused"),
+      ("103", "not_confirmed"),
+      ("101", "bad_choice"),
+    ] {
+      expect is_error(choose(name, 9), code)
+    }
+
+    expect confirm_choice("103", 2) == ok and is_error(choose("101", 2), "past")
+    expect is_error(choose("101", 0), "bad_request")
+    expect is_error(ask("101", `{'op':'choose','notice':1}`), "bad_request")
+  })
+}
+
+test "a complete notice takes changes until its deadline, and no longer" {
+  with_server(() => {
+    expect post_choices(numbered(2), ["101"], 1h).contains("posted")
+    expect confirm_choice("101", 1) == ok and choose("101", 2) == ok
+    wait(1h, jumps: 2)
+    expect is_error(choose("101", 1), "past") and has_answer("101", 2)
+  })
+}
+
+test "a notice without choices shows none and takes none" {
+  with_server(() => {
+    post(["101", "102"])
+    expect is_error(confirm_choice("101", 1), "bad_choice") and confirm("101") == ok
+    expect is_error(choose("101", 1), "bad_choice")
+    expect not ask("101", read_line).contains("choice") and not report().contains("choice")
+  })
+}
+
 // ## Secrets
 
 // What's become of a notice that hasn't reached 102.

@@ -19,6 +19,7 @@ pub type Request =
   | inbox
   | read(NoticeRef)
   | confirm(Confirmation)
+  | choose(Answer)
   | away(Absence)
   | back
   | list
@@ -46,6 +47,7 @@ pub Post is Json { null_is_none = false }
 pub data Confirmation { notice: NoticeId, comment: CommentText??, choice: ChoiceNumber? }
 pub Confirmation is Json { null_is_none = false }
 
+pub data Answer { notice: NoticeId, choice: ChoiceNumber }
 pub data Absence { until: Time }
 pub data Excuse { notice: NoticeId, household: Text }
 

@@ -9,6 +9,7 @@ pub table Rejection | message: Str {
   not_offered       | "the notice hasn't reached that household yet"
   already_confirmed | "that household has already confirmed the notice"
   already_excused   | "that household has been excused"
+  not_confirmed     | "that household has yet to confirm the notice"
   bad_choice        | "the notice has no such choice, or needs one"
   choice_full       | "that choice has no places left"
 }

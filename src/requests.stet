@@ -17,7 +17,7 @@ pub data Building { roster: Roster, timing: Timing }
 pub table may_send(role: Role, request: Request) -> Bool {
   _          | :watch => true
   :organizer | :post(_) or :list or :report(_) or :excuse(_) or :remove(_) or :households => true
-  :household | :inbox or :read(_) or :confirm(_) or :away(_) or :back => true
+  :household | :inbox or :read(_) or :confirm(_) or :choose(_) or :away(_) or :back => true
   _          | _      => false
 }
 
@@ -51,7 +51,8 @@ pub fn show(state: State, building: Building, caller: Caller, request: Request) 
     :households => :households(
       views.directory(state, building.roster.household_names(), building.timing.first_guess)
     )
-    :post(_) | :confirm(_) | :away(_) | :back | :excuse(_) | :remove(_) | :watch => none
+    :post(_) | :confirm(_) | :choose(_) | :away(_) | :back | :excuse(_) | :remove(_) | :watch =>
+      none
   }
 }
 
@@ -115,6 +116,7 @@ pub fn apply(
     :post(draft) => return post(edit state, building, caller, draft, now)
     :confirm(mark) =>
       state.confirm(mark.notice, caller.name, mark.comment else none, now, mark.choice)
+    :choose(answer) => state.choose(answer.notice, caller.name, answer.choice, now)
     :away(absence) => state.set_away(caller.name, absence.until, now)
     :back => state.set_away(caller.name, none, now)
     :excuse(mark) => state.excuse(mark.notice, mark.household, now)

@@ -205,6 +205,11 @@ pub fn Round.has_reached(self, household: Str) -> Bool {
   @folders[place.folder].queue[place.position].was_offered
 }
 
+// Returns none if the household has no mark.
+pub fn Round.outcome_of(self, household: Str) -> Outcome? {
+  @marks.first_where(mark => mark.household == household)?.outcome
+}
+
 // Where a household waits: which folder, and how far along its queue.
 data Place { folder: Size, position: Size }
 

@@ -203,6 +203,19 @@ pub fn State.excuse(edit self, id: NoticeId, household: Str, now: Moment) {
   @rounds.put(id, round)
 }
 
+// Changes the answer of a household that has confirmed.
+pub fn State.choose(edit self, id: NoticeId, household: Str, choice: ChoiceNumber, now: Moment) {
+  round = @round(id)
+  if not round.listed.has(household) { fail Rejection.missing }
+  if not round.has_reached(household) { fail Rejection.not_offered }
+  outcome = round.outcome_of(household) else fail Rejection.not_confirmed
+  if outcome is :excused { fail Rejection.already_excused }
+  if not (@sheet(id) is some(sheet) and sheet.has_choice(choice)) { fail Rejection.bad_choice }
+  if now >= round.deadline { fail Rejection.past }
+
+  @record_answer(id, household, choice)
+}
+
 fn State.record_answer(edit self, id: NoticeId, household: Str, number: ChoiceNumber) {
   var sheet = @sheet(id) else fail Rejection.bad_choice
   sheet.record(household, number)
