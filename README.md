@@ -53,14 +53,17 @@ Each message is one line of JSON, in UTF-8. Times are RFC 3339, and the server s
 | organizer | `list` | | `list`: all `notices`, as in `inbox` |
 | organizer | `report` | `notice` | `report`: `notice`, `title`, `deadline`, `status`, `copies`, `confirmed`, `excused`, `unread`, `comments`, and any `choices` |
 | organizer | `excuse` | `notice`, `household` | `ok` |
-| organizer | `remove` | `notice` | `ok`. It's deleted with its comments, complete or not |
+| organizer | `assign` | `notice`, `household`, `choice` | `ok` |
+| organizer | `remove` | `notice` | `ok`. It's deleted with its comments and answers, complete or not |
 | organizer | `households` | | `households`: a list of that name, each with `household`, `typical_seconds` |
 
 A `status` is `circulating`, `overdue` or `complete`. A comment has `household`, `at`, `copy_number` and `text`. An entry in `unread` has `household`, `copy_number`, `is_holding`, `skips`, and `away_until` if it's away.
 
 **Choices.** A notice may ask a question, with 2 to 12 `choices`, as in `[{"label":"土曜","places":2},{"label":"日曜"}]`. They're numbered from 1, and never change. A label follows a title's rules, and no two are the same. `places` is from 1 to 500 households, and if every choice has it, they must add up to at least the number of households. A post that breaks these gets a `bad_request` that names `choices`.
 - `confirm` needs a `choice`, and records both together. Places go first come, first served, across all copies, also after the deadline. If it's refused, the household is still unread and keeps its turn.
-- A household that has confirmed may `choose` again before the deadline, even on a complete notice. That frees its old place, and leaves its confirmation, comment and reading delay as they were. Picking the choice that it already has never gets `choice_full`.
+- A household that has confirmed may `choose` again before the deadline, even on a complete notice. That frees its old place, and leaves its confirmation, comment and reading delay as they were.
+- An excused household has no answer until an organizer sends `assign`, which may be done at any time, and again to change it. The household stays excused.
+- Picking the choice that a household already has never gets `choice_full`.
 - In `read` and `offer`, each choice has its `label`, and if it's limited, `places` and `left`. `my_choice` is the household's own answer, if it has one. No new `offer` is sent when `left` changes.
 - In `report`, each has its `label`, any `places`, and its `households`, in the order that the notice lists them.
 
@@ -78,11 +81,19 @@ A `status` is `circulating`, `overdue` or `complete`. A comment has `household`,
 | `missing` | There's no such notice, or it isn't for this household |
 | `not_offered` | The notice hasn't reached this household yet |
 | `already_confirmed`, `already_excused` | The household has its mark, which is final |
-| `not_confirmed` | The household has to confirm before it can change its answer |
+| `not_confirmed`, `not_excused` | `choose` is only for a household that has confirmed, and `assign` for one that's excused |
 | `unknown_household`, `not_listed` | The household isn't in `HOUSEHOLDS`, or isn't on this notice |
 | `bad_choice`, `choice_full` | The notice has no such choice or needs one, or the choice has no places left |
 | `past`, `full` | The time has passed, or there are too many notices |
 | `try_later`, `unsure` | Nothing was done, or the change may or may not have been saved |
+
+If several apply to an answer, it gets the first in its row:
+
+| `op` | Refusals |
+|-|-|
+| `confirm` | `missing`, `not_offered`, `already_confirmed`, `already_excused`, `bad_choice`, `choice_full` |
+| `choose` | `missing`, `not_offered`, `already_excused`, `not_confirmed`, `bad_choice`, `past`, `choice_full` |
+| `assign` | `missing`, `not_listed`, `not_excused`, `bad_choice`, `choice_full` |
 
 A change is answered only once it's on disk. After `unsure`, `replaced` or no reply, it's safe to send any request again except `post`, for which the same organizer should check `list` first. Each household's or organizer's requests are carried out one at a time, across all of its connections, so a read waits for a change that it sent earlier.
 

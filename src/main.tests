@@ -1181,11 +1181,87 @@ test "a complete notice takes changes until its deadline, and no longer" {
   })
 }
 
+fn assign(household: Str, choice: Int, caller: Str = "sato") -> Text {
+  ask(caller, "\{'op':'assign','notice':1,'household':'{household}','choice':{choice}}")
+}
+
+test "an organizer answers for an excused household, which stays excused" {
+  with_server(() => {
+    expect is_error(assign("101", 9), "missing") and go_away("101", 720h) == ok
+    post_cleaning()
+    expect confirm_choice("102", 1) == ok
+    expect is_error(assign("101", 2), "not_excused") and is_error(assign("102", 2), "not_excused")
+    expect is_error(assign("103", 9), "not_excused") and is_error(assign("105", 9), "not_listed")
+    expect excuse("101") == ok and tally() == "[102] [] []"
+    expect not ask("101", read_line).contains("my_choice")
+
+    expect is_error(assign("101", 4), "bad_choice") and is_error(assign("101", 0), "bad_request")
+    expect is_error(assign("101", 1), "choice_full")
+    expect assign("101", 2) == ok and assign("101", 2) == ok and assign("101", 3) == ok
+    expect report().contains(`'confirmed':['102'],'excused':['101']`) and holders() == ["103"]
+    expect tally() == "[102] [] [101]" and has_answer("101", 3)
+    expect is_error(choose("101", 2), "already_excused")
+    expect is_error(assign("101", 2, caller: "101"), "forbidden")
+  })
+}
+
+test "after the deadline, answers are still given and assigned, but not changed by a household" {
+  with_server(() => {
+    post_cleaning(3s)
+    expect confirm_choice("104", 3) == ok
+    wait(4s)
+    expect is_error(choose("104", 1), "past") and is_error(choose("104", 3), "past")
+    expect is_error(choose("104", 4), "bad_choice")
+    expect confirm_choice("102", 3) == ok and excuse("101") == ok and assign("101", 1) == ok
+    expect report().contains(`'status':'overdue'`) and tally() == "[101] [] [102,104]"
+  })
+}
+
+test "when a confirmation, a change and an organizer want the last place at once, one gets it" {
+  with_server(() => {
+    post_cleaning(1h)
+    expect confirm_choice("101", 3) == ok and excuse("103") == ok
+    replies = simulate(only: [], () => tasks.map_index(3, i => match i {
+      0 => choose("101", 1)
+      1 => confirm_choice("102", 1)
+      else => assign("103", 1)
+    }))
+
+    expect replies.count(reply => is_error(reply, "choice_full")) == 2
+    winner = replies.find(ok) else panic("none of them was accepted")
+    expect tally() == ["[101] [] []", "[102] [] [101]", "[103] [] [101]"][winner]
+  })
+}
+
+test "whatever fails, a changed answer is in one place, and an acknowledged one is kept" {
+  set_time_limit(120s)
+  with_server(() => {
+    post_cleaning()
+    (name, line) = each(
+      ("101", `{'op':'choose','notice':1,'choice':2}`),
+      ("sato", `{'op':'assign','notice':1,'household':'101','choice':2}`),
+    )
+    if name == "101" {
+      expect confirm_choice("101", 1) == ok
+    } else {
+      expect excuse("101") == ok and assign("101", 1) == ok
+    }
+
+    _ = sign_in("caller", name)
+    reply = simulate(() => send("caller", line))
+    wait(10s)
+    power_loss()
+    start([])
+    expect tally() == "[] [101] []" or (tally() == "[101] [] []" and reply != ok)
+  })
+}
+
 test "a notice without choices shows none and takes none" {
   with_server(() => {
     post(["101", "102"])
     expect is_error(confirm_choice("101", 1), "bad_choice") and confirm("101") == ok
     expect is_error(choose("101", 1), "bad_choice")
+    expect excuse("102") == ok and is_error(assign("102", 1), "bad_choice")
     expect not ask("101", read_line).contains("choice") and not report().contains("choice")
   })
 }

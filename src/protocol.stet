@@ -25,6 +25,7 @@ pub type Request =
   | list
   | report(NoticeRef)
   | excuse(Excuse)
+  | assign(Assignment)
   | remove(NoticeRef)
   | households
   | watch
@@ -50,6 +51,7 @@ pub Confirmation is Json { null_is_none = false }
 pub data Answer { notice: NoticeId, choice: ChoiceNumber }
 pub data Absence { until: Time }
 pub data Excuse { notice: NoticeId, household: Text }
+pub data Assignment { notice: NoticeId, household: Text, choice: ChoiceNumber }
 
 // Says why a line isn't a Request. A type's own message is the same for every text that it refuses.
 pub fn explain(failure: json.Error, line: [u8]) -> Text {

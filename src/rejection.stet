@@ -10,6 +10,7 @@ pub table Rejection | message: Str {
   already_confirmed | "that household has already confirmed the notice"
   already_excused   | "that household has been excused"
   not_confirmed     | "that household has yet to confirm the notice"
+  not_excused       | "that household hasn't been excused"
   bad_choice        | "the notice has no such choice, or needs one"
   choice_full       | "that choice has no places left"
 }

@@ -15,10 +15,11 @@ import ./values { is_blank, NoticeId }
 pub data Building { roster: Roster, timing: Timing }
 
 pub table may_send(role: Role, request: Request) -> Bool {
-  _          | :watch => true
-  :organizer | :post(_) or :list or :report(_) or :excuse(_) or :remove(_) or :households => true
+  _          | :watch                             => true
+  :organizer | :list or :report(_) or :households => true
+  :organizer | :post(_) or :excuse(_) or :assign(_) or :remove(_) => true
   :household | :inbox or :read(_) or :confirm(_) or :choose(_) or :away(_) or :back => true
-  _          | _      => false
+  _          | _                                  => false
 }
 
 // `feed` is the connection's, and is none until it asks to watch.
@@ -51,8 +52,15 @@ pub fn show(state: State, building: Building, caller: Caller, request: Request) 
     :households => :households(
       views.directory(state, building.roster.household_names(), building.timing.first_guess)
     )
-    :post(_) | :confirm(_) | :choose(_) | :away(_) | :back | :excuse(_) | :remove(_) | :watch =>
-      none
+    :post(_)
+      | :confirm(_)
+      | :choose(_)
+      | :away(_)
+      | :back
+      | :excuse(_)
+      | :assign(_)
+      | :remove(_)
+      | :watch => none
   }
 }
 
@@ -120,6 +128,7 @@ pub fn apply(
     :away(absence) => state.set_away(caller.name, absence.until, now)
     :back => state.set_away(caller.name, none, now)
     :excuse(mark) => state.excuse(mark.notice, mark.household, now)
+    :assign(answer) => state.assign(answer.notice, answer.household, answer.choice)
     :remove(target) => state.remove(target.notice)
     :inbox | :read(_) | :list | :report(_) | :households | :watch => panic("it changes something")
   }

@@ -216,6 +216,15 @@ pub fn State.choose(edit self, id: NoticeId, household: Str, choice: ChoiceNumbe
   @record_answer(id, household, choice)
 }
 
+// Gives or changes the answer of a household that has been excused.
+pub fn State.assign(edit self, id: NoticeId, household: Str, choice: ChoiceNumber) {
+  round = @round(id)
+  if not round.listed.has(household) { fail Rejection.not_listed }
+  if round.outcome_of(household) != :excused { fail Rejection.not_excused }
+
+  @record_answer(id, household, choice)
+}
+
 fn State.record_answer(edit self, id: NoticeId, household: Str, number: ChoiceNumber) {
   var sheet = @sheet(id) else fail Rejection.bad_choice
   sheet.record(household, number)
