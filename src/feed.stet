@@ -6,13 +6,14 @@ import ./state { State }
 import ./values { NoticeId }
 import ./views
 
-type Fact = holds(NoticeId) | overdue(NoticeId) | complete(NoticeId)
+// A change to a complete notice's answers makes a new fact, and so a fresh report.
+type Fact = holds(NoticeId) | overdue(NoticeId) | complete(NoticeId, revision: Int)
 
 pub type Feed { pub readonly caller: Caller, told: Set<Fact> }
 
 // A new feed begins with the notices that need attention, and leaves out those that are complete.
 pub fn Feed.new(caller: Caller, state: State) -> Feed {
-  Feed { caller, told: Set.of(facts_for(caller, state).filter(fact => fact is :complete(_))) }
+  Feed { caller, told: Set.of(facts_for(caller, state).filter(fact => fact is :complete(_, _))) }
 }
 
 fn facts_for(caller: Caller, state: State) -> List<Fact> {
@@ -23,7 +24,7 @@ fn facts_for(caller: Caller, state: State) -> List<Fact> {
   match caller.role {
     :household => state.held_by(caller.name).map(id => Fact.holds(id))
     :organizer => state.with_status(:overdue).map(id => Fact.overdue(id))
-      + state.with_status(:complete).map(id => Fact.complete(id))
+      + state.with_status(:complete).map(id => Fact.complete(id, state.revision(id)))
   }
 }
 
@@ -59,6 +60,6 @@ fn Feed.next_news(edit self, current: [Fact]) -> News? {
 fn Feed.announce(self, fact: Fact, state: State) -> Event {
   match fact {
     :holds(id) => :offer(views.offer(state, id, @caller.name))
-    :overdue(id) | :complete(id) => :report(views.report(state, id))
+    :overdue(id) | :complete(id, _) => :report(views.report(state, id))
   }
 }

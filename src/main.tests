@@ -1256,6 +1256,73 @@ test "whatever fails, a changed answer is in one place, and an acknowledged one 
   })
 }
 
+// The tally in each report that the watching organizer has been sent since the last look.
+fn reported_tallies() -> List<Text> {
+  events("sato").map(event => column(event, "choices", "households").join(" "))
+}
+
+test "an organizer is sent a fresh report when a complete notice's answers change" {
+  with_server(() => {
+    expect watch("sato").is_empty()
+    expect post_choices(unlimited(["出席", "欠席"]), ["101", "102"]).contains("posted")
+    expect confirm_choice("101", 1) == ok and confirm_choice("102", 1) == ok
+    expect events("sato") is [event]
+      and event.contains(`'status':'complete'`)
+      and column(event, "choices", "households") == ["[101,102]", "[]"]
+
+    expect choose("101", 2) == ok and reported_tallies() == ["[102] [101]"]
+    expect choose("101", 2) == ok and is_error(choose("101", 3), "bad_choice")
+    expect events("sato").is_empty()
+    expect choose("101", 1) == ok and reported_tallies() == ["[101,102] []"]
+  })
+}
+
+test "so is one that began to watch after the notice was complete" {
+  with_server(() => {
+    expect post_choices(numbered(2), ["101", "102"]).contains("posted")
+    expect confirm_choice("101", 1) == ok and excuse("102") == ok
+    expect watch("sato").is_empty() and watch("101").is_empty()
+    expect assign("102", 2) == ok and reported_tallies() == ["[101] [102]"]
+    expect events("101").is_empty()
+  })
+}
+
+test "an answer on an overdue notice sends no report" {
+  with_server(() => {
+    post_cleaning(1h)
+    wait(2h, jumps: 2)
+    expect watch("sato").size == 1
+    expect confirm_choice("101", 1) == ok and excuse("102") == ok and assign("102", 2) == ok
+    expect events("sato").is_empty()
+  })
+}
+
+test "however close together the changes are, the organizer ends up with the true answers" {
+  set_time_limit(120s)
+  with_server(() => {
+    route: List<Text> = ["101", "102"]
+    expect post_choices(numbered(3), route).contains("posted")
+    for name in route { expect confirm_choice(name, 1) == ok }
+    expect watch("sato").is_empty()
+
+    simulate(only: [], () => {
+      _ = tasks.map(route, name => for choice in [2, 1, 3] { expect choose(name, choice) == ok })
+    })
+
+    expect reported_tallies().last() == "[] [] [101,102]"
+  })
+}
+
+test "a neighbor's answer leaves no trace in what a household reads, unless it takes a place" {
+  with_server(() => {
+    expect post_choices(unlimited(["出席", "欠席"]), ["101", "102"]).contains("posted")
+    expect watch("102").is_empty() and confirm_choice("101", each(1, 2)) == ok
+    ending = `'comments':[],'choices':[{'label':'出席'},{'label':'欠席'}]}`
+    expect ask("102", read_line).ends_with(ending)
+    expect events("102") is [offer] and offer.ends_with(ending)
+  })
+}
+
 test "a notice without choices shows none and takes none" {
   with_server(() => {
     post(["101", "102"])

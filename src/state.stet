@@ -123,6 +123,11 @@ pub fn State.comment(self, id: NoticeId, household: Str) -> CommentText? {
 
 pub fn State.sheet(self, id: NoticeId) -> Sheet? { @sheets.get(id) }
 
+// How often a notice's answers have changed.
+pub fn State.revision(self, id: NoticeId) -> Int {
+  @sheets.read(id, sheet => sheet.revision) else 0
+}
+
 pub fn State.notice_ids(self) -> List<NoticeId> { @notices.all().keys() }
 
 pub fn State.with_status(self, status: Status) -> List<NoticeId> {
