@@ -29,6 +29,17 @@ pub fn check_author(before: State, after: State, author: Caller?, edit tx: saved
   kept_comments = tx.keeps_rule("only a household comments in its name", comments_are_own)
   proved require kept_comments
 
+  answers_are_fair = after.sheets.all_changes(before.sheets, (id, was, now) => {
+    later = now else return true
+    later.answers.all((name, number) => {
+      was?.answers.get(name) == number or may_answer_for(author, name, after.rounds.get(id))
+    })
+  })
+
+  kept_answers =
+    tx.keeps_rule("a household gives its own answer, unless it's excused", answers_are_fair)
+  proved require kept_answers
+
   row_is_own =
     after.households.all_changes(before.households, (name, _, _) => is_household(author, name))
   kept_row = tx.keeps_rule("only a household changes its absence and its history", row_is_own)
@@ -37,6 +48,13 @@ pub fn check_author(before: State, after: State, author: Caller?, edit tx: saved
   by_organizer = after.notices.all_changes(before.notices, (_, _, _) => is_organizer)
   kept_notices = tx.keeps_rule("only an organizer posts or removes a notice", by_organizer)
   proved require kept_notices
+}
+
+fn may_answer_for(author: Caller?, name: Str, round: Round?) -> Bool {
+  match round?.outcome_of(name) else return false {
+    :confirmed => is_household(author, name)
+    :excused => author?.role == :organizer
+  }
 }
 
 // An organizer may have the same name as a household.

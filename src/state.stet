@@ -81,6 +81,26 @@ pub State is saved_state.Stored {
     )
     kept_comments = tx.keeps_rule("a notice keeps its comments", keeps_comments)
     proved require kept_comments
+
+    keeps_sheets = after.sheets.all_changes(before.sheets, (id, was, now) => {
+      earlier = was else return not before.notices.has(id)
+      later = now else return not after.notices.has(id)
+      later.choices == earlier.choices and earlier.answers.all((name, _) => later.answers.has(name))
+    })
+
+    kept_sheets = tx.keeps_rule("a notice keeps its choices, and loses no answer", keeps_sheets)
+    proved require kept_sheets
+
+    has_answers = after.rounds.all_changes(before.rounds, (id, was, now) => {
+      later = now else return true
+      known = was?.marks.size else 0
+      every i in known..later.marks.size {
+        later.marks[i].outcome is :excused or not after.lacks_answer(id, later.marks[i].household)
+      }
+    })
+
+    kept_answers = tx.keeps_rule("a household that confirms gives its answer", has_answers)
+    proved require kept_answers
   }
 }
 
@@ -122,6 +142,10 @@ pub fn State.comment(self, id: NoticeId, household: Str) -> CommentText? {
 }
 
 pub fn State.sheet(self, id: NoticeId) -> Sheet? { @sheets.get(id) }
+
+fn State.lacks_answer(self, id: NoticeId, household: Str) -> Bool {
+  @sheet(id) is some(sheet) and not sheet.answers.has(household)
+}
 
 // How often a notice's answers have changed.
 pub fn State.revision(self, id: NoticeId) -> Int {

@@ -1,6 +1,7 @@
 // These tests break each rule in `State.rules` and `check_author` on purpose, which the requests
 // never do.
 import ./roster { test_caller }
+import ./sheet { Choice }
 
 const start = Moment.epoch()
 const timing = Timing { first_guess: 1h, shortest_turn: 1h }
@@ -10,11 +11,24 @@ fn State.post_sample(edit self) {
   _ = @post(notice, ["a", "b"], start + 99h, timing, start)
 }
 
-// The state before and after an edit, starting from a notice that "a" has commented on.
+fn yes_or_no() -> Choices {
+  [Choice { label: "yes", places: 2 }, Choice { label: "no", places: 2 }]
+}
+
+fn State.post_question(edit self) {
+  notice = Notice { title: "t", body: "b", organizer: "o" }
+  _ = @post(notice, ["a", "b", "c"], start + 99h, timing, start, yes_or_no())
+}
+
+// The state before and after an edit. It starts with a notice that "a" has commented on, and a
+// second with choices, which "a" has answered and "c" is excused from.
 fn around(make_edit: fn(edit State) fails Rejection) -> (State, State) {
   var before = State {}
   before.post_sample()
   before.confirm(1, "a", "Thank you.", start)
+  before.post_question()
+  before.confirm(2, "a", none, start, 1)
+  before.excuse(2, "c", start)
 
   var after = copy before
   make_edit(edit after)
@@ -64,7 +78,29 @@ test "a comment can't be changed or lost" {
 test "a notice can be removed, and nothing of it is left" {
   expect is_allowed(state => {
     state.remove(1)
-    expect state.rounds.size() == 0 and state.comments.size() == 0
+    state.remove(2)
+    expect state.rounds.size() == 0 and state.comments.size() == 0 and state.sheets.size() == 0
+  })
+}
+
+test "answers can be added and changed" {
+  expect is_allowed(state => state.confirm(2, "b", none, start, 1))
+  expect is_allowed(state => state.choose(2, "a", 2, start))
+  expect is_allowed(state => state.assign(2, "c", 2))
+}
+
+test "a notice's choices can't be changed, dropped or added later" {
+  var reordered = Sheet(yes_or_no().reversed())
+  reordered.record("a", 1)
+  expect not is_allowed(state => state.sheets.put(2, reordered))
+  expect not is_allowed(state => state.sheets.remove(2))
+  expect not is_allowed(state => state.sheets.put(1, Sheet(yes_or_no())))
+}
+
+test "an answer can't be lost, or left out of a confirmation" {
+  expect not is_allowed(state => state.sheets.put(2, Sheet(yes_or_no())))
+  expect not is_allowed(state => {
+    _ = state.rounds.update(2, round => { _ = round.confirm("b", start) })
   })
 }
 
@@ -108,6 +144,13 @@ test "only an organizer may post, excuse or remove" {
   expect allowed_authors(state => state.post_sample()) == ["organizer"]
   expect allowed_authors(state => state.excuse(1, "b", start)) == ["organizer"]
   expect allowed_authors(state => state.remove(1)) == ["organizer"]
+}
+
+test "only a household changes its answer, or an organizer if it's excused, and nobody if unread" {
+  expect allowed_authors(state => state.record_answer(2, "a", 2)) == ["a"]
+  expect allowed_authors(state => state.record_answer(2, "c", 2)) == ["organizer"]
+  expect allowed_authors(state => state.record_answer(2, "b", 2)).is_empty()
+  expect allowed_authors(state => state.confirm(2, "b", none, start, 2)) == ["b"]
 }
 
 test "the server may move a round on" {
