@@ -4,6 +4,7 @@ import ./feed { Feed }
 import ./pace { Timing }
 import ./protocol { Event }
 import ./roster { test_caller }
+import ./sheet { Choice, Choices }
 import ./state { empty_state, Notice }
 
 const timing = Timing { first_guess: 2h, shortest_turn: 3h }
@@ -12,9 +13,28 @@ type Door = a | b | c
 type Hours = Int where 1 <= it <= 12
 type Number = Int where 1 <= it <= 4
 
+type Question = no_choices | one_place_each | uneven | partly_limited
+
+// The places for each choice. A `Number` can always name one that isn't there.
+fn Question.limits(self) -> List<Int?> {
+  match self {
+    :no_choices => []
+    :one_place_each => [1, 1, 1]
+    :uneven => [2, 1]
+    :partly_limited => [1, none, none]
+  }
+}
+
+fn Question.choices(self) -> Choices? {
+  limits = @limits()
+  Choices.of(List.filled_by(limits.size, i => Choice { label: "{i + 1}", places: limits[i] }))
+}
+
 type Step =
-  | post(first: Door, others: List<Door>, time_allowed: Hours)
-  | confirm(Door, Number, has_comment: Bool)
+  | post(first: Door, others: List<Door>, time_allowed: Hours, Question)
+  | confirm(Door, Number, has_comment: Bool, choice: Number)
+  | choose(Door, Number, choice: Number)
+  | assign(Door, Number, choice: Number)
   | excuse(Door, Number)
   | leave(Door, Hours)
   | come_back(Door)
@@ -27,6 +47,8 @@ type Steps = List<Step> where it.size <= 64
 type Posted {
   route: List<Text>,
   deadline: Moment,
+  limits: List<Int?>,
+  answers: Map<Text, Int> = Map(),
   confirmed: List<Text> = [],
   excused: List<Text> = [],
   comments: List<(Text, Moment, Text)> = [],
@@ -35,6 +57,18 @@ type Posted {
 
 fn Posted.unread(self) -> List<Text> {
   @route.filter(name => not @confirmed.has(name) and not @excused.has(name))
+}
+
+fn Posted.under(self, choice: Int) -> List<Text> {
+  @route.filter(name => @answers.get(name) == choice)
+}
+
+fn Posted.is_bad(self, choice: Int?) -> Bool {
+  if choice is some(number) { number > @limits.size } else { not @limits.is_empty() }
+}
+
+fn Posted.is_full_for(self, name: Str, choice: Int) -> Bool {
+  @limits[choice - 1] == @under(choice).count(other => other != name)
 }
 
 // A watching tablet, and the notices that its events have told it to show.
@@ -47,6 +81,8 @@ type World {
   posted: Map<Int, Posted> = Map(),
   away_until: Map<Text, Moment> = Map(),
   tablets: List<Tablet>,
+  organizer: Feed,
+  reported: Map<Int, Report> = Map(),  // The latest that the organizer's events have shown.
 }
 
 fn World.new() -> World {
@@ -55,15 +91,22 @@ fn World.new() -> World {
     feed: Feed(test_caller(door.name, :household), empty_state()),
   })
 
-  World { state: empty_state(), tablets }
+  organizer = Feed(test_caller("sato", :organizer), empty_state())
+  World { state: empty_state(), tablets, organizer }
 }
 
 // ## Steps
 
 fn World.play(edit self, step: Step) {
   match step {
-    :post(first, others, hours) => @post([first] + others, @now + 1h * hours)
-    :confirm(door, id, has_comment) => @confirm(door.name, id, has_comment)
+    :post(first, others, hours, question) => @post([first] + others, @now + 1h * hours, question)
+    :confirm(door, id, has_comment, choice) => {
+      // Trying it both ways lets the step succeed whether or not the notice has choices.
+      @confirm(door.name, id, has_comment, choice)
+      @confirm(door.name, id, has_comment, none)
+    }
+    :choose(door, id, choice) => @choose(door.name, id, choice)
+    :assign(door, id, choice) => @assign(door.name, id, choice)
     :excuse(door, id) => @excuse(door.name, id)
     :leave(door, hours) => {
       @state.set_away(door.name, @now + 1h * hours, @now)
@@ -84,32 +127,82 @@ fn World.play(edit self, step: Step) {
   @check()
 }
 
-fn World.post(edit self, doors: [Door], deadline: Moment) {
+fn World.post(edit self, doors: [Door], deadline: Moment, question: Question) {
   var route = List<Text>()
   for door in doors { route.push_unique(door.name) }
 
   id = @post_count + 1
   notice = Notice { title: "title {id}", body: "body {id}", organizer: "sato" }
   if @posted.count((_, earlier) => not earlier.unread().is_empty()) == 50 {
-    expect @state.post(notice, route, deadline, timing, @now) fails :full
+    expect @state.post(notice, route, deadline, timing, @now, question.choices()) fails :full
   } else {
-    expect @state.post(notice, route, deadline, timing, @now) == id
-    @posted[id] = Posted { route, deadline }
+    expect @state.post(notice, route, deadline, timing, @now, question.choices()) == id
+    @posted[id] = Posted { route, deadline, limits: question.limits() }
     @post_count = id
   }
 }
 
-fn World.confirm(edit self, name: Str, id: NoticeId, has_comment: Bool) {
+// Makes a change to a draft, as the store does, and returns its refusal or "ok".
+fn attempt(edit state: State, change: fn(edit State) fails Rejection) -> Text {
+  var draft = copy state
+  change(edit draft) catch reason { return reason.name }
+  state = draft
+  "ok"
+}
+
+// These three are the ticket's table of refusals.
+fn World.reply_to_confirm(self, name: Str, id: Int, choice: Int?) -> Text {
+  notice = @posted.get(id) else return "missing"
+  if not notice.route.has(name) { return "missing" }
+  if not notice.reached.has(name) { return "not_offered" }
+  if notice.confirmed.has(name) { return "already_confirmed" }
+  if notice.excused.has(name) { return "already_excused" }
+  if notice.is_bad(choice) { return "bad_choice" }
+  if choice is some(number) and notice.is_full_for(name, number) { "choice_full" } else { "ok" }
+}
+
+fn World.reply_to_choose(self, name: Str, id: Int, choice: Int) -> Text {
+  notice = @posted.get(id) else return "missing"
+  if not notice.route.has(name) { return "missing" }
+  if not notice.reached.has(name) { return "not_offered" }
+  if notice.excused.has(name) { return "already_excused" }
+  if not notice.confirmed.has(name) { return "not_confirmed" }
+  if notice.is_bad(choice) { return "bad_choice" }
+  if @now >= notice.deadline { return "past" }
+  if notice.is_full_for(name, choice) { "choice_full" } else { "ok" }
+}
+
+fn World.reply_to_assign(self, name: Str, id: Int, choice: Int) -> Text {
+  notice = @posted.get(id) else return "missing"
+  if not notice.route.has(name) { return "not_listed" }
+  if not notice.excused.has(name) { return "not_excused" }
+  if notice.is_bad(choice) { return "bad_choice" }
+  if notice.is_full_for(name, choice) { "choice_full" } else { "ok" }
+}
+
+fn World.confirm(edit self, name: Str, id: NoticeId, has_comment: Bool, choice: Number?) {
   text: Text = "{name} on {id}"
-  if edit @posted.get(id) is some(notice)
-      and notice.reached.has(name)
-      and notice.unread().has(name) {
-    @state.confirm(id, name, if has_comment { text } else { none }, @now)
-    notice.confirmed.push(name)
-    if has_comment { notice.comments.push((name, @now, text)) }
-  } else {
-    expect @state.confirm(id, name, text, @now) fails _
-  }
+  (expected, now) = (@reply_to_confirm(name, id, choice), @now)
+  comment: Text? = if has_comment { text } else { none }
+  expect attempt(edit @state, state => state.confirm(id, name, comment, now, choice)) == expected
+  if expected != "ok" { return }
+
+  edit notice = @posted[id]
+  notice.confirmed.push(name)
+  if has_comment { notice.comments.push((name, now, text)) }
+  if choice is some(number) { notice.answers[name] = number }
+}
+
+fn World.choose(edit self, name: Str, id: NoticeId, choice: Number) {
+  (expected, now) = (@reply_to_choose(name, id, choice), @now)
+  expect attempt(edit @state, state => state.choose(id, name, choice, now)) == expected
+  if expected == "ok" { @posted[id].answers[name] = choice }
+}
+
+fn World.assign(edit self, name: Str, id: NoticeId, choice: Number) {
+  expected = @reply_to_assign(name, id, choice)
+  expect attempt(edit @state, state => state.assign(id, name, choice)) == expected
+  if expected == "ok" { @posted[id].answers[name] = choice }
 }
 
 fn World.excuse(edit self, name: Str, id: NoticeId) {
@@ -162,6 +255,14 @@ fn World.check(edit self) {
     expect inbox(@state, tablet.name).notices.map(heading => Int(heading.notice)) == expected
   }
 
+  while @organizer.is_behind(@state) {
+    if @organizer.next_event(@state) is some(:report(shown)) { @reported[shown.notice] = shown }
+  }
+
+  for id, notice in @posted {
+    if notice.unread().is_empty() { expect @reported[id] == report(@state, id) }
+  }
+
   for door in Door.all {
     for id in 1..=@post_count + 1 { @check_reading(door.name, id) }
   }
@@ -177,6 +278,13 @@ fn World.checked_holders(self, id: NoticeId) -> List<Text> {
   expect shown.unread.map(entry => entry.household).sorted() == notice.unread().sorted()
   expect (shown.status is :complete) == notice.unread().is_empty()
   expect (shown.status is :circulating) == (@now < notice.deadline and shown.unread.size > 0)
+
+  expect (shown.choices is none) == notice.limits.is_empty()
+  expect (shown.choices else []) == List.filled_by(notice.limits.size, i => Tally {
+    label: "{i + 1}",
+    places: notice.limits[i],
+    households: notice.under(i + 1),
+  })
 
   for entry in shown.unread {
     expect entry.away_until == @away_until.get(entry.household)
@@ -198,6 +306,13 @@ fn World.check_reading(self, name: Str, id: NoticeId) {
       shown = offer(@state, id, name)
       expect (shown.notice, shown.title, shown.body) == (id, "title {id}", "body {id}")
       expect shown.deadline == notice.deadline and as_recorded(shown.comments) == notice.comments
+      expect shown.my_choice == notice.answers.get(name)
+      expect (shown.choices is none) == notice.limits.is_empty()
+      expect (shown.choices else []) == List.filled_by(notice.limits.size, i => OfferedChoice {
+        label: "{i + 1}",
+        places: notice.limits[i],
+        left: notice.limits[i].map(places => places - notice.under(i + 1).size),
+      })
     } else {
       expect offer(@state, id, name) fails :not_offered
     }
@@ -223,32 +338,66 @@ fn Tablet.catch_up(edit self, state: State) {
   expect @feed.next_event(state) is none
 }
 
-test "whatever happens, what everyone is shown agrees with what people did" (steps: Steps) {
+// Plays the steps after two notices that ask this question.
+fn check_steps(question: Question, steps: [Step]) {
   var world = World()
 
   // With two notices from the start, most steps have something to act on.
-  world.play(:post(:a, [:b, :c], 8))
-  world.play(:post(:c, [:a], 3))
+  world.play(:post(:a, [:b, :c], 8, question))
+  world.play(:post(:c, [:a], 3, question))
   for step in steps { world.play(step) }
 
-  // However it went, every notice comes round to all who are left.
+  // However it went, every notice comes round to all who are left, and has a choice with room.
   world.wait_until(world.now + 100h)
   for id, notice in copy world.posted {
-    for name in notice.unread() { world.confirm(name, id, true) }
+    for name in notice.unread() {
+      for choice in [none, some(1), some(2), some(3)] { world.confirm(name, id, true, choice) }
+    }
   }
 
   world.check()
   expect all_notices(world.state).notices.all(heading => heading.status is :complete)
 }
 
+test "whatever happens, what everyone is shown agrees with what people did" (steps: Steps) {
+  check_steps(:no_choices, steps)
+}
+
+test "so do the answers and the places left" (question: Question, steps: Steps) {
+  check_steps(question, steps)
+}
+
+// Random steps seldom fill a choice and then move an answer, so this tries every short way to.
+test "so does any run of three answers, by a confirmed, an excused and an unread household" {
+  set_time_limit(120s)
+  var start = World()
+  start.play(:post(:a, [:b, :c], 1, each(:one_place_each, :uneven)))
+  start.play(:confirm(:a, 1, false, 1))
+  start.play(:excuse(:b, 1))
+
+  var steps: List<Step> = [:wait(1)]
+  for choice in 1..=3 {
+    steps += [:choose(:a, 1, choice), :assign(:b, 1, choice), :confirm(:c, 1, true, choice)]
+  }
+
+  for first in steps {
+    for second in steps {
+      for third in steps {
+        var world = copy start
+        for step in [first, second, third] { world.play(step) }
+      }
+    }
+  }
+}
+
 test "the record and the server agree at the limit on open notices" {
   var world = World()
-  for _ in 0..51 { world.play(:post(:a, [], 1)) }
+  for _ in 0..51 { world.play(:post(:a, [], 1, :no_choices)) }
   world.play(:wait(2))
-  world.play(:post(:a, [], 1))
+  world.play(:post(:a, [], 1, :no_choices))
   expect world.post_count == 50
 
-  world.play(:confirm(:a, 1, false))
-  world.play(:post(:a, [], 1))
+  world.play(:confirm(:a, 1, false, 1))
+  world.play(:post(:a, [], 1, :no_choices))
   expect world.post_count == 51
 }
