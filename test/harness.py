@@ -49,6 +49,6 @@ class Client:
         self.send(op, **fields)
         return self.receive()
 
-    def post(self, households, deadline):
-        reply = self.ask("post", title="断" * 100, body=BODY, deadline=deadline, households=households)
+    def post(self, households, deadline, **extra):
+        reply = self.ask("post", title="断" * 100, body=BODY, deadline=deadline, households=households, **extra)
         return reply["notice"]

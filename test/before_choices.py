@@ -1,0 +1,36 @@
+#!/usr/bin/env python3
+"""Starts the built server on data that was saved before notices had choices.
+
+In before_choices.tar.xz, the build of commit 29ec77c has posted a notice, which the first household
+holds. Its deadline is in 2099.
+"""
+import tarfile
+from pathlib import Path
+
+from harness import HOUSEHOLDS, Client, after, start_server
+
+with tarfile.open(Path(__file__).with_name("before_choices.tar.xz")) as archive:
+    archive.extractall()
+
+server = start_server()
+try:
+    tablet, organizer = Client(HOUSEHOLDS[0]), Client("sato")
+    for shown in tablet.ask("read", notice=1), organizer.ask("report", notice=1):
+        assert shown["title"] == "断水" and "choices" not in shown
+
+    assert tablet.ask("confirm", notice=1, choice=1)["code"] == "bad_choice"
+    assert tablet.ask("confirm", notice=1)["reply"] == "ok"
+    assert tablet.ask("choose", notice=1, choice=1)["code"] == "bad_choice"
+
+    # The same data can go on to hold answers.
+    notice = organizer.post(HOUSEHOLDS[:1], after(days=7), choices=[{"label": "出席"}, {"label": "欠席"}])
+    assert tablet.ask("confirm", notice=notice, choice=2)["reply"] == "ok"
+    server.kill()
+    server.wait()
+
+    server = start_server()
+    assert Client(HOUSEHOLDS[0]).ask("read", notice=notice)["my_choice"] == 2
+    assert Client("sato").ask("report", notice=1)["status"] == "complete"
+finally:
+    server.kill()
+    server.wait()
