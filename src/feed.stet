@@ -23,8 +23,11 @@ fn facts_for(caller: Caller, state: State) -> List<Fact> {
 
   match caller.role {
     :household => state.held_by(caller.name).map(id => Fact.holds(id))
-    :organizer => state.with_status(:overdue).map(id => Fact.overdue(id))
-      + state.with_status(:complete).map(id => Fact.complete(id, state.revision(id)))
+    :organizer => {
+      revisions = state.revisions()  // One walk costs less than a read for each notice.
+      state.with_status(:overdue).map(id => Fact.overdue(id))
+        + state.with_status(:complete).map(id => Fact.complete(id, revisions.get(id) else 0))
+    }
   }
 }
 

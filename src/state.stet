@@ -147,9 +147,9 @@ fn State.lacks_answer(self, id: NoticeId, household: Str) -> Bool {
   @sheet(id) is some(sheet) and not sheet.answers.has(household)
 }
 
-// How often a notice's answers have changed.
-pub fn State.revision(self, id: NoticeId) -> Int {
-  @sheets.read(id, sheet => sheet.revision) else 0
+// How often the answers have changed, for each notice that has choices.
+pub fn State.revisions(self) -> Map<NoticeId, Int> {
+  Map.of_pairs(@sheets.all().map(row => (row.key(), row.value().revision)))
 }
 
 pub fn State.notice_ids(self) -> List<NoticeId> { @notices.all().keys() }
