@@ -1,6 +1,6 @@
 # Kairanban
 
-A TCP server that passes notices from household to household, like a Japanese circular board. Each hallway tablet is offered the notice in turn, with the neighbors' comments. The server learns how long each household takes, skips those that are absent and circles back to them, and starts extra copies when one round would miss the deadline. The organizer gets the merged comments and the unread list.
+A TCP server that passes notices from household to household, like a Japanese circular board. Each hallway tablet is offered the notice in turn, with the neighbors' comments. The server learns how long each household takes, skips those that are absent and circles back to them, and starts extra copies when one round would miss the deadline. A notice may ask a question, with limited places for each choice. The organizer gets the merged comments, the answers and the unread list.
 
 ## Running it
 
@@ -110,17 +110,25 @@ These are proved of a notice's round (src/round.stet and src/folder.stet), whate
 - Only confirming marks a household as having read it, and only that household. Skips, absences and splits change no mark, and no mark is ever changed or lost.
 - No copy is held by a household that the round has down as away, or lies idle while it has one down as at home.
 
+These are proved of a notice's answers (src/sheet.stet and src/answers.stet), after any run of changes:
+- Each answer is one of the notice's choices, and no choice has more households than places.
+- A listed household that has yet to answer always has a choice with room.
+- If a notice has choices, a confirmed household has exactly one answer, an excused one at most one, and an unread one none.
+
 These are proved of every change that a request or a timer makes (src/state.stet and src/authors.stet). They're also checked as it runs, and a change that broke one wouldn't be saved:
-- Until a notice is removed, it keeps its text, its households, its deadline, its marks and its comments.
+- Until a notice is removed, it keeps its text, its choices, its households, its deadline, its marks and its comments, and a household that has an answer goes on having one.
 - Only a household itself adds its confirmation or its comment, or changes its delays or the absence that new notices start from. An organizer of the same name can't.
+- Only a confirmed household itself gives or changes its answer, and only an organizer does so for an excused one.
 - Only an organizer posts, excuses or removes.
 
 These are proved of requests and their replies (src/requests.stet and src/views.stet):
-- A household that has been offered a notice, and has no mark, isn't refused when it confirms it, and its confirmation is recorded, with its comment unless that's blank. No other request counts as a confirmation. Saving it may still fail.
-- A report has each listed household just once, as confirmed, excused or unread. It lists as confirmed exactly those that did confirm, and says `complete` exactly when every listed household is confirmed or excused.
+- A household that has been offered a notice, and has no mark, isn't refused when it confirms it, provided that it picks a choice with room, or none if there are no choices. Its confirmation is recorded, with its comment unless that's blank. No other request counts as a confirmation. Saving it may still fail.
+- `choose` is accepted exactly when the household has confirmed, the deadline is still ahead, and the choice has room or is already its own. `assign` is accepted exactly when the household is excused, and the choice has room or is already its own. Neither changes anything but answers.
+- The answer that was sent is the one recorded, and every other stays as it was until its notice is removed.
+- A report has each listed household just once, as confirmed, excused or unread. It lists as confirmed exactly those that did confirm, and says `complete` exactly when every listed household is confirmed or excused. Each choice in it has just the listed households that picked it.
 - Of the requests that read, a household is answered only with an inbox or a notice, and an organizer with neither.
 
-This is proved of secrets (src/privacy.stet): no reply, refusal or event for a household depends on the title, body, organizer or comments of a notice that it hasn't been offered or excused from. It doesn't cover timing, or the rest of what's known of such a notice: that it exists, its deadline and how far it has got. Those are only tested, apart from timing.
+This is proved of secrets (src/privacy.stet): no reply, refusal or event for a household depends on the title, body, organizer, comments, choices or answers of a notice that it hasn't been offered or excused from. On any other notice, none depends on its neighbors' answers, except through the places left in the limited choices. It doesn't cover timing, or the rest of what's known of a notice that hasn't reached it: that it exists, its deadline and how far it has got. Those are only tested, apart from timing.
 
 This is proved of the list of signed-in connections (src/sessions.stet): it has at most 8 for each caller. A sign-in is always added, and takes off only that caller's earliest, and only if it had 8. Taking off a connection that has closed leaves all the others.
 
@@ -133,6 +141,7 @@ The rest is only tested:
 - When skips, returns and splits happen, that readers who keep their pace meet the deadline, and the learning of delays.
 - That an absence reaches every incomplete notice and outlasts a confirmation, that a notice has a household down as away only if it said so, and the limits on notices, text and wrong tokens.
 - Which text is blank or forbidden, what a refusal of it says, and that accepted text comes back byte for byte.
+- The limits on choices and labels, which refusal comes first, that a refused `confirm` saves nothing, and the `left` and `my_choice` that a household is shown.
 - That `post`, `excuse`, `remove`, `away` and `back` do what was asked, that a read which should be answered is, the rest of what replies say, and when events are sent.
 - That acknowledged changes survive a crash, and that a caller's requests are carried out one at a time.
 

@@ -1,6 +1,6 @@
-// Proves that nothing a household is sent depends on the text or the comments of a notice that
-// hasn't reached it. Each proof does the same thing in two states that differ only in those, and
-// compares what's sent. Nothing calls this code.
+// Proves that nothing a household is sent depends on the text, comments or choices of a notice that
+// hasn't reached it, or on its neighbors' answers beyond the places left. Each proof does the same
+// thing in two states that differ only in those, and compares what's sent. Nothing calls this code.
 import ./feed { Feed }
 import ./protocol { Offer, Reply, Request }
 import ./rejection { Rejection }

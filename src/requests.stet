@@ -7,7 +7,8 @@ import ./pace { Timing }
 import ./protocol { NoticeRef, Post, Reply, Request }
 import ./rejection { Rejection }
 import ./roster { Caller, Role, Roster }
-import ./state { check_author, database, Notice, State }
+import ./sheet { ChoiceNumber }
+import ./state { answers_new_marks, check_author, database, Notice, State }
 import ./views
 import ./values { is_blank, NoticeId }
 
@@ -95,10 +96,13 @@ pub fn apply(
 ) -> Reply {
   require may_send(caller.role, request)
 
-  // A household that has been offered a notice, and has yet to mark it, can always confirm it.
+  // A household that has been offered a notice, and has yet to mark it, can always confirm it,
+  // given a choice with room if the notice has choices.
   claim if request is :confirm(mark) {
     succeeds
-      == ((old state).round_row(mark.notice) is some(round) and round.was_offered_to(caller.name))
+      == ((old state).round_row(mark.notice) is some(round)
+        and round.was_offered_to(caller.name)
+        and (old state).takes_answer(mark.notice, caller.name, mark.choice))
   }
 
   // That records its confirmation and its comment, exactly as it was sent. A blank one adds
@@ -120,6 +124,43 @@ pub fn apply(
     }
   }
 
+  // A household that has confirmed can change its answer before the deadline, if there's room.
+  claim if request is :choose(answer) {
+    succeeds
+      == ((old state).has_confirmed(answer.notice, caller.name)
+        and (old state).round_row(answer.notice) is some(round)
+        and now < round.deadline
+        and (old state).takes_answer(answer.notice, caller.name, answer.choice))
+  }
+
+  // An organizer can answer for an excused household at any time, if there's room.
+  claim if request is :assign(answer) {
+    succeeds
+      == ((old state).round_row(answer.notice) is some(round)
+        and round.has_mark(answer.household, :excused)
+        and (old state).takes_answer(answer.notice, answer.household, answer.choice))
+  }
+
+  // The answer that was sent is recorded, and every other stays until its notice is removed.
+  claim every id: NoticeId, name: Text {
+    if succeeds and (old state).round_row(id) is not none and state.round_row(id) is not none {
+      state.answer_of(id, name)
+        == (answer_in(request, caller, id, name) else (old state).answer_of(id, name))
+    }
+  }
+
+  // These two are for `State.rules`.
+  claim every id: NoticeId {
+    if succeeds {
+      answers_new_marks(state.sheet_row(id), (old state).round_row(id), state.round_row(id))
+    }
+  }
+
+  claim if succeeds and (old state).has_sound_sheets() { state.has_sound_sheets() }
+
+  // Changing an answer changes nobody's turn, mark, comment or reading delay.
+  claim if request is :choose(_) | :assign(_) { state.differs_only_in_answers(old state) }
+
   match request {
     :post(draft) => return post(edit state, building, caller, draft, now)
     :confirm(mark) =>
@@ -134,6 +175,16 @@ pub fn apply(
   }
 
   :ok
+}
+
+// The answer that a request gives for this household on this notice.
+spec fn answer_in(request: Request, caller: Caller, id: NoticeId, name: Str) -> ChoiceNumber? {
+  match request {
+    :confirm(mark) if mark.notice == id and caller.name == name => mark.choice
+    :choose(answer) if answer.notice == id and caller.name == name => answer.choice
+    :assign(answer) if answer.notice == id and answer.household == name => answer.choice
+    else => none
+  }
 }
 
 fn post(

@@ -207,6 +207,9 @@ pub fn Round.has_reached(self, household: Str) -> Bool {
 
 // Returns none if the household has no mark.
 pub fn Round.outcome_of(self, household: Str) -> Outcome? {
+  claim (result is none) == not @is_marked_by(household)
+  claim every outcome: Outcome { (result == outcome) == @has_mark(household, outcome) }
+
   @marks.first_where(mark => mark.household == household)?.outcome
 }
 

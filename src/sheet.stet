@@ -38,8 +38,36 @@ pub type Sheet {
   pub readonly answers: Map<Text, ChoiceNumber> = Map(),
   pub readonly revision: Int = 0,
 }
+  claim every _, number in @answers { number <= @choices.size }
+  // No choice has more households than places.
+  claim every i in 0..@choices.size {
+    if @choices[i].places is some(places) { takers(@answers, i + 1) <= places }
+  }
 
 pub Sheet is store.Row
+
+spec fn takers(answers: Map<Text, ChoiceNumber>, number: Int) -> Int {
+  answers.values().count(answer => answer == number)
+}
+
+// Whether that's a choice which could take another household.
+pub spec fn Sheet.has_room(self, number: Int) -> Bool {
+  1 <= number <= @choices.size
+    and if @choices[number - 1].places is some(places) { takers(@answers, number) < places }
+}
+
+pub spec fn Sheet.is_open_to(self, household: Str, number: Int) -> Bool {
+  @has_room(number) or (@answers.get(household) is some(own) and own == number)
+}
+
+// Whether two sheets agree on the choices, the places left and this household's own answer.
+pub spec fn Sheet.looks_like(self, other: Sheet, household: Str) -> Bool {
+  identical(@choices, other.choices)
+    and @answers.get(household) == other.answers.get(household)
+    and every i in 0..@choices.size {
+      @choices[i].places is none or takers(@answers, i + 1) == takers(other.answers, i + 1)
+    }
+}
 
 pub fn Sheet.new(choices: Choices) -> Sheet { Sheet { choices } }
 
@@ -48,17 +76,49 @@ pub fn Sheet.has_choice(self, number: ChoiceNumber) -> Bool { number <= @choices
 // Returns none if the choice isn't limited.
 pub fn Sheet.places_left(self, number: ChoiceNumber) -> Int? {
   require @has_choice(number)
+  claim (result is none) == (@choices[number - 1].places is none)
+  claim if result is some(left) {
+    @choices[number - 1].places is some(places) and left == places - takers(@answers, number)
+  }
 
   places = try @choices[number - 1].places
-  places - @answers.count((_, answer) => answer == number)
+  places - @answers.values().count(answer => answer == number)
 }
 
 // Gives a household its answer, and frees any place that it had.
 pub fn Sheet.record(edit self, household: Str, number: ChoiceNumber) {
+  claim succeeds == (old self).is_open_to(household, number)
+  claim if succeeds { @answers.get(household) == number } else { identical(self, old self) }
+  claim every other: Text {
+    other == household or @answers.get(other) == (old @answers).get(other)
+  }
+
+  claim identical(@choices, old @choices)
+
   if not @has_choice(number) { fail Rejection.bad_choice }
   if @answers.get(household) == number { return }
   if @places_left(number) == 0 { fail Rejection.choice_full }
 
   @answers[household] = number
   @revision += 1
+}
+
+// ## Proofs
+
+pub proof fn some_choice_has_room(sheet: Sheet, household_count: Int) {
+  require has_places_for(sheet.choices, household_count), sheet.answers.size < household_count
+  claim any i in 0..sheet.choices.size { sheet.has_room(i + 1) }
+
+  if every i in 0..sheet.choices.size { not sheet.has_room(i + 1) } {
+    full_choices_add_up(sheet, sheet.choices.size)
+  }
+}
+
+// If the first choices are all full, they hold as many households as they have places.
+proof fn full_choices_add_up(sheet: Sheet, count: Int) {
+  require 0 <= count <= sheet.choices.size, every i in 0..count { not sheet.has_room(i + 1) }
+  claim sheet.choices[..count].sum(choice => choice.places else 0)
+    == sheet.answers.values().count(answer => answer <= count)
+
+  if count > 0 { full_choices_add_up(sheet, count - 1) }
 }

@@ -1,6 +1,6 @@
 // The stored data, and the rules that every change to it has to follow. A change edits a draft,
 // which is discarded if it fails, so the methods here don't undo their earlier edits.
-part authors
+part authors, answers
 
 import server/saved_state
 import server/store
@@ -8,7 +8,7 @@ import ./pace { History, Timing }
 import ./rejection { Rejection }
 import ./roster { Caller }
 import ./round { Round, Status }
-import ./sheet { ChoiceNumber, Choices, Sheet }
+import ./sheet { ChoiceNumber, Choices, has_places_for, Sheet, some_choice_has_room }
 import ./values { Body, CommentText, is_blank, NoticeId, Route, Title }
 
 const max_notices = 2_000
@@ -91,16 +91,25 @@ pub State is saved_state.Stored {
     kept_sheets = tx.keeps_rule("a notice keeps its choices, and loses no answer", keeps_sheets)
     proved require kept_sheets
 
-    has_answers = after.rounds.all_changes(before.rounds, (id, was, now) => {
-      later = now else return true
-      known = was?.marks.size else 0
-      every i in known..later.marks.size {
-        later.marks[i].outcome is :excused or not after.lacks_answer(id, later.marks[i].household)
-      }
-    })
-
+    has_answers = after.rounds.all_changes(
+      before.rounds,
+      (id, was, now) => answers_new_marks(after.sheets.get(id), was, now),
+    )
     kept_answers = tx.keeps_rule("a household that confirms gives its answer", has_answers)
     proved require kept_answers
+
+    if not tx.skips_proof {
+      proved require if before.has_sound_sheets() { after.has_sound_sheets() }
+    }
+  }
+}
+
+// Whether each household that has just confirmed is on the sheet, if there is one.
+pub fn answers_new_marks(found: Sheet?, was: Round?, now: Round?) -> Bool {
+  sheet = found else return true
+  later = now else return true
+  every i in (was?.marks.size else 0)..later.marks.size {
+    later.marks[i].outcome is :excused or sheet.answers.has(later.marks[i].household)
   }
 }
 
@@ -112,21 +121,49 @@ pub spec fn State.has_confirmed(self, id: NoticeId, household: Str) -> Bool {
   @rounds.row(id) is some(round) and round.has_mark(household, :confirmed)
 }
 
+pub spec fn State.sheet_row(self, id: NoticeId) -> Sheet? { @sheets.row(id) }
+
+pub spec fn State.answer_of(self, id: NoticeId, household: Str) -> ChoiceNumber? {
+  (try @sheets.row(id)).answers.get(household)
+}
+
+// Whether a household could give this answer, or with none could go without one.
+pub spec fn State.takes_answer(self, id: NoticeId, household: Str, choice: ChoiceNumber?) -> Bool {
+  sheet = @sheets.row(id) else return choice is none
+  choice is some(number) and sheet.is_open_to(household, number)
+}
+
+pub spec fn State.differs_only_in_answers(self, other: State) -> Bool {
+  identical(other, State { ..self, sheets: other.sheets })
+}
+
 // A household may see a notice once it has had a turn with it, or has been excused.
 pub spec fn State.may_see(self, id: NoticeId, household: Str) -> Bool {
   @rounds.row(id) is some(round)
     and (round.was_offered_to(household) or round.is_marked_by(household))
 }
 
-// Whether two states are the same, but for the text and comments that a household may not see.
+// Whether two states are the same, but for what a household may not know: the text, comments and
+// choices of a notice that it may not see, and which neighbor gave which answer on any.
 pub spec fn State.differs_only_in_secrets(self, other: State, household: Str) -> Bool {
-  identical(other, State { ..self, notices: other.notices, comments: other.comments })
+  identical(other, State {
+    ..self,
+    notices: other.notices,
+    comments: other.comments,
+    sheets: other.sheets,
+  })
     and every id: NoticeId {
       if @may_see(id, household) {
         other.notices.row(id) == @notices.row(id)
           and every name: Text { other.comments.row((id, name)) == @comments.row((id, name)) }
+          and sheets_look_alike(@sheets.row(id), other.sheets.row(id), household)
       }
     }
+}
+
+spec fn sheets_look_alike(one: Sheet?, other: Sheet?, household: Str) -> Bool {
+  first = one else return other is none
+  other is some(second) and first.looks_like(second, household)
 }
 
 // ## Reading
@@ -142,10 +179,6 @@ pub fn State.comment(self, id: NoticeId, household: Str) -> CommentText? {
 }
 
 pub fn State.sheet(self, id: NoticeId) -> Sheet? { @sheets.get(id) }
-
-fn State.lacks_answer(self, id: NoticeId, household: Str) -> Bool {
-  @sheet(id) is some(sheet) and not sheet.answers.has(household)
-}
 
 // How often the answers have changed, for each notice that has choices.
 pub fn State.revisions(self) -> Map<NoticeId, Int> {
@@ -263,6 +296,7 @@ fn State.record_answer(edit self, id: NoticeId, household: Str, number: ChoiceNu
 // Records that a household is away until then, or with none that it's back.
 pub fn State.set_away(edit self, household: Str, until: Moment?, now: Moment) {
   claim if until is some(end) and end <= now { fails :past } else { succeeds }
+  claim if (old self).has_sound_sheets() { @has_sound_sheets() }
   claim @households.differs_only_at(old @households, household)
   claim every id: NoticeId { has_same_record((old @rounds).row(id), @rounds.row(id)) }
 

@@ -86,6 +86,21 @@ pub fn report(state: State, id: NoticeId) -> Report {
     }
   }
 
+  // Each choice has just the listed households that picked it.
+  claim if succeeds and state.round_row(id) is some(saved) {
+    (result.choices is none) == (state.sheet_row(id) is none)
+      and if result.choices is some(shown) {
+        every i, tally in shown {
+          every name: Text {
+            tally.households.has(name)
+              == (saved.listed.has(name)
+                and state.answer_of(id, name) is some(number)
+                and number == i + 1)
+          }
+        }
+      }
+  }
+
   round = state.round(id)
   Report {
     notice: id,
