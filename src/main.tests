@@ -1085,7 +1085,8 @@ test "when four copies want two places at once, two get them, and keep them afte
     power_loss()
     start([])
     expect tally() == "[] [] [{winners.join(",")}]"
-    expect column(report(), "unread", "household") == holders()
+    confirmed = json.parse(report().replace("'", "\"")).at("confirmed").decode<List<Text>>()
+    expect confirmed.sorted() == winners and column(report(), "unread", "household") == holders()
     expect holders() == four.filter(name => not winners.has(name))
   })
 }
