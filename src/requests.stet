@@ -19,7 +19,8 @@ pub table may_send(role: Role, request: Request) -> Bool {
   _          | :watch                             => true
   :organizer | :list or :report(_) or :households => true
   :organizer | :post(_) or :excuse(_) or :assign(_) or :remove(_) => true
-  :household | :inbox or :read(_) or :confirm(_) or :choose(_) or :away(_) or :back => true
+  :household | :inbox or :read(_)                 => true
+  :household | :confirm(_) or :choose(_) or :away(_) or :back => true
   _          | _                                  => false
 }
 
