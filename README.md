@@ -16,6 +16,8 @@ A TCP server that passes notices from household to household, like a Japanese ci
 | `--first-guess 8h` | How long a new household is expected to take |
 | `--shortest-turn 12h` | How long a silent household keeps a notice, at the least |
 
+Once a notice with choices has been saved, a build from before there were choices refuses to start on that data.
+
 Connections aren't encrypted, so use a network that you trust, or a tunnel. The server takes about two connections for every three files that it may open, so set `ulimit -n` to leave room for eight for each household and organizer.
 
 Try it from a second terminal, in bash:
