@@ -1,8 +1,7 @@
 # Notes
 
 ## Open questions
-1. Should `choose` or `assign` with no `choice` get `bad_choice`? It gets `bad_request`, as any request does that lacks a field. Only `confirm` gets `bad_choice` for that.
-2. Should two labels that only look alike count as the same? They're compared byte for byte, so `出席` and `出席 ` may both be choices.
+1. Should a household's `list` have a notice that's addressed to it, but hasn't reached it yet? The ticket asks for all that are addressed to it, but an entry would show the title and how far the notice has got, which rule 7 forbids. So it's left out until the household is offered it or excused from it. That includes one posted while the household is away. To show it sooner, rule 7 has to change.
 
 ## Rules that must always hold
 1. A notice is complete only when every listed household has confirmed it or been excused.
@@ -21,6 +20,8 @@
 14. On a notice with choices, each confirmed household has exactly one answer, which only it can change. An excused one has at most one, and an unread one has none.
 15. A household learns nothing of its neighbors' answers but the places left, and nothing of a notice's choices before it may read the notice.
 16. An answer that the server has acknowledged outlasts a crash, and a refused request changes nothing.
+17. Every notice that a household can confirm, or has a mark on, is in its list just once, with its true mark and answer.
+18. Listing changes nothing. It never counts as reading a notice, and moves nobody's turn.
 
 ## Other rules
 - A notice is planned with the typical delays as they were when it was posted. What's learned meanwhile applies to later notices.
@@ -48,3 +49,5 @@
 - An Internet address gets 30 wrong tokens, and then one every two seconds. While it has none left, only a token of 16 bytes or more can sign in from it. Local addresses aren't limited.
 - A request with a field that it doesn't take is rejected.
 - A `choice`, `choices` or `places` that's null is a `bad_request`. So is a `choice` that has a point or an exponent, or doesn't fit in 64 bits, as a notice's number is.
+- A `choose` or an `assign` with no `choice` is a `bad_request`. Only `confirm` gets `bad_choice` for that.
+- Labels are compared byte for byte, so `出席` and `出席 ` may both be choices.
