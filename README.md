@@ -46,6 +46,7 @@ Each message is one line of JSON, in UTF-8. Times are RFC 3339, and the server s
 | anyone, first | `sign_in` | `token` | `welcome`: `name`, `role` |
 | both | `watch` | | `ok`, and then events |
 | household | `inbox` | | `inbox`: the `notices` that it holds, each with `notice`, `title`, `deadline`, `status` |
+| household | `list` | | `list`: the `notices` that have reached it, as in `inbox`, each with `my_mark`, `is_holding` and any `my_choice` |
 | household | `read` | `notice` | `notice`: `notice`, `title`, `body`, `organizer`, `deadline`, `comments`, and any `choices` and `my_choice` |
 | household | `confirm` | `notice`, optionally `comment`, and `choice` if the notice has choices | `ok` |
 | household | `choose` | `notice`, `choice` | `ok` |
@@ -60,6 +61,8 @@ Each message is one line of JSON, in UTF-8. Times are RFC 3339, and the server s
 | organizer | `households` | | `households`: a list of that name, each with `household`, `typical_seconds` |
 
 A `status` is `circulating`, `overdue` or `complete`. A comment has `household`, `at`, `copy_number` and `text`. An entry in `unread` has `household`, `copy_number`, `is_holding`, `skips`, and `away_until` if it's away.
+
+**A household's list** has each notice that it has ever been offered or has been excused from, complete or not, in order of number, until that's removed. One that's addressed to it but hasn't reached it yet is left out, since it may not see that one. `my_mark` is `confirmed`, `excused` or `unread`, `is_holding` says whether the notice is in its `inbox`, and `my_choice` is its own answer, if it has one. It can list while it's away, and listing never counts as reading.
 
 **Choices.** A notice may ask a question, with 2 to 12 `choices`, as in `[{"label":"土曜","places":2},{"label":"日曜"}]`. They're numbered from 1, and never change. A label follows a title's rules, and no two are the same. `places` is from 1 to 500 households, and if every choice has it, they must add up to at least the number of households. A post that breaks these gets a `bad_request` that names `choices`.
 - `confirm` needs a `choice`, and records both together. Places go first come, first served, across all copies, also after the deadline. If it's refused, the household is still unread and keeps its turn.
@@ -128,7 +131,7 @@ These are proved of requests and their replies (src/requests.stet and src/views.
 - `choose` is accepted exactly when the household has confirmed, the deadline is still ahead, and the choice has room or is already its own. `assign` is accepted exactly when the household is excused, and the choice has room or is already its own. Neither changes anything but answers.
 - The answer that was sent is the one recorded, and every other stays as it was until its notice is removed.
 - A report has each listed household just once, as confirmed, excused or unread. It lists as confirmed exactly those that did confirm, and says `complete` exactly when every listed household is confirmed or excused. Each choice in it has just the listed households that picked it.
-- Of the requests that read, a household is answered only with an inbox or a notice, and an organizer with neither.
+- Of the requests that read, apart from `list`, a household is answered only with an inbox or a notice, and an organizer with neither.
 
 This is proved of secrets (src/privacy.stet): no reply, refusal or event for a household depends on the title, body, organizer, comments, choices or answers of a notice that it hasn't been offered or excused from. On any other notice, none depends on its neighbors' answers, except through the places left in the limited choices. It doesn't cover timing, or the rest of what's known of a notice that hasn't reached it: that it exists, its deadline and how far it has got. Those are only tested, apart from timing.
 

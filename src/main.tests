@@ -276,7 +276,6 @@ test "a household can't do an organizer's work, and any organizer can" {
   with_server(() => {
     lines: List<Text> = [
       post_line(["101"], 24h),
-      `{'op':'list'}`,
       `{'op':'households'}`,
       `{'op':'report','notice':1}`,
       `{'op':'excuse','notice':1,'household':'101'}`,
@@ -1334,6 +1333,145 @@ test "a notice without choices shows none and takes none" {
   })
 }
 
+// ## A household's list
+
+const list_line = `{'op':'list'}`
+const empty_list = `{'reply':'list','notices':[]}`
+
+// Each entry's number, status, mark, whether it's held, and any answer.
+fn entries(household: Str) -> List<Text> {
+  reply = ask(household, list_line)
+  expect reply.starts_with(`{'reply':'list',`)
+  fields = ["notice", "status", "my_mark", "is_holding", "my_choice"]
+  json.parse(reply.replace("'", "\"")).at("notices").items().map(entry => {
+    shown = fields.filter(field => entry.at(field).value() is not :missing)
+    shown.map(field => entry.at(field).json().replace("\"", "")).join(" ")
+  })
+}
+
+fn post_attendance() {
+  expect post_choices(unlimited(["出席", "欠席"]), ["101", "102"]).contains("posted")
+}
+
+test "a household's list leaves out notices for others, and takes no fields" {
+  with_server(() => {
+    expect ask("101", list_line) == empty_list
+    post(["102", "103"], 168h)
+    expect ask("101", list_line) == empty_list
+    expect is_error(ask("101", `{'op':'list','notice':1}`), "bad_request")
+  })
+}
+
+test "a household that was skipped finds the notice in its list, and confirms it" {
+  with_server(() => {
+    send_sigterm()
+    start(server_settings() + ["--first-guess", "500ms", "--shortest-turn", "2s"])
+    line = post_line(["101", "102"], 168h).replace("断水", "断水のお知らせ")
+    expect ask("sato", line).contains("posted")
+    expect column(ask("101", list_line), "notices", "title") == ["断水のお知らせ"]
+    expect entries("101") == ["1 circulating unread true"]
+
+    wait(3s)
+    expect ask("101", inbox_line) == `{'reply':'inbox','notices':[]}`
+    expect entries("101") == ["1 circulating unread false"]
+    expect confirm("101") == ok and entries("101") == ["1 circulating confirmed false"]
+  })
+}
+
+test "each household's list has its own answer, also after a crash" {
+  with_server(() => {
+    post_attendance()
+    expect confirm_choice("101", 1) == ok
+    expect entries("101") == ["1 circulating confirmed false 1"]
+    expect entries("102") == ["1 circulating unread true"]
+
+    expect confirm_choice("102", 1) == ok and choose("101", 2) == ok
+    power_loss()
+    start([])
+    expect entries("101") == ["1 complete confirmed false 2"]
+    expect entries("102") == ["1 complete confirmed false 1"]
+  })
+}
+
+test "an excused household's list has the notice, and any answer that it's assigned" {
+  with_server(() => {
+    post_attendance()
+    expect excuse("101") == ok and entries("101") == ["1 circulating excused false"]
+    expect assign("101", 2) == ok and entries("101") == ["1 circulating excused false 2"]
+  })
+}
+
+test "a household's list is in order of number, whatever the status, until a notice is removed" {
+  with_server(() => {
+    for time_allowed in [168h, 2s, 168h] { post(["101"], time_allowed) }
+    expect confirm("101", notice: 3) == ok
+    wait(3s)
+    later: List<Text> = ["2 overdue unread true", "3 complete confirmed false"]
+    expect entries("101") == ["1 circulating unread true"] + later
+    expect ask("sato", `{'op':'remove','notice':1}`) == ok and entries("101") == later
+  })
+}
+
+test "only a household's list has its mark, and an organizer of the same name lists everything" {
+  with_server(() => {
+    terms = `'title':'t','deadline':'2099-01-01T00:00:00.000Z'`
+    for name in ["101", "102"] {
+      expect ask("sato", "\{'op':'post',{terms},'body':'b','households':['{name}']}")
+        .contains("posted")
+    }
+
+    plain = "{terms},'status':'circulating'"
+    expect ask(each("sato", namesake), list_line)
+      == "\{'reply':'list','notices':[\{'notice':1,{plain}},\{'notice':2,{plain}}]}"
+    expect ask("101", inbox_line) == "\{'reply':'inbox','notices':[\{'notice':1,{plain}}]}"
+    expect ask("101", list_line)
+      == "\{'reply':'list','notices':[\{'notice':1,{plain},'my_mark':'unread','is_holding':true}]}"
+  })
+}
+
+test "a household can list while it's away, and that changes nothing" {
+  with_server(() => {
+    post(["101", "102"], 168h)
+    expect holders() == ["101"] and go_away("101", 720h) == ok
+    before = (report(), ask("sato", `{'op':'households'}`))
+    for _ in 0..10 { expect entries("101") == ["1 circulating unread false"] }
+    expect (report(), ask("sato", `{'op':'households'}`)) == before
+  })
+}
+
+test "a notice joins a household's list only once it's offered or excused, though it's addressed" {
+  with_server(() => {
+    expect go_away("101", 720h) == ok
+    post(["101", "102", "103", "104"])
+    expect entries("102") == ["1 circulating unread true"]
+    for name in ["101", "103", "104"] { expect ask(name, list_line) == empty_list }
+
+    expect excuse("104") == ok and entries("104") == ["1 circulating excused false"]
+    expect confirm("102") == ok and entries("103") == ["1 circulating unread true"]
+    expect confirm("103") == ok and ask("101", list_line) == empty_list
+    expect ask("101", `{'op':'back'}`) == ok and entries("101") == ["1 circulating unread true"]
+  })
+}
+
+test "a list that's made as the household confirms shows all of that change, or none of it" {
+  with_server(() => {
+    post_attendance()
+    _ = sign_in("tablet", "101")
+    (reply, own, neighbors) = simulate(
+      only: [],
+      () => tasks.all(
+        () => send("tablet", `{'op':'confirm','notice':1,'choice':2}`),
+        () => entries("101"),
+        () => entries("102"),
+      ),
+    )
+
+    expect reply == ok
+    expect own == ["1 circulating unread true"] or own == ["1 circulating confirmed false 2"]
+    expect neighbors.is_empty() or neighbors == ["1 circulating unread true"]
+  })
+}
+
 // ## Secrets
 
 // What's become of a notice that hasn't reached 102.
@@ -1366,7 +1504,7 @@ test "a household is sent the same bytes, whatever becomes of a notice that hasn
 
     expect ask("102", read_line) == refusal and confirm("102", "Hello?") == refusal
     expect ask("102", `{'op':'inbox'}`) == `{'reply':'inbox','notices':[]}`
-    expect events("102").is_empty()
+    expect ask("102", list_line) == empty_list and events("102").is_empty()
 
     // Nothing of it shows in a notice that 102 may see, either.
     terms = `'title':'t','body':'b','deadline':'2099-01-01T00:00:00Z'`

@@ -102,7 +102,19 @@ pub data NoticeRef { notice: NoticeId }
 pub data Problem { code: Text, message: Text }
 
 pub data Listing { notices: List<Heading> }
-pub data Heading { notice: NoticeId, title: Title, deadline: Moment, status: Status }
+
+// The last three are only in a household's `list`.
+pub data Heading {
+  notice: NoticeId,
+  title: Title,
+  deadline: Moment,
+  status: Status,
+  my_mark: MyMark? = none,
+  is_holding: Bool? = none,
+  my_choice: Int? = none,
+}
+
+pub type MyMark = confirmed | excused | unread
 
 pub data Offer {
   notice: NoticeId,

@@ -16,12 +16,12 @@ import ./values { is_blank, NoticeId }
 pub data Building { roster: Roster, timing: Timing }
 
 pub table may_send(role: Role, request: Request) -> Bool {
-  _          | :watch                             => true
-  :organizer | :list or :report(_) or :households => true
+  _          | :watch or :list           => true
+  :organizer | :report(_) or :households => true
   :organizer | :post(_) or :excuse(_) or :assign(_) or :remove(_) => true
-  :household | :inbox or :read(_)                 => true
+  :household | :inbox or :read(_)        => true
   :household | :confirm(_) or :choose(_) or :away(_) or :back => true
-  _          | _                                  => false
+  _          | _                         => false
 }
 
 // `feed` is the connection's, and is none until it asks to watch.
@@ -41,15 +41,18 @@ pub fn respond(building: Building, caller: Caller, edit feed: Feed?, request: Re
 pub fn show(state: State, building: Building, caller: Caller, request: Request) -> Reply? {
   require may_send(caller.role, request)
 
-  // A household is shown only inboxes and notices, and an organizer neither.
-  claim if succeeds and result is some(reply) {
+  // Apart from lists, a household is shown only inboxes and notices, and an organizer neither.
+  claim if succeeds and result is some(reply) and request is not :list {
     (reply is :inbox(_) | :notice(_)) == (caller.role is :household)
   }
 
   match request {
     :inbox => :inbox(views.inbox(state, caller.name))
     :read(target) => :notice(views.offer(state, target.notice, caller.name))
-    :list => :list(views.all_notices(state))
+    :list => match caller.role {
+      :household => :list(views.my_notices(state, caller.name))
+      :organizer => :list(views.all_notices(state))
+    }
     :report(target) => :report(views.report(state, target.notice))
     :households => :households(
       views.directory(state, building.roster.household_names(), building.timing.first_guess)

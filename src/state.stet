@@ -200,6 +200,12 @@ pub fn State.held_by(self, household: Str) -> List<NoticeId> {
   @rounds.all_with_key(it => it.holder, household).keys()
 }
 
+// The notices that have reached a household, oldest first. An index of these would have to be
+// worked out again, for up to 500 households, at every step of a round.
+pub fn State.visible_to(self, household: Str) -> List<NoticeId> {
+  @rounds.all().keys().filter(id => @rounds.read(id, round => round.has_reached(household)) == true)
+}
+
 pub fn State.review_times(self) -> store.Times<NoticeId> { @rounds.times(it => it.review) }
 
 // ## Changing

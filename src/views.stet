@@ -1,7 +1,8 @@
 // What callers are shown of the stored data.
 import ./pace { Delay }
 import ./protocol {
-  Comment, Directory, Profile, Heading, Listing, Offer, OfferedChoice, Report, Tally, Unread,
+  Comment, Directory, Profile, Heading, Listing, MyMark, Offer, OfferedChoice, Report, Tally,
+  Unread,
 }
 import ./rejection { Rejection }
 import ./round { Outcome, Round }
@@ -15,6 +16,26 @@ pub fn inbox(state: State, household: Str) -> Listing {
 
 pub fn all_notices(state: State) -> Listing {
   Listing { notices: state.notice_ids().map(id => heading(state, id)) }
+}
+
+// A notice that hasn't reached the household is left out, since even its title is a secret.
+pub fn my_notices(state: State, household: Str) -> Listing {
+  held = state.held_by(household)
+  notices = state.visible_to(household).map(id => Heading {
+    ..heading(state, id),
+    my_mark: my_mark(state.round(id).outcome_of(household)),
+    is_holding: held.has(id),
+    my_choice: state.sheet(id)?.answers.get(household),
+  })
+
+  Listing { notices }
+}
+
+fn my_mark(outcome: Outcome?) -> MyMark {
+  match outcome else return :unread {
+    :confirmed => :confirmed
+    :excused => :excused
+  }
 }
 
 fn heading(state: State, id: NoticeId) -> Heading {
