@@ -4,6 +4,7 @@ import ./feed { Feed }
 import ./pace { Timing }
 import ./protocol { Event }
 import ./roster { test_caller }
+import ./round { Status }
 import ./sheet { Choice, Choices }
 import ./state { empty_state, Notice }
 
@@ -57,6 +58,14 @@ type Posted {
 
 fn Posted.unread(self) -> List<Text> {
   @route.filter(name => not @confirmed.has(name) and not @excused.has(name))
+}
+
+fn Posted.status_at(self, now: Moment) -> Status {
+  if @unread().is_empty() { :complete } else if now < @deadline { :circulating } else { :overdue }
+}
+
+fn Posted.mark_of(self, name: Str) -> MyMark {
+  if @confirmed.has(name) { :confirmed } else if @excused.has(name) { :excused } else { :unread }
 }
 
 fn Posted.under(self, choice: Int) -> List<Text> {
@@ -255,6 +264,8 @@ fn World.check(edit self) {
     expect inbox(@state, tablet.name).notices.map(heading => Int(heading.notice)) == expected
   }
 
+  for door in Door.all { @check_list(door.name, held.get(door.name) else []) }
+
   while @organizer.is_behind(@state) {
     if @organizer.next_event(@state) is some(:report(shown)) { @reported[shown.notice] = shown }
   }
@@ -298,6 +309,22 @@ fn World.checked_holders(self, id: NoticeId) -> List<Text> {
   }
 
   shown.unread.filter(entry => entry.is_holding).map(entry => entry.household)
+}
+
+fn World.check_list(self, name: Str, held: [Int]) {
+  ids = @posted.keys().sorted().filter(id => @posted[id].reached.has(name))
+  expect my_notices(@state, name).notices == ids.map(id => {
+    notice = @posted[id]
+    Heading {
+      notice: id,
+      title: "title {id}",
+      deadline: notice.deadline,
+      status: notice.status_at(@now),
+      my_mark: notice.mark_of(name),
+      is_holding: held.has(id),
+      my_choice: notice.answers.get(name),
+    }
+  })
 }
 
 fn World.check_reading(self, name: Str, id: NoticeId) {
