@@ -174,11 +174,20 @@ pub fn State.notice(self, id: NoticeId) -> Notice { @notices.get(id) else fail R
 
 pub fn State.round(self, id: NoticeId) -> Round { @rounds.get(id) else fail Rejection.missing }
 
+// Doesn't copy the round, as `round` does, which would be most of the cost of a long list.
+pub inline fn State.read_round<R: Owned>(self, id: NoticeId, look: fn(Round) -> R) -> R {
+  @rounds.read(id, look) else fail Rejection.missing
+}
+
 pub fn State.comment(self, id: NoticeId, household: Str) -> CommentText? {
   @comments.get((id, household))
 }
 
 pub fn State.sheet(self, id: NoticeId) -> Sheet? { @sheets.get(id) }
+
+pub fn State.answer(self, id: NoticeId, household: Str) -> ChoiceNumber? {
+  try @sheets.read(id, sheet => sheet.answers.get(household))
+}
 
 // How often the answers have changed, for each notice that has choices.
 pub fn State.revisions(self) -> Map<NoticeId, Int> {

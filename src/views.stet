@@ -23,9 +23,9 @@ pub fn my_notices(state: State, household: Str) -> Listing {
   held = state.held_by(household)
   notices = state.visible_to(household).map(id => Heading {
     ..heading(state, id),
-    my_mark: my_mark(state.round(id).outcome_of(household)),
+    my_mark: state.read_round(id, round => my_mark(round.outcome_of(household))),
     is_holding: held.has(id),
-    my_choice: state.sheet(id)?.answers.get(household),
+    my_choice: state.answer(id, household),
   })
 
   Listing { notices }
@@ -39,13 +39,8 @@ fn my_mark(outcome: Outcome?) -> MyMark {
 }
 
 fn heading(state: State, id: NoticeId) -> Heading {
-  round = state.round(id)
-  Heading {
-    notice: id,
-    title: state.notice(id).title,
-    deadline: round.deadline,
-    status: round.status(),
-  }
+  (deadline, status) = state.read_round(id, round => (round.deadline, round.status()))
+  Heading { notice: id, title: state.notice(id).title, deadline, status }
 }
 
 pub fn directory(state: State, names: [Text], first_guess: Delay) -> Directory {
