@@ -18,6 +18,9 @@ try:
     for shown in tablet.ask("read", notice=1), organizer.ask("report", notice=1):
         assert shown["title"] == "断水" and "choices" not in shown
 
+    [entry] = tablet.ask("list")["notices"]
+    assert (entry["title"], entry["my_mark"], entry["is_holding"]) == ("断水", "unread", True)
+
     assert tablet.ask("confirm", notice=1, choice=1)["code"] == "bad_choice"
     assert tablet.ask("confirm", notice=1)["reply"] == "ok"
     assert tablet.ask("choose", notice=1, choice=1)["code"] == "bad_choice"

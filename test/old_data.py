@@ -17,6 +17,8 @@ def check_text():
     notice = Client(HOUSEHOLDS[1]).ask("read", notice=1)
     assert (notice["title"], notice["body"]) == ("\u200b", "\u200b")
     assert [comment["text"] for comment in notice["comments"]] == ["\u200d"]
+    [entry] = Client(HOUSEHOLDS[0]).ask("list")["notices"]
+    assert (entry["title"], entry["my_mark"]) == ("\u200b", "confirmed")
 
 
 server = start_server()
