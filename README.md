@@ -131,6 +131,8 @@ These are proved of requests and their replies (src/requests.stet and src/views.
 - `choose` is accepted exactly when the household has confirmed, the deadline is still ahead, and the choice has room or is already its own. `assign` is accepted exactly when the household is excused, and the choice has room or is already its own. Neither changes anything but answers.
 - The answer that was sent is the one recorded, and every other stays as it was until its notice is removed.
 - A report has each listed household just once, as confirmed, excused or unread. It lists as confirmed exactly those that did confirm, and says `complete` exactly when every listed household is confirmed or excused. Each choice in it has just the listed households that picked it.
+- A household's list has exactly the notices that it has been offered or has a mark on, and so all that it can confirm. Each is there just once, in order of number, with its true mark and answer.
+- A `list` saves no change, so it marks nobody and moves nobody's turn.
 - Of the requests that read, apart from `list`, a household is answered only with an inbox or a notice, and an organizer with neither.
 
 This is proved of secrets (src/privacy.stet): no reply, refusal or event for a household depends on the title, body, organizer, comments, choices or answers of a notice that it hasn't been offered or excused from. On any other notice, none depends on its neighbors' answers, except through the places left in the limited choices. It doesn't cover timing, or the rest of what's known of a notice that hasn't reached it: that it exists, its deadline and how far it has got. Those are only tested, apart from timing.
@@ -146,7 +148,8 @@ The rest is only tested:
 - When skips, returns and splits happen, that readers who keep their pace meet the deadline, and the learning of delays.
 - That an absence reaches every incomplete notice and outlasts a confirmation, that a notice has a household down as away only if it said so, and the limits on notices, text and wrong tokens.
 - Which text is blank or forbidden, what a refusal of it says, and that accepted text comes back byte for byte.
-- The limits on choices and labels, which refusal comes first, that a refused `confirm` saves nothing, and the `left` and `my_choice` that a household is shown.
+- The limits on choices and labels, which refusal comes first, that a refused `confirm` saves nothing, and the `left` and `my_choice` in `read` and `offer`.
+- The `title`, `deadline`, `status` and `is_holding` in a household's list, and what's in an organizer's.
 - That `post`, `excuse`, `remove`, `away` and `back` do what was asked, that a read which should be answered is, the rest of what replies say, and when events are sent.
 - That acknowledged changes survive a crash, and that a caller's requests are carried out one at a time.
 

@@ -2,7 +2,7 @@
 // hasn't reached it, or on its neighbors' answers beyond the places left. Each proof does the same
 // thing in two states that differ only in those, and compares what's sent. Nothing calls this code.
 import ./feed { Feed }
-import ./protocol { Offer, Reply, Request }
+import ./protocol { Heading, Listing, Offer, Reply, Request }
 import ./rejection { Rejection }
 import ./requests { Building, may_send }
 import ./roster { Caller }
@@ -32,6 +32,7 @@ pub fn reads_keep_secrets(
   claim result
 
   if not may_send(caller.role, request) { return true }
+  proof lists_agree(one, other, caller.name)
   outcome(() => requests.show(one, building, caller, request))
     == outcome(() => requests.show(other, building, caller, request))
 }
@@ -81,4 +82,32 @@ fn offer_in(state: State, household: Str, id: NoticeId) -> Outcome<Offer> {
 proof fn offers_agree(one: State, other: State, household: Str, id: NoticeId) {
   require one.differs_only_in_secrets(other, household)
   claim offer_in(one, household, id) == offer_in(other, household, id)
+}
+
+fn list_in(state: State, household: Str) -> Outcome<Listing> {
+  outcome(() => views.my_notices(state, household))
+}
+
+proof fn lists_agree(one: State, other: State, household: Str) {
+  require one.differs_only_in_secrets(other, household)
+  claim list_in(one, household) == list_in(other, household)
+
+  prove identical(one.visible_to(household), other.visible_to(household))
+  prove identical(one.held_by(household), other.held_by(household))
+  prove every id: NoticeId, is_holding: Bool {
+    if one.may_see(id, household) {
+      entry_in(one, household, id, is_holding) == entry_in(other, household, id, is_holding)
+    }
+  } by {
+    entries_agree(one, other, household, id, is_holding)
+  }
+}
+
+fn entry_in(state: State, household: Str, id: NoticeId, is_holding: Bool) -> Outcome<Heading> {
+  outcome(() => views.my_heading(state, id, household, is_holding))
+}
+
+proof fn entries_agree(one: State, other: State, household: Str, id: NoticeId, is_holding: Bool) {
+  require one.differs_only_in_secrets(other, household), one.may_see(id, household)
+  claim entry_in(one, household, id, is_holding) == entry_in(other, household, id, is_holding)
 }

@@ -26,6 +26,9 @@ pub table may_send(role: Role, request: Request) -> Bool {
 
 // `feed` is the connection's, and is none until it asks to watch.
 pub fn respond(building: Building, caller: Caller, edit feed: Feed?, request: Request) -> Reply {
+  // Listing changes nothing.
+  claim if request is :list { save never called }
+
   if not may_send(caller.role, request) { fail Rejection.forbidden }
 
   if request is :watch {
@@ -44,6 +47,12 @@ pub fn show(state: State, building: Building, caller: Caller, request: Request) 
   // Apart from lists, a household is shown only inboxes and notices, and an organizer neither.
   claim if succeeds and result is some(reply) and request is not :list {
     (reply is :inbox(_) | :notice(_)) == (caller.role is :household)
+  }
+
+  // A list is answered here, where nothing can be changed, and a household gets its own.
+  claim if succeeds and request is :list {
+    result is some(:list(shown))
+      and if caller.role is :household { views.is_list_for(shown, state, caller.name) }
   }
 
   match request {

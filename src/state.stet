@@ -212,6 +212,11 @@ pub fn State.held_by(self, household: Str) -> List<NoticeId> {
 // The notices that have reached a household, oldest first. An index of these would have to be
 // worked out again, for up to 500 households, at every step of a round.
 pub fn State.visible_to(self, household: Str) -> List<NoticeId> {
+  claim every id: NoticeId { result.has(id) == @may_see(id, household) }
+  claim every i in 0..result.size {
+    every j in 0..i { result[j] < result[i] }
+  }
+
   @rounds.all().keys().filter(id => @rounds.read(id, round => round.has_reached(household)) == true)
 }
 

@@ -20,15 +20,38 @@ pub fn all_notices(state: State) -> Listing {
 
 // A notice that hasn't reached the household is left out, since even its title is a secret.
 pub fn my_notices(state: State, household: Str) -> Listing {
+  claim if succeeds { is_list_for(result, state, household) }
+
   held = state.held_by(household)
-  notices = state.visible_to(household).map(id => Heading {
+  notices = state.visible_to(household).map(id => my_heading(state, id, household, held.has(id)))
+  Listing { notices }
+}
+
+pub fn my_heading(state: State, id: NoticeId, household: Str, is_holding: Bool) -> Heading {
+  Heading {
     ..heading(state, id),
     my_mark: state.read_round(id, round => my_mark(round.outcome_of(household))),
-    is_holding: held.has(id),
+    is_holding,
     my_choice: state.answer(id, household),
-  })
+  }
+}
 
-  Listing { notices }
+pub spec fn is_list_for(shown: Listing, state: State, household: Str) -> Bool {
+  // It has every notice that the household can confirm or has a mark on, and no other.
+  every id: NoticeId {
+    shown.notices.any(entry => entry.notice == id) == state.may_see(id, household)
+  }
+    // They're in order, and so each is there just once.
+    and every i in 0..shown.notices.size {
+      every j in 0..i { shown.notices[j].notice < shown.notices[i].notice }
+    }
+    and every entry in shown.notices {
+      state.round_row(entry.notice) is some(round)
+        and (entry.my_mark == :confirmed) == round.has_mark(household, :confirmed)
+        and (entry.my_mark == :excused) == round.has_mark(household, :excused)
+        and (entry.my_mark == :unread) == not round.is_marked_by(household)
+        and entry.my_choice == state.answer_of(entry.notice, household)
+    }
 }
 
 fn my_mark(outcome: Outcome?) -> MyMark {
