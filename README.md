@@ -122,7 +122,7 @@ These are proved of a notice's answers (src/sheet.stet and src/answers.stet), af
 
 These are proved of every change that a request or a timer makes (src/state.stet and src/authors.stet). They're also checked as it runs, and a change that broke one wouldn't be saved:
 - Until a notice is removed, it keeps its text, its choices, its households, its deadline, its marks and its comments, and a household that has an answer goes on having one.
-- Only a household itself adds its confirmation or its comment, or changes its delays or the absence that new notices start from. An organizer of the same name can't.
+- Only a household itself adds its confirmation or its comment, or changes its saved reading delays and absence, which new notices are planned from. An organizer of the same name can't.
 - Only a confirmed household itself gives or changes its answer, and only an organizer does so for an excused one.
 - Only an organizer posts, excuses or removes.
 
@@ -130,21 +130,24 @@ These are proved of requests and their replies (src/requests.stet and src/views.
 - A household that has been offered a notice, and has no mark, isn't refused when it confirms it, provided that it picks a choice with room, or none if there are no choices. Its confirmation is recorded, with its comment unless that's blank. No other request counts as a confirmation. Saving it may still fail.
 - `choose` is accepted exactly when the household has confirmed, the deadline is still ahead, and the choice has room or is already its own. `assign` is accepted exactly when the household is excused, and the choice has room or is already its own. Neither changes anything but answers.
 - The answer that was sent is the one recorded, and every other stays as it was until its notice is removed.
-- A report has each listed household just once, as confirmed, excused or unread. It lists as confirmed exactly those that did confirm, and says `complete` exactly when every listed household is confirmed or excused. Each choice in it has just the listed households that picked it.
+- A report has each listed household just once, as confirmed, excused or unread. It lists as confirmed exactly those that did confirm, and says `complete` exactly when it shows nobody as unread. Each choice in it has just the listed households that picked it.
 - A household's list has exactly the notices that it has been offered or has a mark on, and so all that it can confirm. Each is there just once, in order of number, with its true mark and answer.
 - A `list` saves no change, so it marks nobody and moves nobody's turn.
-- Of the requests that read, apart from `list`, a household is answered only with an inbox or a notice, and an organizer with neither.
+- A household can't read a report or the typical delays, and an organizer can't read an inbox or a household's view of a notice.
 
-This is proved of secrets (src/privacy.stet): no reply, refusal or event for a household depends on the title, body, organizer, comments, choices or answers of a notice that it hasn't been offered or excused from. On any other notice, none depends on its neighbors' answers, except through the places left in the limited choices. It doesn't cover timing, or the rest of what's known of a notice that hasn't reached it: that it exists, its deadline and how far it has got. Those are only tested, apart from timing.
+These are proved of every reply, refusal and event that a household is sent (src/privacy.stet):
+- Until it has been offered a notice or excused from it, it learns nothing of the title, body, organizer, comments, choices or answers. It can tell that the notice exists. That the deadline and the notice's progress stay hidden is only tested.
+- After that, it learns nothing of its neighbors' answers but the places left in the limited choices.
 
 This is proved of the list of signed-in connections (src/sessions.stet): it has at most 8 for each caller. A sign-in is always added, and takes off only that caller's earliest, and only if it had 8. Taking off a connection that has closed leaves all the others.
 
-**Where the proofs stop.** Those of requests begin with a caller and a decoded request, and end with a reply that has yet to be encoded. "Offered" means that the round has it down as offered. They cover calls that don't panic, and trust the store's library to keep rows and indexes as it says, and to change none in its own upkeep.
+**Where the proofs stop.** Those of requests begin with a caller and a decoded request, and end with a reply that has yet to be encoded. Those of a report cover only making it, and not picking the notice or sending it. "Offered" means that the round has the household down as offered now. Nothing checks what the timing of a reply gives away. The proofs cover calls that don't panic, and trust the store's library to keep rows and indexes as it says, and to change none in its own upkeep.
 
 The rest is only tested:
 - That a token gives the right caller, that each role is let through to its own requests, and that a connection passes on that caller's requests and sends their replies and events.
 - That a connection is on that list from its sign-in until it ends, and that one which was replaced is told and closed, and finishes a change that it had begun.
-- That a household is down as offered only once it has held a copy.
+- That a household is down as offered only once it has held a copy, and stays so after a skip, an absence or a split. So it's only tested that a skipped household still has the notice in its list, and can read and confirm it.
+- That a report is of the right notice, and shows as excused just those that were. That a report, a `read` and an `offer` show all of the saved comments.
 - When skips, returns and splits happen, that readers who keep their pace meet the deadline, and the learning of delays.
 - That an absence reaches every incomplete notice and outlasts a confirmation, that a notice has a household down as away only if it said so, and the limits on notices, text and wrong tokens.
 - Which text is blank or forbidden, what a refusal of it says, and that accepted text comes back byte for byte.
