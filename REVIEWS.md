@@ -23,3 +23,30 @@ Each was seen in the built server. None is ruled out by SPEC.md, README.md or NO
 - **Data:** the journal cut short, emptied, changed, deleted, replaced while in use and reached through a link, and a second server on the same folder. Apart from item 5, the server refused to start, answered `unsure` or lost nothing.
 - **Size:** a million confirmations, each with an answer and a comment. After a kill the server started in 2 s, in 385 MB, and the list that was checked was right.
 - **Not tried:** the limit on wrong tokens, which doesn't apply to local addresses.
+
+## 2027-01-07, second review, at fbb36d0
+
+**No bug found.** This one looked where the review above didn't.
+
+### For the owner to decide
+Items 3 and 4 were seen in a simulated run of the real `main`, and the rest in the built server.
+
+1. **A short token can be guessed from the building's own network.** Local addresses have no limit on wrong tokens. With `HOUSEHOLDS=101:4821`, counting up from 0000 over loopback signed in as 101 in 0.3 s, and the guesses weren't logged. The server warns of a short token as it starts, but accepts it.
+2. **A household can work out its neighbors' answers when a choice is limited.** With 賛成 (3 places) and 反対 (no limit), 101 read the notice again after each neighbor confirmed with a comment. The new comment said who, and `left` said which choice. Rule 15 allows it, but an organizer might take such a question for a secret ballot.
+3. **A clock that's briefly fast leaves a notice `overdue` before its deadline.** 101 was away for a month, and a notice for four was due in a week. The clock went a year ahead for 5 s, and was put right. The notice was left on four copies, and 101 held one although it was still away. Two days later `list` still said `overdue`.
+4. **A clock that's briefly slow is learned as a reading delay.** 102 was offered its first notice while the clock was a year behind, and confirmed 5 s after it was put right. Its typical delay became a year, and the next notice began on three copies where one would do. No request resets a delay.
+5. **One empty flat can stop all posting.** 103 said that it was away until 9999, and the others confirmed everything. The 51st post got `full`, whose message doesn't say that it's the incomplete notices that are too many. The organizer has to excuse 103 notice by notice, and `households` doesn't show the absence.
+6. **An excusal can't be undone.** 103 was excused, came `back`, and got `already_excused` when it tried to confirm with a comment. A mistyped room number would do the same.
+7. **A removed notice isn't erased at once.** Its body was still in the data folder after `remove` and a clean stop. The store's documents say that can last a day. README.md says only that it's deleted.
+8. **An organizer that's behind with its reading can miss a final report.** Ten notices were completed and then removed from another connection while a watcher wasn't reading. It was never sent their `complete` reports.
+9. **128 characters are refused that README.md doesn't name.** They're the private-use U+10FE80 to U+10FEFF. A title of U+10FE80 gets "holds the forbidden character", and one of U+10FE7F is posted.
+
+### What was tried
+- **Settings:** Japanese names, two tokens for one household, malformed lists, odd durations, and a household taken out of `HOUSEHOLDS` while it held a notice.
+- **Input:** every Unicode character in a comment, eleven ways of writing a time, and requests of the wrong shape.
+- **Wrong tokens from the Internet (simulated):** the limit held. Signing in with a good token between guesses didn't reset it, and padding a short token didn't get in.
+- **Failing writes:** for 4 s no write could succeed, while a turn and a deadline ran out. Changes got `try_later`, reads went on, and the rounds caught up afterwards without a restart.
+- **Stops:** ten kills while the journal was being rewritten lost none of 851 acknowledged comments. Ten stops by SIGTERM or SIGINT, with 2,000 confirmations pipelined, answered and kept them all.
+- **Connections:** 300 strangers that sent a byte a second kept nobody out. Six half-closed connections of one household got every reply. 20,000 connections that were reset leaked no files or memory.
+- **Floods from one caller:** 2,000 pipelined reports or reads of 1 MB each, 30,000 lists, and 600 absences and returns on 50 notices of 500. All were answered, and another caller waited at most 0.13 s.
+- **Watching organizers:** with 1,950 notices of 500 answers each, a confirmation took about 2 ms with none or one watching, and 8 ms with eight. An organizer and a household that stopped reading for 20 s caught up correctly, apart from item 8.
