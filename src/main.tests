@@ -3,8 +3,8 @@ import json
 import net { Net, PeerKey }
 import tasks
 import server/scenarios {
-  checkpoint, close, power_loss, send_sigterm, set_disk_fault, start, wait, write_bytes,
-  write_bytes_until,
+  Checkpoint, checkpoint, close, main_host, power_loss, send_sigterm, set_disk_fault, start, wait,
+  write_bytes, write_bytes_until,
 }
 import ./helpers {
   ask, column, confirm, events, excuse, watch, go_away, report, holders, households_setting,
@@ -74,6 +74,43 @@ test "a line that's too long closes the connection" {
     _ = sign_in("a", "101")
     reply = write_bytes("a", "x".repeat(200_000), 1s)
     expect reply.contains("too_long") and reply.is_closed()
+  })
+}
+
+// ## Short tokens
+
+// Starts the server for the first time, with these settings in place of the usual ones.
+fn with_first_start(changed: [Text], scenario: fn(Checkpoint)) {
+  scenarios.run(main, autostart: false, settings: server_settings(), () => {
+    since = checkpoint()
+    start(changed)
+    scenario(since)
+  })
+}
+
+fn check_refused_for_short_token(since: Checkpoint, setting: Str, secrets: [Text]) {
+  expect since.exit_codes() == [2] and not since.output().contains("listening")
+  expect main_host().edit_disk(disk => disk.files.is_empty())
+  [message] = since.log_lines() else panic("there should be one message")
+  expect message.contains(setting) and message.contains("16")
+  expect not secrets.any(secret => message.contains(secret))
+}
+
+test "the server won't start with a short token, and doesn't show it or its name" {
+  (setting, value) = each(
+    ("HOUSEHOLDS", "101:4821"),
+    ("HOUSEHOLDS", `{"4821":"101"}`),
+    ("ORGANIZERS", "sato:482148214821482"),
+  )
+  with_first_start(["{setting}={value}"], since => {
+    check_refused_for_short_token(since, setting, ["4821", "101", "sato"])
+  })
+}
+
+test "tokens of exactly 16 bytes sign in" {
+  with_first_start(["HOUSEHOLDS=101:0123456789abcdef", "ORGANIZERS=sato:fedcba9876543210"], _ => {
+    expect show_token("0123456789abcdef") == `{'reply':'welcome','name':'101','role':'household'}`
+    expect show_token("fedcba9876543210") == `{'reply':'welcome','name':'sato','role':'organizer'}`
   })
 }
 
