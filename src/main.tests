@@ -114,6 +114,56 @@ test "tokens of exactly 16 bytes sign in" {
   })
 }
 
+// A token is measured as it's sent, which is in bytes and without JSON's escapes.
+table Filling | in_pair: Str | in_json: Str {
+  letter      | "x"          | "x"
+  colon       | ":"          | ":"
+  kanji       | "鍵"         | "鍵"
+  escape      | "y"          | `\u0079`
+}
+
+type TokenSize = Int where 13 <= it <= 20
+type Key { size: TokenSize, filling: Filling, has_long_name: Bool }
+type Keys = List<Key> where 1 <= it.size <= 3
+
+// Returns a setting's value, and each name in it with its token.
+fn write_tokens(initial: Str, keys: [Key], is_json: Bool) -> (Text, List<(Text, Text)>) {
+  var entries = List<Text>(), owners = List<(Text, Text)>()
+  for i, key in keys {
+    name: Text = "{initial}-name-{i}{"n".repeat(if key.has_long_name { 16 } else { 0 })}"
+    stem: Text = "{initial}{i}".pad_end(key.size - 3 * key.filling.in_pair.size, 'z')
+    token = stem + key.filling.in_pair.repeat(3)
+    owners.push((name, token))
+    entries.push(
+      if is_json {
+        "\"{stem}{key.filling.in_json.repeat(3)}\": \"{name}\""
+      } else {
+        "{name}:{token}"
+      }
+    )
+  }
+
+  (if is_json { " \{{entries.join(", ")}}" } else { entries.join(",") }, owners)
+}
+
+test "however tokens are written, the server starts only if all have 16 bytes, and each signs in" (
+  for_households: (Keys, Bool),
+  for_organizers: (Keys, Bool),
+) {
+  set_time_limit(120s)
+  (homes, residents) = write_tokens("h", for_households.0, for_households.1)
+  (staff, organizers) = write_tokens("o", for_organizers.0, for_organizers.1)
+  owners = residents + organizers
+  with_first_start(["HOUSEHOLDS={homes}", "ORGANIZERS={staff}"], since => {
+    if owners.any(owner => owner.1.size < 16) {
+      setting = if residents.any(owner => owner.1.size < 16) { "HOUSEHOLDS" } else { "ORGANIZERS" }
+      check_refused_for_short_token(since, setting, owners.flat_map(owner => [owner.0, owner.1]))
+    } else {
+      for (name, token) in owners { expect show_token(token).contains("'name':'{name}'") }
+    }
+  })
+}
+
 // ## Many connections
 
 const inbox_line = `{'op':'inbox'}`

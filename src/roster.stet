@@ -29,6 +29,9 @@ pub fn Roster.has_household(self, name: Str) -> Bool { @households.has(name) }
 
 // Both lists are searched in one attempt, or an organizer's token would count as a wrong try.
 pub fn Roster.sign_in(self, socket: net.Conn, token: Str) -> auth_throttle.Outcome<Caller> {
+  // A token that's short enough to guess never signs in.
+  claim if result is :valid(_) { token.size >= 16 }
+
   source = auth_throttle.from_conn(socket).unless_long_token_text(token)
   auth_throttle.attempt(source, () => @owner_of(token))
 }
