@@ -22,6 +22,7 @@
 16. An answer that the server has acknowledged outlasts a crash, and a refused request changes nothing.
 17. Every notice that a household can confirm, or has a mark on, is in its list just once, with its true mark and answer.
 18. Listing changes nothing. It never counts as reading a notice, and moves nobody's turn.
+19. No token under 16 bytes ever signs in.
 
 ## Other rules
 - A notice is planned with the typical delays as they were when it was posted. What's learned meanwhile applies to later notices.
@@ -46,7 +47,8 @@
 - A replaced connection finishes the request that's being carried out, without a reply, and begins no other. The caller's next read waits for that request.
 - A replaced connection that's behind with its reading gets two seconds to catch up, unless eight of that caller's are already doing so. Then it's cut off at once.
 - A connection that's refused for its first line, or for a line that's too long, gets up to two seconds to finish sending and reading before it's closed. If 32 are already doing so, it's sent the error and closed at once.
-- An Internet address gets 30 wrong tokens, and then one every two seconds. While it has none left, only a token of 16 bytes or more can sign in from it. Local addresses aren't limited.
+- The message about a short token names the setting and gives the 16. It shows no token and no name, since the two may have been swapped.
+- An Internet address gets 30 wrong tokens, and then one every two seconds. A token of 16 bytes or more is always checked and never counted, so nobody is locked out. Local addresses aren't limited.
 - A request with a field that it doesn't take is rejected.
 - A `choice`, `choices` or `places` that's null is a `bad_request`. So is a `choice` that has a point or an exponent, or doesn't fit in 64 bits, as a notice's number is.
 - A `choose` or an `assign` with no `choice` is a `bad_request`. Only `confirm` gets `bad_choice` for that.

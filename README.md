@@ -11,7 +11,7 @@ A TCP server that passes notices from household to household, like a Japanese ci
 
 | Setting | Meaning |
 |-|-|
-| `HOUSEHOLDS`, `ORGANIZERS` | `name:token` pairs. Make each real token from 16 random bytes, as with `openssl rand -hex 16`. A change takes a restart |
+| `HOUSEHOLDS`, `ORGANIZERS` | `name:token` pairs. Make each real token from 16 random bytes, as with `openssl rand -hex 16`. If any is under 16 bytes long, the server exits with code 2, without listening or touching its data. A change takes a restart |
 | `DATA` | The folder that everything is saved in, `data` by default |
 | `--first-guess 8h` | How long a new household is expected to take |
 | `--shortest-turn 12h` | How long a silent household keeps a notice, at the least |
@@ -138,6 +138,8 @@ These are proved of requests and their replies (src/requests.stet and src/views.
 These are proved of every reply, refusal and event that a household is sent (src/privacy.stet):
 - Until it has been offered a notice or excused from it, it learns nothing of the title, body, organizer, comments, choices or answers. It can tell that the notice exists. That the deadline and the notice's progress stay hidden is only tested.
 - After that, it learns nothing of its neighbors' answers but the places left in the limited choices.
+
+This is proved of signing in (src/roster.stet): no token under 16 bytes is accepted. That the server refuses to start with one is only tested.
 
 This is proved of the list of signed-in connections (src/sessions.stet): it has at most 8 for each caller. A sign-in is always added, and takes off only that caller's earliest, and only if it had 8. Taking off a connection that has closed leaves all the others.
 

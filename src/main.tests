@@ -44,18 +44,16 @@ fn call_from_outside() {
 
 test "only wrong tokens count against an address, and each counts once" {
   with_server(() => {
-    send_sigterm()
-    start(["HOUSEHOLDS=101:short-101,102:{token_of("102")}", "ORGANIZERS=sato:short-sato"])
     call_from_outside()
     for _ in 0..40 {
-      expect show_token("short-sato").contains("welcome")
-      expect show_token("short-101").contains("welcome")
+      expect sign_in("a", "sato").contains("welcome")
+      expect sign_in("a", "101").contains("welcome")
     }
 
     // An address gets 30 tries, and another every two seconds.
     for _ in 0..30 { expect is_error(show_token("a-guess"), "not_signed_in") }
     for _ in 0..3 { _ = show_token("a-guess") }
-    expect is_error(show_token("short-101"), "try_later")
+    expect is_error(show_token("a-guess"), "try_later")
     expect sign_in("a", "102").contains("welcome")  // A long token can't be locked out.
   })
 }
@@ -91,9 +89,9 @@ fn with_first_start(changed: [Text], scenario: fn(Checkpoint)) {
 fn check_refused_for_short_token(since: Checkpoint, setting: Str, secrets: [Text]) {
   expect since.exit_codes() == [2] and not since.output().contains("listening")
   expect main_host().edit_disk(disk => disk.files.is_empty())
-  [message] = since.log_lines() else panic("there should be one message")
+  message = since.log_lines().last() else panic("there should be a message")
   expect message.contains(setting) and message.contains("16")
-  expect not secrets.any(secret => message.contains(secret))
+  expect not secrets.any(secret => since.was_logged(secret))
 }
 
 test "the server won't start with a short token, and doesn't show it or its name" {
