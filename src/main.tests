@@ -3,8 +3,8 @@ import json
 import net { Net, PeerKey }
 import tasks
 import server/scenarios {
-  Checkpoint, checkpoint, close, main_host, power_loss, send_sigterm, set_disk_fault, start, wait,
-  write_bytes, write_bytes_until,
+  Checkpoint, checkpoint, close, day, main_host, move_clock, power_loss, send_sigterm,
+  set_disk_fault, start, wait, write_bytes, write_bytes_until,
 }
 import ./helpers {
   ask, column, confirm, events, excuse, watch, go_away, report, holders, households_setting,
@@ -910,6 +910,78 @@ test "households that have proved quick share one copy, where strangers needed t
 
     post(["101", "102"], 10h)
     expect holders() == ["101"]
+  })
+}
+
+// ## A wrong clock
+
+const one_year = day * 365
+
+// Posts a notice while 101 is away, and has the clock run a year ahead. Returns the absence's end.
+fn spoil_notice() -> Moment {
+  until = Clock.now() + day * 30
+  expect ask("101", "\{'op':'away','until':'{until}'}") == ok
+  post(["101", "102", "103", "104"], day * 7)
+  move_clock(one_year)
+  wait(5s)
+  expect report().contains(`'status':'overdue','copies':4`) and holders() == four
+  until
+}
+
+fn check_recovered(shown: Str, until: Moment) {
+  expect shown.contains(`'status':'circulating','copies':4`)
+  expect column(shown, "unread", "household") == ["103", "104", "101", "102"]
+  expect column(shown, "unread", "is_holding") == ["true", "true", "false", "true"]
+  expect column(shown, "unread", "away_until")[2] == "{until}"
+}
+
+test "once a fast clock is put right, a notice circulates again, and an absence applies again" {
+  with_server(() => {
+    expect watch("sato").is_empty() and watch("101").is_empty()
+    until = spoil_notice()
+    expect events("sato").size == 1 and is_offer(events("101"))
+    move_clock(-one_year)
+    wait(1m)
+    expect events("101") == [moved_on]
+    check_recovered(report(), until)
+    expect column(ask("sato", `{'op':'list'}`), "notices", "status") == ["circulating"]
+    expect holders() == ["102", "103", "104"]
+    expect ask("101", read_line).starts_with(`{'reply':'notice'`)
+
+    wait(day * 7 - 5m, jumps: 2)
+    expect events("sato").is_empty()
+    wait(5m)
+    expect events("sato") is [overdue] and overdue.contains(`'status':'overdue'`)
+
+    wait(day * 23 - 5m, jumps: 2)
+    expect events("101").is_empty()
+    wait(5m)
+    expect is_offer(events("101"))
+  })
+}
+
+test "a notice recovers if the clock is put right while the server is stopped" {
+  with_server(() => {
+    until = spoil_notice()
+    send_sigterm()
+    move_clock(-one_year)
+    start([])
+    wait(1m)
+    check_recovered(report(), until)
+  })
+}
+
+test "a notice that a fast clock gave to an absent household goes back to its neighbor" {
+  with_server(() => {
+    expect go_away("101", day * 2) == ok
+    post(["101", "102"], day * 30)
+    move_clock(day * 3)
+    wait(5s)
+    expect holders() == ["101"]
+    move_clock(-day * 3)
+    wait(1m)
+    expect holders() == ["102"] and report().contains("away_until")
+    expect confirm("102") == ok
   })
 }
 
