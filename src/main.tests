@@ -985,6 +985,106 @@ test "a notice that a fast clock gave to an absent household goes back to its ne
   })
 }
 
+// The absences and deadlines are whole days, so none ends just as the notices are checked.
+table Skew    | error: Duration {
+  year_behind | -one_year - 12h
+  days_behind | -60h
+  right       | 0s
+  days_ahead  | 84h
+  year_ahead  | one_year + 12h
+}
+
+type Door = Int where 101 <= it <= 103
+type Days = Int where 1 <= it <= 6
+
+type Happening =
+  | set_clock(Skew, is_stopped: Bool)
+  | post(Days)
+  | leave(Door, Days)
+  | come_back(Door)
+  | confirm(Door, is_on_latest: Bool)
+
+type Happenings = List<Happening> where it.size <= 6
+
+// What the server has acknowledged. A household's comment is its name.
+type Diary {
+  skew: Skew = :right,
+  deadlines: List<Moment> = [],
+  confirmed: Map<Int, List<Text>> = Map(),
+  away_until: Map<Text, Moment> = Map(),
+}
+
+fn Diary.play(edit self, happening: Happening) {
+  match happening {
+    :set_clock(skew, is_stopped) => {
+      if is_stopped { send_sigterm() }
+      move_clock(skew.error - @skew.error)
+      @skew = skew
+      if is_stopped { start([]) }
+      if skew is not :right { wait(3s) }  // That's long enough for the timers to notice.
+    }
+    :post(days) => {
+      @deadlines.push(Clock.now() + day * days)
+      expect post_choices(numbered(2), ["101", "102", "103"], day * days).contains("posted")
+    }
+    :leave(door, days) => {
+      until = Clock.now() + day * days
+      expect ask("{door}", "\{'op':'away','until':'{until}'}") == ok
+      @away_until["{door}"] = until
+    }
+    :come_back(door) => {
+      expect ask("{door}", `{'op':'back'}`) == ok
+      @away_until.swap_remove("{door}")
+    }
+    :confirm(door, is_on_latest) => {
+      notice = if is_on_latest { @deadlines.size } else { 1 }
+      line: Text = "\{'op':'confirm','notice':{notice},'comment':'{door}','choice':2}"
+      if ask("{door}", line) == ok { @confirmed.get_or_insert(notice, []).push("{door}") }
+    }
+  }
+}
+
+fn Diary.check(self, notice: Int) {
+  reply = report(notice)
+  shown = json.parse(reply.replace("'", "\""))
+  confirmed = @confirmed.get(notice) else []
+  expect shown.at("confirmed").decode<List<Text>>() == confirmed
+  expect column(reply, "comments", "text") == confirmed
+  expect shown.at("choices").item(1).at("households").decode<List<Text>>() == confirmed.sorted()
+
+  now = Clock.now()
+  open_status = if now < @deadlines[notice - 1] { "circulating" } else { "overdue" }
+  expect shown.at("status").text() == if confirmed.size == 3 { "complete" } else { open_status }
+  for entry in shown.at("unread").items() {
+    if @away_until.get(entry.at("household").text()) is some(until) and until > now {
+      expect entry.at("away_until").opt_text() == "{until}" and not entry.at("is_holding").bool()
+    } else {
+      expect not entry.at("away_until").has_value()
+    }
+  }
+}
+
+test "a minute after any wrong clock is put right, the notices agree with what people did" (
+  skew: Skew,
+  meanwhile: Happenings,
+  is_stopped: Bool,
+  just_after: Happening,
+) {
+  set_time_limit(120s)
+  with_server(() => {
+    var diary = Diary {}
+    start_with: List<Happening> = [:leave(101, 2), :post(3), :post(6), :set_clock(skew, false)]
+    for happening in start_with + meanwhile + [Happening.set_clock(:right, is_stopped)] {
+      diary.play(happening)
+    }
+
+    // A request that gets in before the server has noticed mustn't hide the damage.
+    if just_after is not :set_clock(_, _) { diary.play(just_after) }
+    wait(1m)
+    for notice in 1..=diary.deadlines.size { diary.check(notice) }
+  })
+}
+
 // ## Watching
 
 fn is_offer(found: [Text], notice: Int = 1) -> Bool {
