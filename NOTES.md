@@ -23,6 +23,8 @@
 17. Every notice that a household can confirm, or has a mark on, is in its list just once, with its true mark and answer.
 18. Listing changes nothing. It never counts as reading a notice, and moves nobody's turn.
 19. No token under 16 bytes ever signs in.
+20. Once the clock has been right for a minute, no notice is overdue before its deadline, and no household holds one while it's away.
+21. A wrong clock never loses or changes a mark, a comment or an answer.
 
 ## Other rules
 - A notice is planned with the typical delays as they were when it was posted. What's learned meanwhile applies to later notices.
@@ -30,6 +32,8 @@
 - A long silence counts as a reading delay, with no cap. So a new household that takes a month over its first notice may keep the next for two, as far as the deadline allows.
 - A household that gets a notice back is planned its whole typical delay again, however long it held it before.
 - At the deadline a notice becomes overdue, and stays open until everyone has confirmed it or been excused.
+- The server can't tell a slow clock from a fast one that has been put right. So while the clock is behind, an overdue notice may circulate again and a past absence may apply again, which can cost a household a skip.
+- A household that loses a notice because its absence applies again is counted as skipped.
 - Only an organizer excuses a household. An absence never does, however long it is.
 - After a split, a household is shown the comments from all copies.
 - A household that was skipped may still confirm, if it was ever offered the notice.

@@ -37,6 +37,7 @@ Try it from a second terminal, in bash:
 - **Learning.** A household's typical delay is the median time for which it held its last seven notices before it confirmed them. Until it has seven, the first guess counts as one.
 - **Skipping.** A household that has said it's away is skipped at once. A silent one is skipped after twice its typical delay, or the shortest turn if that's longer, provided that another on its copy is at home. Either goes to the back of its copy's queue.
 - **Splitting.** Whenever the typical delays of those at home on a copy add up to more than the time left, its queue is cut into the fewest runs that fit, and each becomes a copy. So by the deadline, every unread household that's at home has one.
+- **A wrong clock.** Within a minute of a fast clock being put right, or of the next start, an incomplete notice whose deadline is still ahead is `circulating` again, and is reported again at that deadline. An absence whose end is still ahead applies again, unless the household has since ended or replaced it. Copies, skips and marks made meanwhile stay, and a household that was offered the notice can still read and confirm it.
 
 ## The protocol
 Each message is one line of JSON, in UTF-8. Times are RFC 3339, and the server sends them in UTC. Each request names its `op`, and gets one line that names its `reply`, in order.

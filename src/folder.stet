@@ -117,6 +117,15 @@ pub fn Folder.set_away(edit self, position: Size, until: Moment?) {
   @queue[position].away_until = until
 }
 
+// Records each absence that `absence_of` knows of. They take effect at `pass_on`.
+pub fn Folder.restore_absences(edit self, absence_of: fn(Str) -> Moment?) {
+  claim every household: Text { @places_of(household) == (old self).places_of(household) }
+
+  for edit reader in @queue {
+    if absence_of(reader.household) is some(until) { reader.away_until = until }
+  }
+}
+
 // Offers the folder to the next household that's at home, unless one is holding it and still has
 // time. If they're all away, nobody holds it.
 pub fn Folder.pass_on(edit self, now: Moment) {

@@ -7,6 +7,7 @@ import system
 import tasks
 import server/jobs
 import server/listener
+import server/rules
 import server/saved_state
 import ./pace { Delay, Timing }
 import ./privacy
@@ -23,10 +24,12 @@ data Options is cli.Cli {
   shortest_turn: Delay = 12h,  // how long a silent household keeps a notice, at the least
 }
 
-// Every use of the store. Only the first two can change the data, and both call `check_author`.
+// Every use of the store. Only the first three can change the data, and they all call
+// `check_author`.
 claim never uses saved_state.Store except [
   requests.save,
   review_rounds,
+  watch_clock,
   saved_state.Database.attend,  // the store's own upkeep
   saved_state.Database.state,
   saved_state.Database.watch,
@@ -49,6 +52,25 @@ fn review_round(edit state: State, id: NoticeId, edit tx: saved_state.Tx) {
   check_author(before, state, none, edit tx)
 }
 
+// Mends the rounds after a fast clock has been put right. No timer falls due for that, and it may
+// have happened while the server was stopped, so this goes by what's saved.
+fn watch_clock() {
+  while tasks.sleep(2s) is :woke {
+    if database.state().ahead_of(Clock.now()).is_empty() { continue }
+    database.change(rules.no_caller(), (state, tx) => recover_rounds(edit state, edit tx)) catch e {
+      Log.line("can't recover from a wrong clock yet: {e}")
+    }
+  }
+}
+
+fn recover_rounds(edit state: State, edit tx: saved_state.Tx) {
+  claim if succeeds { check_author called }
+
+  before = copy state
+  state.recover(tx.now)
+  check_author(before, state, none, edit tx)
+}
+
 fn serve(address: net.Address, building: Building) {
   has_listened = listener.serve(
     address.host,
@@ -57,7 +79,7 @@ fn serve(address: net.Address, building: Building) {
     port => Console.line("listening on {address.line_with_port(port)}"),
     connection => talk.handle_connection(edit connection, building),
     talk.send_goodbye,
-    background: review_rounds,
+    background: () => { _ = tasks.all(review_rounds, watch_clock) },
   )
   if not has_listened { tasks.quit(1) }
 }

@@ -985,6 +985,31 @@ test "a notice that a fast clock gave to an absent household goes back to its ne
   })
 }
 
+test "a notice that recovers isn't offered to a second absent household" {
+  with_server(() => {
+    expect go_away("101", day) == ok and go_away("102", day) == ok
+    post(["101", "102"], day * 30)
+    move_clock(day * 2)
+    wait(5s)
+    expect holders() == ["101"]
+    move_clock(-day * 2)
+    wait(1m)
+    expect holders().is_empty() and is_error(ask("102", read_line), "not_offered")
+  })
+}
+
+test "a notice that can't be saved as it recovers is tried again" {
+  with_server(() => {
+    until = spoil_notice()
+    set_disk_fault(:full)
+    move_clock(-one_year)
+    wait(10s)
+    set_disk_fault(:ok)
+    wait(50s)
+    check_recovered(report(), until)
+  })
+}
+
 // The absences and deadlines are whole days, so none ends just as the notices are checked.
 table Skew    | error: Duration {
   year_behind | -one_year - 12h

@@ -303,6 +303,22 @@ pub fn Round.review(edit self, now: Moment) {
   move_on(edit @folders, @deadline, now)
 }
 
+// Whether the clock has been set back to before the deadline that made the round overdue, or into
+// an absence that the round has ended. `absence_of` gives the end of a household's current absence.
+pub fn Round.is_ahead_of(self, now: Moment, absence_of: fn(Str) -> Moment?) -> Bool {
+  (@status() is :overdue and now < @deadline) or @folders.any(folder => {
+    folder.queue.any(reader => reader.is_home() and absence_of(reader.household) is not none)
+  })
+}
+
+// Mends a round that's ahead of the clock. Its copies, skips and marks stay. The absences are all
+// restored before it moves on, or it could pass from one absent household to another.
+pub fn Round.recover(edit self, now: Moment, absence_of: fn(Str) -> Moment?) {
+  for edit folder in @folders { folder.restore_absences(absence_of) }
+  move_on(edit @folders, @deadline, now)
+  @reviewed_at = now
+}
+
 fn move_on(edit folders: List<Folder>, deadline: Moment, now: Moment) {
   claim every household: Text {
     place_count(folders, household) == place_count(old folders, household)

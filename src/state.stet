@@ -18,6 +18,7 @@ const max_open_notices = 50
 pub data Notice { title: Title, body: Body, organizer: Text }
 
 // What the server knows of a household. There's no row until there's something to know.
+// `away_until` is kept once it has passed, since the clock may turn out to have been ahead.
 pub data Household { history: History = History(), away_until: Moment? = none }
 
 data RoundIndexes { status: store.Index<Text>, holder: store.Index<Text>, review: store.Due }
@@ -170,6 +171,12 @@ spec fn sheets_look_alike(one: Sheet?, other: Sheet?, household: Str) -> Bool {
 
 pub fn State.household(self, name: Str) -> Household { @households.get(name) else Household {} }
 
+// When a household's absence ends, or none if it's at home.
+pub fn State.absence(self, name: Str, now: Moment) -> Moment? {
+  until = try try @households.read(name, row => row.away_until)
+  if until > now { until } else { none }
+}
+
 pub fn State.notice(self, id: NoticeId) -> Notice { @notices.get(id) else fail Rejection.missing }
 
 pub fn State.round(self, id: NoticeId) -> Round { @rounds.get(id) else fail Rejection.missing }
@@ -221,6 +228,13 @@ pub fn State.visible_to(self, household: Str) -> List<NoticeId> {
 }
 
 pub fn State.review_times(self) -> store.Times<NoticeId> { @rounds.times(it => it.review) }
+
+// The notices that `recover` would mend.
+pub fn State.ahead_of(self, now: Moment) -> List<NoticeId> {
+  @open_ids().filter(id => {
+    @rounds.read(id, round => round.is_ahead_of(now, name => @absence(name, now))) == true
+  })
+}
 
 // ## Changing
 
@@ -344,6 +358,15 @@ spec fn has_same_record(was: Round?, now: Round?) -> Bool {
 
 pub fn State.review(edit self, id: NoticeId, now: Moment) {
   if not @rounds.update(id, round => round.review(now)) { panic("a round that's due is there") }
+}
+
+// Takes back the deadlines and the ends of absences that a fast clock brought too soon.
+pub fn State.recover(edit self, now: Moment) {
+  for id in @ahead_of(now) {
+    var round = @round(id)
+    round.recover(now, name => @absence(name, now))
+    @rounds.put(id, round)
+  }
 }
 
 // Deletes a notice with its comments and answers, whether or not it's complete. Its ID isn't used

@@ -41,6 +41,7 @@ type Step =
   | come_back(Door)
   | remove(Number)
   | wait(Hours)
+  | set_clock_back(Hours)
 
 type Steps = List<Step> where it.size <= 64
 
@@ -104,6 +105,10 @@ fn World.new() -> World {
   World { state: empty_state(), tablets, organizer }
 }
 
+fn World.absence(self, name: Str) -> Moment? {
+  if @away_until.get(name) is some(until) and until > @now { until } else { none }
+}
+
 // ## Steps
 
 fn World.play(edit self, step: Step) {
@@ -131,6 +136,10 @@ fn World.play(edit self, step: Step) {
       @state.remove(id)
     }
     :wait(hours) => @wait_until(@now + 1h * hours)
+    :set_clock_back(hours) => {
+      @now -= 1h * hours
+      @state.recover(@now)
+    }
   }
 
   @check()
@@ -246,7 +255,7 @@ fn World.wait_until(edit self, end: Moment) {
 // ## Checks
 
 fn World.check(edit self) {
-  @away_until.retain((_, until) => until > @now)
+  expect @state.ahead_of(@now).is_empty()
   expect all_notices(@state).notices.map(heading => Int(heading.notice)) == @posted.keys().sorted()
 
   var held = Map<Text, List<Int>>()
@@ -298,7 +307,7 @@ fn World.checked_holders(self, id: NoticeId) -> List<Text> {
   })
 
   for entry in shown.unread {
-    expect entry.away_until == @away_until.get(entry.household)
+    expect entry.away_until == @absence(entry.household)
     on_copy = shown.unread.filter(other => other.copy_number == entry.copy_number)
     if entry.away_until is none {
       expect on_copy.count(other => other.is_holding) == 1
