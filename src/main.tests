@@ -493,6 +493,35 @@ test "only fifty notices can be open at once" {
   })
 }
 
+// Each entry in `households` that has `away_until`, with that time.
+fn absences() -> List<(Text, Text)> {
+  shown = json.parse(ask("sato", `{'op':'households'}`).replace("'", "\""))
+  away = shown.at("households").items().filter(entry => entry.at("away_until").has_value())
+  away.map(entry => (entry.at("household").text(), entry.at("away_until").text()))
+}
+
+test "when an empty flat stops all posting, the organizer is told why, and can see who's away" {
+  with_server(() => {
+    expect ask("103", `{'op':'away','until':'2099-01-01T00:00:00Z'}`) == ok
+    for notice in 1..=50 {
+      post(["101", "102", "103"])
+      expect confirm("101", notice: notice) == ok and confirm("102", notice: notice) == ok
+    }
+
+    reply = ask("sato", post_line(["101"], 24h))
+    expect is_error(reply, "full") and reply.contains("50") and reply.contains("incomplete")
+    expect not reply.contains("2000")
+    expect absences() == [("103", "2099-01-01T00:00:00Z")]
+    expect excuse("103") == ok
+    post(["101"])
+
+    expect ask("103", `{'op':'back'}`) == ok and go_away("102", 2s) == ok
+    expect absences().map(absence => absence.0) == ["102"]
+    wait(3s)
+    expect not ask("sato", `{'op':'households'}`).contains("away_until")
+  })
+}
+
 test "an overdue notice counts as open" {
   with_server(() => {
     for _ in 0..49 { post(["101"]) }

@@ -65,7 +65,9 @@ def most_notices():
 
     assert len(organizer.ask("list")["notices"]) == 2000
     extra = {"title": "t", "body": "b", "deadline": after(days=1), "households": HOUSEHOLDS}
-    assert organizer.ask("post", **extra)["code"] == "full"
+    refusal = organizer.ask("post", **extra)
+    assert refusal["code"] == "full" and "2000" in refusal["message"], refusal
+    assert "50" not in refusal["message"] and "incomplete" not in refusal["message"], refusal
     assert organizer.ask("remove", notice=notice)["reply"] == "ok"
     assert organizer.ask("post", **extra)["reply"] == "posted"
 
