@@ -522,6 +522,38 @@ test "when an empty flat stops all posting, the organizer is told why, and can s
   })
 }
 
+// Posts, and returns whichever of the words for the limits its refusal has.
+fn limits_named() -> List<Text> {
+  reply = ask("sato", post_line(["101"], 24h))
+  expect is_error(reply, "full")
+  words: List<Text> = ["50", "incomplete", "2000"]
+  words.filter(word => reply.contains(word))
+}
+
+test "a post that's refused as full names each limit that has been reached, and no other" {
+  set_time_limit(120s)
+  with_server(() => {
+    _ = sign_in("desk", "sato")
+    _ = sign_in("tablet", "101")
+    for notice in 1..=2_000 {
+      expect send("desk", post_line(["101"], 24h)).contains("posted")
+      expect send("tablet", "\{'op':'confirm','notice':{notice}}") == ok
+    }
+
+    for notice in 1..=50 {
+      expect limits_named() == ["2000"]
+      expect ask("sato", "\{'op':'remove','notice':{notice}}") == ok
+      post(["101"])
+    }
+
+    expect limits_named() == ["50", "incomplete", "2000"]
+    expect ask("sato", `{'op':'remove','notice':51}`) == ok
+    expect limits_named() == ["50", "incomplete"]
+    expect confirm("101", notice: 2_001) == ok
+    post(["101"])
+  })
+}
+
 test "an overdue notice counts as open" {
   with_server(() => {
     for _ in 0..49 { post(["101"]) }
@@ -1136,6 +1168,10 @@ test "a minute after any wrong clock is put right, the notices agree with what p
     if just_after is not :set_clock(_, _) { diary.play(just_after) }
     wait(1m)
     for notice in 1..=diary.deadlines.size { diary.check(notice) }
+
+    now = Clock.now()
+    away = diary.away_until.filter((_, until) => until > now)
+    expect absences() == away.map((name, until) => (name, Text("{until}"))).sorted()
   })
 }
 
