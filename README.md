@@ -59,7 +59,7 @@ Each message is one line of JSON, in UTF-8. Times are RFC 3339, and the server s
 | organizer | `excuse` | `notice`, `household` | `ok` |
 | organizer | `assign` | `notice`, `household`, `choice` | `ok` |
 | organizer | `remove` | `notice` | `ok`. It's deleted with its comments and answers, complete or not |
-| organizer | `households` | | `households`: a list of that name, each with `household`, `typical_seconds` |
+| organizer | `households` | | `households`: a list of that name, each with `household`, `typical_seconds`, and `away_until` while it's away |
 
 A `status` is `circulating`, `overdue` or `complete`. A comment has `household`, `at`, `copy_number` and `text`. An entry in `unread` has `household`, `copy_number`, `is_holding`, `skips`, and `away_until` if it's away.
 
@@ -90,7 +90,8 @@ A `status` is `circulating`, `overdue` or `complete`. A comment has `household`,
 | `not_confirmed`, `not_excused` | `choose` is only for a household that has confirmed, and `assign` for one that's excused |
 | `unknown_household`, `not_listed` | The household isn't in `HOUSEHOLDS`, or isn't on this notice |
 | `bad_choice`, `choice_full` | The notice has no such choice or needs one, or the choice has no places left |
-| `past`, `full` | The time has passed, or there are too many notices |
+| `past` | The time has passed |
+| `full` | There are too many notices. The message gives each limit that has been reached: `50` `incomplete` notices, or `2000` in all |
 | `try_later`, `unsure` | Nothing was done, or the change may or may not have been saved |
 
 If several apply to an answer, it gets the first in its row:
@@ -107,7 +108,7 @@ A change is answered only once it's on disk. After `unsure`, `replaced` or no re
 
 Text is blank if it has nothing but white space and these: U+00AD, U+034F, U+115F, U+1160, U+200B to U+200D, U+2060 to U+2064, U+3164, U+FE00 to U+FE0F, U+FEFF, U+FFA0 and U+E0100 to U+E01EF. They're accepted beside visible text. Other characters that look empty aren't caught.
 
-**Limits.** The server keeps 2,000 notices, of which 50 may be incomplete. A notice lists up to 500 households. A title takes up to 300 bytes, a body 16,000, a comment 1,000 and a label 100.
+**Limits.** The server keeps 2,000 notices, of which 50 may be incomplete. A household that's away for long keeps its notices incomplete until it's excused from them, and `households` shows who's away. A notice lists up to 500 households. A title takes up to 300 bytes, a body 16,000, a comment 1,000 and a label 100.
 
 ## What's proved, and what's tested
 These are proved of a notice's round (src/round.stet and src/folder.stet), whatever is done to it:

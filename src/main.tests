@@ -511,7 +511,7 @@ test "when an empty flat stops all posting, the organizer is told why, and can s
     reply = ask("sato", post_line(["101"], 24h))
     expect is_error(reply, "full") and reply.contains("50") and reply.contains("incomplete")
     expect not reply.contains("2000")
-    expect absences() == [("103", "2099-01-01T00:00:00Z")]
+    expect absences() == [("103", "2099-01-01T00:00:00.000Z")]
     expect excuse("103") == ok
     post(["101"])
 

@@ -27,14 +27,15 @@ pub fn reads_keep_secrets(
   building: Building,
   caller: Caller,
   request: Request,
+  now: Moment,
 ) -> Bool fails nothing {
   proved require is_hidden_from(caller, one, other)
   claim result
 
   if not may_send(caller.role, request) { return true }
   proof lists_agree(one, other, caller.name)
-  outcome(() => requests.show(one, building, caller, request))
-    == outcome(() => requests.show(other, building, caller, request))
+  outcome(() => requests.show(one, building, caller, request, now))
+    == outcome(() => requests.show(other, building, caller, request, now))
 }
 
 pub fn writes_keep_secrets(

@@ -156,7 +156,7 @@ pub data Unread {
 }
 
 pub data Directory { households: List<Profile> }
-pub data Profile { household: Text, typical_seconds: time.Seconds }
+pub data Profile { household: Text, typical_seconds: time.Seconds, away_until: Moment? }
 
 pub fn problem(code: Str, message: Str) -> Reply { :error(Problem { code, message }) }
 

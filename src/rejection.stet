@@ -1,8 +1,13 @@
-// Why a request was rejected. The client gets the case's name and its message.
+pub const max_notices = 2_000
+pub const max_open_notices = 50
+
+// Why a request was rejected. The client gets its code and its message.
 pub table Rejection | message: Str {
   forbidden         | "that request is for another role"
   past              | "that time has already passed"
-  full              | "there are too many notices"
+  too_many_open     | "there are {max_open_notices} incomplete notices"
+  too_many_kept     | "there are {max_notices} notices in all"
+  too_many_of_both  | "there are {max_open_notices} incomplete notices, and {max_notices} in all"
   missing           | "there's no such notice"
   unknown_household | "one of those households has no tablet"
   not_listed        | "the notice isn't for that household"
@@ -13,4 +18,8 @@ pub table Rejection | message: Str {
   not_excused       | "that household hasn't been excused"
   bad_choice        | "the notice has no such choice, or needs one"
   choice_full       | "that choice has no places left"
+}
+
+pub fn Rejection.code(self) -> Str {
+  if self is :too_many_open | :too_many_kept | :too_many_of_both { "full" } else { @name }
 }

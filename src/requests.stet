@@ -37,11 +37,18 @@ pub fn respond(building: Building, caller: Caller, edit feed: Feed?, request: Re
     return :ok
   }
 
-  show(database.state(), building, caller, request) else save(building, caller, request)
+  show(database.state(), building, caller, request, Clock.now())
+    else save(building, caller, request)
 }
 
 // Answers a request that only reads, and returns none for any other.
-pub fn show(state: State, building: Building, caller: Caller, request: Request) -> Reply? {
+pub fn show(
+  state: State,
+  building: Building,
+  caller: Caller,
+  request: Request,
+  now: Moment,
+) -> Reply? {
   require may_send(caller.role, request)
 
   // Apart from lists, a household is shown only inboxes and notices, and an organizer neither.
@@ -64,7 +71,7 @@ pub fn show(state: State, building: Building, caller: Caller, request: Request) 
     }
     :report(target) => :report(views.report(state, target.notice))
     :households => :households(
-      views.directory(state, building.roster.household_names(), building.timing.first_guess)
+      views.directory(state, building.roster.household_names(), building.timing.first_guess, now)
     )
     :post(_)
       | :confirm(_)

@@ -5,14 +5,11 @@ part authors, answers
 import server/saved_state
 import server/store
 import ./pace { History, Timing }
-import ./rejection { Rejection }
+import ./rejection { max_notices, max_open_notices, Rejection }
 import ./roster { Caller }
 import ./round { Round, Status }
 import ./sheet { ChoiceNumber, Choices, has_places_for, Sheet, some_choice_has_room }
 import ./values { Body, CommentText, is_blank, NoticeId, Route, Title }
-
-const max_notices = 2_000
-const max_open_notices = 50
 
 // A notice's text is kept apart from its round, which is rewritten at every step.
 pub data Notice { title: Title, body: Body, organizer: Text }
@@ -248,7 +245,12 @@ pub fn State.post(
   choices: Choices? = none,
 ) -> NoticeId {
   if deadline <= now { fail Rejection.past }
-  if @notices.size() >= max_notices or @open_ids().size >= max_open_notices { fail Rejection.full }
+  match (@open_ids().size >= max_open_notices, @notices.size() >= max_notices) {
+    (true, true) => fail Rejection.too_many_of_both
+    (true, false) => fail Rejection.too_many_open
+    (false, true) => fail Rejection.too_many_kept
+    (false, false) => {}
+  }
 
   id = @next_id
   @next_id += 1

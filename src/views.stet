@@ -66,10 +66,11 @@ fn heading(state: State, id: NoticeId) -> Heading {
   Heading { notice: id, title: state.notice(id).title, deadline, status }
 }
 
-pub fn directory(state: State, names: [Text], first_guess: Delay) -> Directory {
+pub fn directory(state: State, names: [Text], first_guess: Delay, now: Moment) -> Directory {
   households = names.map(name => Profile {
     household: name,
     typical_seconds: state.household(name).history.typical(first_guess),
+    away_until: state.absence(name, now),
   })
 
   Directory { households }

@@ -152,7 +152,14 @@ fn World.post(edit self, doors: [Door], deadline: Moment, question: Question) {
   id = @post_count + 1
   notice = Notice { title: "title {id}", body: "body {id}", organizer: "sato" }
   if @posted.count((_, earlier) => not earlier.unread().is_empty()) == 50 {
-    expect @state.post(notice, route, deadline, timing, @now, question.choices()) fails :full
+    expect @state.post(
+      notice,
+      route,
+      deadline,
+      timing,
+      @now,
+      question.choices(),
+    ) fails :too_many_open
   } else {
     expect @state.post(notice, route, deadline, timing, @now, question.choices()) == id
     @posted[id] = Posted { route, deadline, limits: question.limits() }
@@ -163,7 +170,7 @@ fn World.post(edit self, doors: [Door], deadline: Moment, question: Question) {
 // Makes a change to a draft, as the store does, and returns its refusal or "ok".
 fn attempt(edit state: State, change: fn(edit State) fails Rejection) -> Text {
   var draft = copy state
-  change(edit draft) catch reason { return reason.name }
+  change(edit draft) catch reason { return reason.code() }
   state = draft
   "ok"
 }
@@ -274,6 +281,10 @@ fn World.check(edit self) {
   }
 
   for door in Door.all { @check_list(door.name, held.get(door.name) else []) }
+
+  for profile in directory(@state, Door.all.map(door => Text(door.name)), 1h, @now).households {
+    expect profile.away_until == @absence(profile.household)
+  }
 
   while @organizer.is_behind(@state) {
     if @organizer.next_event(@state) is some(:report(shown)) { @reported[shown.notice] = shown }
