@@ -996,6 +996,11 @@ fn check_recovered(shown: Str, until: Moment) {
   expect column(shown, "unread", "away_until")[2] == "{until}"
 }
 
+fn has_learned_nothing() -> Bool {
+  delays = column(ask("sato", `{'op':'households'}`), "households", "typical_seconds")
+  delays == List<Text>.filled(6, "28800")
+}
+
 test "once a fast clock is put right, a notice circulates again, and an absence applies again" {
   with_server(() => {
     expect watch("sato").is_empty() and watch("101").is_empty()
@@ -1042,7 +1047,7 @@ test "a notice that a fast clock gave to an absent household goes back to its ne
     move_clock(-day * 3)
     wait(1m)
     expect holders() == ["102"] and report().contains("away_until")
-    expect confirm("102") == ok
+    expect confirm("102") == ok and has_learned_nothing()
   })
 }
 
@@ -1068,6 +1073,23 @@ test "a notice that can't be saved as it recovers is tried again" {
     set_disk_fault(:ok)
     wait(50s)
     check_recovered(report(), until)
+  })
+}
+
+test "a turn that began while the clock was a year behind isn't learned as a reading delay" {
+  with_server(() => {
+    post(["101", "102", "103", "104"], day * 7)
+    move_clock(-one_year)
+    expect confirm("101") == ok
+    move_clock(one_year)
+    wait(5s)
+    expect confirm("102", "Noted.") == ok
+    expect report().contains(`'confirmed':['101','102']`)
+    expect column(report(), "comments", "text") == ["Noted."]
+    expect has_learned_nothing()
+
+    post(["101", "102", "103", "104"], day * 7)
+    expect report(2).contains(`'copies':1,`)
   })
 }
 
