@@ -1,7 +1,7 @@
 // Plays random steps on several notices at once, and compares all that anyone is shown with a plain
 // record of what people did. The record doesn't say whose turn it is, which round.tests covers.
 import ./feed { Feed }
-import ./pace { Timing }
+import ./pace { History, Timing }
 import ./protocol { Event }
 import ./roster { test_caller }
 import ./round { Status }
@@ -48,6 +48,7 @@ type Steps = List<Step> where it.size <= 64
 // `reached` has each household that has held the notice or been excused from it.
 type Posted {
   route: List<Text>,
+  posted_at: Moment,
   deadline: Moment,
   limits: List<Int?>,
   answers: Map<Text, Int> = Map(),
@@ -90,6 +91,7 @@ type World {
   post_count: Int = 0,
   posted: Map<Int, Posted> = Map(),
   away_until: Map<Text, Moment> = Map(),
+  learned: Map<Text, History> = Map(),
   tablets: List<Tablet>,
   organizer: Feed,
   reported: Map<Int, Report> = Map(),  // The latest that the organizer's events have shown.
@@ -162,7 +164,7 @@ fn World.post(edit self, doors: [Door], deadline: Moment, question: Question) {
     ) fails :too_many_open
   } else {
     expect @state.post(notice, route, deadline, timing, @now, question.choices()) == id
-    @posted[id] = Posted { route, deadline, limits: question.limits() }
+    @posted[id] = Posted { route, posted_at: @now, deadline, limits: question.limits() }
     @post_count = id
   }
 }
@@ -205,9 +207,16 @@ fn World.reply_to_assign(self, name: Str, id: Int, choice: Int) -> Text {
   if notice.is_full_for(name, choice) { "choice_full" } else { "ok" }
 }
 
+// How long the clock says that an unread household has held a notice, which round.tests covers.
+fn World.time_held(self, name: Str, id: NoticeId) -> Duration? {
+  round = @state.round(id) catch _ { return none }
+  round.folders.filter_map(folder => folder.time_held(try folder.position_of(name), @now)).first()
+}
+
 fn World.confirm(edit self, name: Str, id: NoticeId, has_comment: Bool, choice: Number?) {
   text: Text = "{name} on {id}"
   (expected, now) = (@reply_to_confirm(name, id, choice), @now)
+  delay = @time_held(name, id)
   comment: Text? = if has_comment { text } else { none }
   expect attempt(edit @state, state => state.confirm(id, name, comment, now, choice)) == expected
   if expected != "ok" { return }
@@ -216,6 +225,9 @@ fn World.confirm(edit self, name: Str, id: NoticeId, has_comment: Bool, choice: 
   notice.confirmed.push(name)
   if has_comment { notice.comments.push((name, now, text)) }
   if choice is some(number) { notice.answers[name] = number }
+  if delay is some(held) and held <= now - notice.posted_at {
+    @learned.get_or_insert(name, History()).record(held)
+  }
 }
 
 fn World.choose(edit self, name: Str, id: NoticeId, choice: Number) {
@@ -284,6 +296,8 @@ fn World.check(edit self) {
 
   for profile in directory(@state, Door.all.map(door => Text(door.name)), 1h, @now).households {
     expect profile.away_until == @absence(profile.household)
+    learned = @learned.get(profile.household) else History()
+    expect @state.household(profile.household).history.delays == learned.delays
   }
 
   while @organizer.is_behind(@state) {
