@@ -29,6 +29,7 @@
 ## Other rules
 - A notice is planned with the typical delays as they were when it was posted. What's learned meanwhile applies to later notices.
 - A reading delay adds up all of a household's turns with that notice, including any time that the server was down, and leaves out the time between turns.
+- Nothing is learned from a confirmation that the clock puts before the notice's posting. So a notice that was posted while the clock was ahead teaches nothing until the true time gets there.
 - A long silence counts as a reading delay, with no cap. So a new household that takes a month over its first notice may keep the next for two, as far as the deadline allows.
 - A household that gets a notice back is planned its whole typical delay again, however long it held it before.
 - At the deadline a notice becomes overdue, and stays open until everyone has confirmed it or been excused.

@@ -16,7 +16,7 @@ A TCP server that passes notices from household to household, like a Japanese ci
 | `--first-guess 8h` | How long a new household is expected to take |
 | `--shortest-turn 12h` | How long a silent household keeps a notice, at the least |
 
-Once a notice with choices has been saved, a build from before there were choices refuses to start on that data.
+Once this build has saved a notice, one from before posting times were saved refuses to start on that data.
 
 Connections aren't encrypted, so use a network that you trust, or a tunnel. The server takes about two connections for every three files that it may open, so set `ulimit -n` to leave room for eight for each household and organizer.
 
@@ -34,7 +34,7 @@ Try it from a second terminal, in bash:
 
 ## How a notice travels
 - **In turn.** It visits the households in the order that the organizer listed them.
-- **Learning.** A household's typical delay is the median time for which it held its last seven notices before it confirmed them. Until it has seven, the first guess counts as one.
+- **Learning.** A household's typical delay is the median time for which it held its last seven notices before it confirmed them. Until it has seven, the first guess counts as one. Nothing is learned from a delay that's longer than the time from the notice's posting to its confirmation, since only a wrong clock can cause that. Other clock errors can still be learned, such as a confirmation that's made while the clock is ahead. So can any delay on a notice that an earlier build saved without its posting time.
 - **Skipping.** A household that has said it's away is skipped at once. A silent one is skipped after twice its typical delay, or the shortest turn if that's longer, provided that another on its copy is at home. Either goes to the back of its copy's queue.
 - **Splitting.** Whenever the typical delays of those at home on a copy add up to more than the time left, its queue is cut into the fewest runs that fit, and each becomes a copy. So by the deadline, every unread household that's at home has one.
 - **A wrong clock.** Within a minute of a fast clock being put right, or of the next start, an incomplete notice whose deadline is still ahead is `circulating` again, and is reported again at that deadline. An absence whose end is still ahead applies again, unless the household has since ended or replaced it. Copies, skips and marks made meanwhile stay, and a household that was offered the notice can still read and confirm it.

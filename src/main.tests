@@ -1093,6 +1093,26 @@ test "a turn that began while the clock was a year behind isn't learned as a rea
   })
 }
 
+// The build of commit 09cca75 saved this, after posting a notice for 101 alone at that time.
+const old_data = embed "../test/before_posting_times/"
+const old_data_time = Moment.from_seconds(1_799_341_394)
+
+test "a month's delay is still learned, on a notice that an earlier build saved and on a new one" {
+  paths = old_data.map(file => Text("data/{file.0}"))
+  files = List.filled_by(paths.size, i => (paths[i][..], old_data[i].1))
+  scenarios.run(main, autostart: false, settings: server_settings(), files: files, () => {
+    move_clock(old_data_time - Clock.now())
+    start([])
+    post(["102"], day * 7)
+    wait(day * 30, jumps: 2)
+    expect confirm("101") == ok and confirm("102", notice: 2) == ok
+
+    delays = column(ask("sato", `{'op':'households'}`), "households", "typical_seconds")
+    hours = delays.map(seconds => ((seconds.to_float() else panic("no number")) / 3_600.0).round())
+    expect hours == [720.0, 720.0, 8.0, 8.0, 8.0, 8.0]
+  })
+}
+
 // The absences and deadlines are whole days, so none ends just as the notices are checked.
 table Skew    | error: Duration {
   year_behind | -one_year - 12h

@@ -12,7 +12,8 @@ import ./sheet { ChoiceNumber, Choices, has_places_for, Sheet, some_choice_has_r
 import ./values { Body, CommentText, is_blank, NoticeId, Route, Title }
 
 // A notice's text is kept apart from its round, which is rewritten at every step.
-pub data Notice { title: Title, body: Body, organizer: Text }
+// `State.post` sets `posted_at`, which is none only if an earlier build saved the notice.
+pub data Notice { title: Title, body: Body, organizer: Text, posted_at: Moment? = none }
 
 // What the server knows of a household. There's no row until there's something to know.
 // `away_until` is kept once it has passed, since the clock may turn out to have been ahead.
@@ -254,7 +255,7 @@ pub fn State.post(
 
   id = @next_id
   @next_id += 1
-  @notices.insert(id, notice)
+  @notices.insert(id, Notice { ..notice, posted_at: now })
   if choices is some(given) { @sheets.insert(id, Sheet(given)) }
   @rounds.insert(
     id,
@@ -289,6 +290,10 @@ pub fn State.confirm(
   }
 
   if comment is some(text) and not is_blank(text) { @comments.insert((id, household), text) }
+
+  // Only a wrong clock makes a delay longer than the notice has been posted.
+  posted_at = @notices.read(id, notice => notice.posted_at) else none
+  if posted_at is some(posted) and delay > now - posted { return }
 
   var row = @household(household)
   row.history.record(delay)

@@ -1,5 +1,6 @@
 // These tests break each rule in `State.rules` and `check_author` on purpose, which the requests
 // never do.
+import ./pace { Delay }
 import ./roster { test_caller }
 import ./sheet { Choice }
 
@@ -102,6 +103,20 @@ test "an answer can't be lost, or left out of a confirmation" {
   expect not is_allowed(state => {
     _ = state.rounds.update(2, round => { _ = round.confirm("b", start) })
   })
+}
+
+// ## Learning
+
+test "a delay isn't learned if it's longer than the notice has been posted, unless that's unknown" {
+  (early, posted_at, expected): (Duration, Moment?, List<Delay>) =
+    each((0ms, start, [1h]), (1ms, start, []), (1ms, none, [1h + 1ms]))
+  var state = State {}
+  state.post_sample()
+  state.notices.put(1, Notice { ..state.notice(1), posted_at })
+  state.confirm(1, "a", none, start - early)
+  state.confirm(1, "b", "Me too.", start + 1h)
+  expect state.household("b").history.delays == expected
+  expect state.round(1).is_complete() and state.comment(1, "b") == "Me too."
 }
 
 // ## Authors

@@ -1,0 +1,1 @@
+XñšÙ,yÊ#Õ¶<+ïaýùÂSNs|màMÂD<Æ
