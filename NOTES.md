@@ -1,8 +1,5 @@
 # Notes
 
-## Open questions
-1. Should a household's `list` have a notice that's addressed to it, but hasn't reached it yet? The ticket asks for all that are addressed to it, but an entry would show the title and how far the notice has got, which rule 7 forbids. So it's left out until the household is offered it or excused from it. That includes one posted while the household is away. To show it sooner, rule 7 has to change.
-
 ## Rules that must always hold
 1. A notice is complete only when every listed household has confirmed it or been excused.
 2. Each household that has yet to read a notice is on exactly one copy, however often the round is split.
@@ -39,6 +36,7 @@
 - After a split, a household is shown the comments from all copies.
 - A household that was skipped may still confirm, if it was ever offered the notice.
 - A household may know that a notice exists before it can see it. One that's listed gets `not_offered` and not `missing`, and a gap in the numbers shows that there were others.
+- Rule 7 comes before a household's `list`, which leaves out a notice until the household is offered it or excused from it. That includes one posted while the household is away.
 - Copies are never joined again, and a household never moves to an older copy. `copies` counts all that were started.
 - An absence applies to every incomplete notice and to those posted during it. A new one replaces the last, and confirming doesn't end it.
 - An excused household can read the notice, but can't confirm it, comment or choose.

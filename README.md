@@ -73,6 +73,8 @@ A `status` is `circulating`, `overdue` or `complete`. A comment has `household`,
 - In `read` and `offer`, each choice has its `label`, and if it's limited, `places` and `left`. `my_choice` is the household's own answer, if it has one. No new `offer` is sent when `left` changes.
 - In `report`, each has its `label`, any `places`, and its `households`, in the order that the notice lists them.
 
+**A limited choice isn't a secret ballot.** A household that reads the notice again after a neighbor confirms can tell from `left` which choice that neighbor took, and from a comment who it was. One limited choice is enough: with 賛成 (3 places) and 反対 (no limit), a `left` that stays the same means 反対. A private question should have no `places` on any of its choices.
+
 **Events** come between replies on a connection that watches, and name their `event`. A household gets `offer`, with the fields of `read`'s reply, for each notice that it holds or comes to hold, and `moved_on` with the `notice` once it doesn't. An organizer gets `report` for each notice that is or becomes overdue, for each that becomes complete, and again when an answer on a complete one is added or changed. Changes close together may share a report. `list` shows those that were completed while nobody watched. A second `watch` on a connection changes nothing. A connection that doesn't watch is closed after five silent minutes.
 
 **Connections.** Each household, and each organizer, may have 8 signed-in connections open. A ninth is welcomed, and that caller's earliest is sent the error `replaced` and closed, within about two seconds. A client that's behind with its reading may be cut off before the error reaches it.
