@@ -1,5 +1,8 @@
 # Notes
 
+## Open questions
+1. Should a turn that began while the clock was ahead start again once the clock is put right? It doesn't, so if the clock was three days fast, a silent holder may keep the notice three days longer, as far as the deadline allows. Starting it again would let a clock that's briefly slow cut short every turn, and would change the delays that are learned.
+
 ## Rules that must always hold
 1. A notice is complete only when every listed household has confirmed it or been excused.
 2. Each household that has yet to read a notice is on exactly one copy, however often the round is split.

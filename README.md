@@ -37,7 +37,7 @@ Try it from a second terminal, in bash:
 - **Learning.** A household's typical delay is the median time for which it held its last seven notices before it confirmed them. Until it has seven, the first guess counts as one. Nothing is learned from a delay that's longer than the time from the notice's posting to its confirmation, since only a wrong clock can cause that. Other clock errors can still be learned, such as a confirmation that's made while the clock is ahead. So can any delay on a notice that an earlier build saved without its posting time.
 - **Skipping.** A household that has said it's away is skipped at once. A silent one is skipped after twice its typical delay, or the shortest turn if that's longer, provided that another on its copy is at home. Either goes to the back of its copy's queue.
 - **Splitting.** Whenever the typical delays of those at home on a copy add up to more than the time left, its queue is cut into the fewest runs that fit, and each becomes a copy. So by the deadline, every unread household that's at home has one.
-- **A wrong clock.** Within a minute of a fast clock being put right, or of the next start, an incomplete notice whose deadline is still ahead is `circulating` again, and is reported again at that deadline. An absence whose end is still ahead applies again, unless the household has since ended or replaced it. Copies, skips and marks made meanwhile stay, and a household that was offered the notice can still read and confirm it.
+- **A wrong clock.** Within a minute of a fast clock being put right, or of the next start, an incomplete notice whose deadline is still ahead is `circulating` again, and is reported again at that deadline. An absence whose end is still ahead applies again, unless the household has since ended or replaced it. Copies, skips and marks made meanwhile stay, and a household that was offered the notice can still read and confirm it. A turn that began while the clock was ahead runs from that later time, though the round is still split to meet the deadline.
 
 ## The protocol
 Each message is one line of JSON, in UTF-8. Times are RFC 3339, and the server sends them in UTC. Each request names its `op`, and gets one line that names its `reply`, in order.
@@ -130,6 +130,10 @@ These are proved of every change that a request or a timer makes (src/state.stet
 - Only a confirmed household itself gives or changes its answer, and only an organizer does so for an excused one.
 - Only an organizer posts, excuses or removes.
 
+These are proved of a wrong clock (src/state.stet):
+- The step that recovers from one leaves no notice overdue before its deadline, and none held by a household that's away. It changes no mark, comment, answer or reading delay. That it runs within a minute, and that it also restores the absences of those who hold no copy, are only tested.
+- If a notice has its posting time, confirming it never teaches a delay that's longer than the time since then, or than a millisecond if that's longer. That new notices have that time, and that every other delay is learned, are only tested.
+
 These are proved of requests and their replies (src/requests.stet and src/views.stet):
 - A household that has been offered a notice, and has no mark, isn't refused when it confirms it, provided that it picks a choice with room, or none if there are no choices. Its confirmation is recorded, with its comment unless that's blank. No other request counts as a confirmation. Saving it may still fail.
 - `choose` is accepted exactly when the household has confirmed, the deadline is still ahead, and the choice has room or is already its own. `assign` is accepted exactly when the household is excused, and the choice has room or is already its own. Neither changes anything but answers.
@@ -155,11 +159,11 @@ The rest is only tested:
 - That a household is down as offered only once it has held a copy, and stays so after a skip, an absence or a split. So it's only tested that a skipped household still has the notice in its list, and can read and confirm it.
 - That a report is of the right notice, and shows as excused just those that were. That a report, a `read` and an `offer` show all of the saved comments.
 - When skips, returns and splits happen, that readers who keep their pace meet the deadline, and the learning of delays.
-- That an absence reaches every incomplete notice and outlasts a confirmation, that a notice has a household down as away only if it said so, and the limits on notices, text and wrong tokens.
+- That an absence reaches every incomplete notice and outlasts a confirmation, that a notice has a household down as away only if it said so, the `away_until` in `households`, the limits on notices, text and wrong tokens, and which limits `full` names.
 - Which text is blank or forbidden, what a refusal of it says, and that accepted text comes back byte for byte.
 - The limits on choices and labels, which refusal comes first, that a refused `confirm` saves nothing, and the `left` and `my_choice` in `read` and `offer`.
 - The `title`, `deadline`, `status` and `is_holding` in a household's list, and what's in an organizer's.
 - That `post`, `excuse`, `remove`, `away` and `back` do what was asked, that a read which should be answered is, the rest of what replies say, and when events are sent.
 - That acknowledged changes survive a crash, and that a caller's requests are carried out one at a time.
 
-src/views.tests plays random steps on several notices, and compares what everyone is shown with a plain record. test/largest.py runs the built server at its limits, and checks that a change costs time in proportion to its households. test/largest_sheet.py has 500 households race for the places of 12 choices. test/largest_list.py has a household list 2,000 notices. test/crowding.py has one household sign in thousands of times, and be refused hundreds, on a server that may open 1,024 files. test/old_data.py and test/before_choices.py start it on data that earlier builds saved.
+src/views.tests plays random steps on several notices, and compares what everyone is shown with a plain record. src/main.tests sets the clock ahead and behind at random, and starts the server on the data in test/before_posting_times. test/largest.py runs the built server at its limits, and checks that a change costs time in proportion to its households. test/largest_sheet.py has 500 households race for the places of 12 choices. test/largest_list.py has a household list 2,000 notices. test/crowding.py has one household sign in thousands of times, and be refused hundreds, on a server that may open 1,024 files. test/old_data.py and test/before_choices.py start it on data that earlier builds saved.

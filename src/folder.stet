@@ -34,6 +34,13 @@ pub spec fn Folder.places_of(self, household: Str) -> Int {
   @queue.count(reader => reader.household == household)
 }
 
+// Whether a household is in the queue, with no absence that lasts beyond `now`.
+pub spec fn Folder.has_at_home(self, household: Str, now: Moment) -> Bool {
+  any reader in @queue {
+    reader.household == household and (reader.away_until else now) <= now
+  }
+}
+
 // If anyone in the queue is at home, a household that's at home is holding the folder.
 pub fn Folder.is_moving(self) -> Bool {
   if @offered_at is none {
@@ -120,6 +127,9 @@ pub fn Folder.set_away(edit self, position: Size, until: Moment?) {
 // Records each absence that `absence_of` knows of. They take effect at `pass_on`.
 pub fn Folder.restore_absences(edit self, absence_of: fn(Str) -> Moment?) {
   claim every household: Text { @places_of(household) == (old self).places_of(household) }
+  claim every reader in @queue {
+    if absence_of(reader.household) is some(until) { reader.away_until == until }
+  }
 
   for edit reader in @queue {
     if absence_of(reader.household) is some(until) { reader.away_until = until }
@@ -131,6 +141,9 @@ pub fn Folder.restore_absences(edit self, absence_of: fn(Str) -> Moment?) {
 pub fn Folder.pass_on(edit self, now: Moment) {
   claim every household: Text { @places_of(household) == (old self).places_of(household) }
   claim @is_moving()
+  claim every household: Text {
+    if @has_at_home(household, now) { (old self).has_at_home(household, now) }
+  }
 
   @end_absences(now)
   if @is_turn_over(now) {
@@ -154,6 +167,9 @@ fn Folder.offer(edit self, now: Moment) {
   require @offered_at is none
   claim every household: Text { @places_of(household) == (old self).places_of(household) }
   claim @is_moving()
+  claim every household: Text {
+    if @has_at_home(household, now) { (old self).has_at_home(household, now) }
+  }
 
   if not @queue.any(reader => reader.is_home()) { return }
   while not @queue[0].is_home() { @skip_first() }
@@ -187,6 +203,11 @@ pub fn Folder.split(edit self, deadline: Moment, now: Moment) -> List<Folder> {
 
   claim if (old self).is_moving() { @is_moving() }
   claim every extra in result { extra.is_moving() }
+  claim every household: Text {
+    if @has_at_home(household, now) or result.any(extra => extra.has_at_home(household, now)) {
+      (old self).has_at_home(household, now)
+    }
+  }
 
   var extras = List<Folder>()
   for _, cut in reverse plan.cuts(@needs(now), deadline - now) {

@@ -114,6 +114,10 @@ fn accounts_for_all(listed: [Text], marks: [Mark], folders: [Folder]) -> Bool {
   left.is_empty()
 }
 
+spec fn has_at_home(folders: [Folder], household: Str, now: Moment) -> Bool {
+  any folder in folders { folder.has_at_home(household, now) }
+}
+
 spec fn mark_count(marks: [Mark], household: Str) -> Int {
   marks.count(mark => mark.household == household)
 }
@@ -186,6 +190,7 @@ pub fn Round.status(self) -> Status {
 
 pub fn Round.holders(self) -> List<Text> {
   claim every household in result { @was_offered_to(household) }
+  claim if @is_complete() { result.is_empty() }
 
   @folders.filter_map(folder => folder.holder()?.household)
 }
@@ -306,6 +311,8 @@ pub fn Round.review(edit self, now: Moment) {
 // Whether the clock has been set back to before the deadline that made the round overdue, or into
 // an absence that the round has ended. `absence_of` gives the end of a household's current absence.
 pub fn Round.is_ahead_of(self, now: Moment, absence_of: fn(Str) -> Moment?) -> Bool {
+  claim result or every household in @holders() { absence_of(household) is none }
+
   (@status() is :overdue and now < @deadline) or @folders.any(folder => {
     folder.queue.any(reader => reader.is_home() and absence_of(reader.household) is not none)
   })
@@ -314,8 +321,25 @@ pub fn Round.is_ahead_of(self, now: Moment, absence_of: fn(Str) -> Moment?) -> B
 // Mends a round that's ahead of the clock. Its copies, skips and marks stay. The absences are all
 // restored before it moves on, or it could pass from one absent household to another.
 pub fn Round.recover(edit self, now: Moment, absence_of: fn(Str) -> Moment?) {
-  for edit folder in @folders { folder.restore_absences(absence_of) }
+  claim if @status() is :overdue { @deadline <= now }
+  claim every household in @holders() { (absence_of(household) else now) <= now }
+
+  for done, edit folder in @folders {
+    invariant every earlier in @folders[..done] {
+      every reader in earlier.queue {
+        if absence_of(reader.household) is some(until) { reader.away_until == until }
+      }
+    }
+
+    folder.restore_absences(absence_of)
+  }
+
+  prove every name: Text {
+    if has_at_home(@folders, name, now) { (absence_of(name) else now) <= now }
+  }
+
   move_on(edit @folders, @deadline, now)
+  prove every name in @holders() { has_at_home(@folders, name, now) }
   @reviewed_at = now
 }
 
@@ -327,6 +351,10 @@ fn move_on(edit folders: List<Folder>, deadline: Moment, now: Moment) {
   claim every folder in folders { folder.is_moving() }
   claim every folder in folders {
     every reader in folder.queue { place_count(old folders, reader.household) >= 1 }
+  }
+
+  claim every household: Text {
+    if has_at_home(folders, household, now) { has_at_home(old folders, household, now) }
   }
 
   var extras = List<Folder>()

@@ -27,6 +27,8 @@ RoundIndexes is store.Indexes<NoticeId, Round> {
       if @holder.has(name) { (old @holder).has(name) or round.was_offered_to(name) }
     }
 
+    claim @status.has(round.status().name)
+
     @status.add(round.status().name)
     for household in round.holders() { @holder.add(household) }
 
@@ -120,6 +122,10 @@ pub spec fn State.has_confirmed(self, id: NoticeId, household: Str) -> Bool {
   @rounds.row(id) is some(round) and round.has_mark(household, :confirmed)
 }
 
+pub spec fn State.is_away(self, household: Str, now: Moment) -> Bool {
+  @households.row(household) is some(row) and row.away_until is some(until) and now < until
+}
+
 pub spec fn State.sheet_row(self, id: NoticeId) -> Sheet? { @sheets.row(id) }
 
 pub spec fn State.answer_of(self, id: NoticeId, household: Str) -> ChoiceNumber? {
@@ -171,6 +177,8 @@ pub fn State.household(self, name: Str) -> Household { @households.get(name) els
 
 // When a household's absence ends, or none if it's at home.
 pub fn State.absence(self, name: Str, now: Moment) -> Moment? {
+  claim (result is not none) == @is_away(name, now)
+
   until = try try @households.read(name, row => row.away_until)
   if until > now { until } else { none }
 }
@@ -205,7 +213,13 @@ pub fn State.with_status(self, status: Status) -> List<NoticeId> {
   @rounds.all_with_key(it => it.status, status.name).keys()
 }
 
-fn State.open_ids(self) -> List<NoticeId> { @with_status(:circulating) + @with_status(:overdue) }
+fn State.open_ids(self) -> List<NoticeId> {
+  claim every id: NoticeId {
+    if @rounds.row(id) is some(round) { result.has(id) or round.status() is :complete }
+  }
+
+  @with_status(:circulating) + @with_status(:overdue)
+}
 
 // The notices that a household holds, oldest first.
 pub fn State.held_by(self, household: Str) -> List<NoticeId> {
@@ -229,6 +243,10 @@ pub fn State.review_times(self) -> store.Times<NoticeId> { @rounds.times(it => i
 
 // The notices that `recover` would mend.
 pub fn State.ahead_of(self, now: Moment) -> List<NoticeId> {
+  claim every id: NoticeId {
+    if @rounds.row(id) is some(round) { result.has(id) or @is_timely(round, now) }
+  }
+
   @open_ids().filter(id => {
     @rounds.read(id, round => round.is_ahead_of(now, name => @absence(name, now))) == true
   })
@@ -278,6 +296,13 @@ pub fn State.confirm(
   now: Moment,
   choice: ChoiceNumber? = none,
 ) {
+  // No delay is learned that's longer than the notice has been posted.
+  claim if succeeds and @notices.row(id)?.posted_at is some(posted) {
+    @household(household).history.delays == (old self).household(household).history.delays
+      or @household(household).history.delays.last() is some(learned)
+        and learned <= max(now - posted, 1ms)
+  }
+
   var round = @round(id)
 
   // A household isn't told that a notice for others exists.
@@ -367,9 +392,35 @@ pub fn State.review(edit self, id: NoticeId, now: Moment) {
   if not @rounds.update(id, round => round.review(now)) { panic("a round that's due is there") }
 }
 
+// It isn't overdue before its deadline, and no household holds it while it's away.
+spec fn State.is_timely(self, round: Round, now: Moment) -> Bool {
+  (round.status() is not :overdue or round.deadline <= now)
+    and every name in round.holders() { not @is_away(name, now) }
+}
+
 // Takes back the deadlines and the ends of absences that a fast clock brought too soon.
 pub fn State.recover(edit self, now: Moment) {
-  for id in @ahead_of(now) {
+  claim succeeds
+
+  claim every id: NoticeId {
+    if @rounds.row(id) is some(round) { @is_timely(round, now) }
+  }
+
+  // It changes no mark, comment, answer or reading delay.
+  claim identical(self, State { ..old self, rounds: @rounds })
+  claim every id: NoticeId { has_same_record((old @rounds).row(id), @rounds.row(id)) }
+  claim if (old self).has_sound_sheets() { @has_sound_sheets() }
+
+  ids = @ahead_of(now)
+  for done, id in ids {
+    invariant every other: NoticeId {
+      if @rounds.row(other) is some(round) { ids[done..].has(other) or @is_timely(round, now) }
+    }
+
+    invariant every other: NoticeId {
+      has_same_record((old @rounds).row(other), @rounds.row(other))
+    }
+
     var round = @round(id)
     round.recover(now, name => @absence(name, now))
     @rounds.put(id, round)
