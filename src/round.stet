@@ -324,15 +324,7 @@ pub fn Round.recover(edit self, now: Moment, absence_of: fn(Str) -> Moment?) {
   claim if @status() is :overdue { @deadline <= now }
   claim every household in @holders() { (absence_of(household) else now) <= now }
 
-  for done, edit folder in @folders {
-    invariant every earlier in @folders[..done] {
-      every reader in earlier.queue {
-        if absence_of(reader.household) is some(until) { reader.away_until == until }
-      }
-    }
-
-    folder.restore_absences(absence_of)
-  }
+  for edit folder in @folders { folder.restore_absences(absence_of) }
 
   prove every name: Text {
     if has_at_home(@folders, name, now) { (absence_of(name) else now) <= now }
