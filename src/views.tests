@@ -409,7 +409,8 @@ fn check_steps(question: Question, steps: [Step]) {
   for step in steps { world.play(step) }
 
   // However it went, every notice comes round to all who are left, and has a choice with room.
-  world.wait_until(world.now + 100h)
+  // This is past every deadline and absence, even if each step set the clock back.
+  world.wait_until(world.now + 1_000h)
   for id, notice in copy world.posted {
     for name in notice.unread() {
       for choice in [none, some(1), some(2), some(3)] { world.confirm(name, id, true, choice) }
