@@ -1,7 +1,7 @@
 # Notes
 
 ## Open questions
-1. Should a turn that began while the clock was ahead start again once the clock is put right? It doesn't, so if the clock was three days fast, a silent holder may keep the notice three days longer, as far as the deadline allows. Starting it again would let a clock that's briefly slow cut short every turn, and would change the delays that are learned.
+None.
 
 ## Rules that must always hold
 1. A notice is complete only when every listed household has confirmed it or been excused.
@@ -34,6 +34,7 @@
 - A household that gets a notice back is planned its whole typical delay again, however long it held it before.
 - At the deadline a notice becomes overdue, and stays open until everyone has confirmed it or been excused.
 - The server can't tell a slow clock from a fast one that has been put right. So while the clock is behind, an overdue notice may circulate again and a past absence may apply again, which can cost a household a skip.
+- A turn that began while the clock was ahead doesn't start again, since a clock that's briefly slow would then cut short every turn. So a silent holder may keep the notice longer by the size of the jump, as far as the deadline allows.
 - A household that loses a notice because its absence applies again is counted as skipped.
 - Only an organizer excuses a household. An absence never does, however long it is.
 - After a split, a household is shown the comments from all copies.
