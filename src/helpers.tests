@@ -46,19 +46,33 @@ pub fn is_error(reply: Str, code: Str) -> Bool {
 
 pub const ok = `{'reply':'ok'}`
 
-pub fn post_line(route: [Str], time_allowed: Duration) -> Text {
-  deadline = Clock.now() + time_allowed
+// The title, the body and the choices are written as they would be in the line.
+pub fn post_line(
+  route: [Text],
+  time_allowed: Duration = 1_000h,
+  title: Str = "断水",
+  body: Str = "No water on Monday.",
+  choices: Str? = none,
+) -> Text {
   names = route.map(name => "'{name}'").join(",")
-  "\{'op':'post','title':'断水','body':'No water on Monday.','deadline':'{deadline}','households':[{names}]}"
+  var line = "\{'op':'post','title':'{title}','body':'{body}'"
+  line.add(",'deadline':'{Clock.now() + time_allowed}'")
+  if choices is some(given) { line.add(",'choices':{given}") }
+  "{line},'households':[{names}]}"
 }
 
-pub fn post(route: [Str], time_allowed: Duration = 1_000h) {
-  expect ask("sato", post_line(route, time_allowed)).starts_with(`{'reply':'posted'`)
+pub fn is_posted(reply: Str) -> Bool { reply.starts_with(`{'reply':'posted'`) }
+
+// Posts a notice that has to be accepted.
+pub fn post(route: [Text], time_allowed: Duration = 1_000h, choices: Str? = none) {
+  expect is_posted(ask("sato", post_line(route, time_allowed, choices: choices)))
 }
 
-pub fn confirm(household: Str, comment: Str = "", notice: Int = 1) -> Text {
-  extra: Text = if comment.is_empty() { "" } else { ",'comment':'{comment}'" }
-  ask(household, "\{'op':'confirm','notice':{notice}{extra}}")
+pub fn confirm(household: Str, comment: Str? = none, choice: Int? = none, notice: Int = 1) -> Text {
+  var line = "\{'op':'confirm','notice':{notice}"
+  if choice is some(number) { line.add(",'choice':{number}") }
+  if comment is some(text) { line.add(",'comment':'{text}'") }
+  ask(household, "{line}}")
 }
 
 // Returns one field of each item in one of a reply's lists.

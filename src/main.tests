@@ -8,7 +8,8 @@ import server/scenarios {
 }
 import ./helpers {
   ask, column, confirm, events, excuse, watch, go_away, report, holders, households_setting,
-  namesake, is_error, ok, post, post_line, send, server_settings, show_token, sign_in, token_of,
+  namesake, is_error, is_posted, ok, post, post_line, send, server_settings, show_token, sign_in,
+  token_of,
 }
 
 with scenarios
@@ -257,8 +258,8 @@ test "when many sign in at once, all are welcomed and eight stay" {
 fn clog_first_tablet() {
   sign_in_tablets("101", 0, 8)
   expect send("tablet-0", `{'op':'watch'}`) == ok
-  line = post_line(["101"], 24h).replace("No water on Monday.", "x".repeat(16_000))
-  for _ in 0..20 { expect ask("sato", line).contains("posted") }
+  line = post_line(["101"], 24h, body: "x".repeat(16_000))
+  for _ in 0..20 { expect is_posted(ask("sato", line)) }
 }
 
 test "a replaced connection that's slow to read gets whole lines, and the error last" {
@@ -428,7 +429,7 @@ test "a bad notice is rejected, and the connection carries on" {
       (`\u001b[2J`, "U+001B"),
       ("x".repeat(301), "300"),
     ] {
-      reply = send("sato", post_line(["101"], 24h).replace("断水", title))
+      reply = send("sato", post_line(["101"], 24h, title: title))
       expect is_refusal(reply, "title", reason)
     }
 
@@ -441,7 +442,7 @@ test "a blank body, or a body or a comment that's unsafe or too long, is rejecte
   with_server(() => {
     post(["101", "102"])
     for text in [" ", `\u001b[2J`, `a\u202eb`, "x".repeat(16_001)] {
-      line = post_line(["101"], 24h).replace("No water on Monday.", text)
+      line = post_line(["101"], 24h, body: text)
       expect is_error(ask("sato", line), "bad_request")
       if text != " " { expect is_error(confirm("101", text), "bad_request") }
     }
@@ -536,7 +537,7 @@ test "a post that's refused as full names each limit that has been reached, and 
     _ = sign_in("desk", "sato")
     _ = sign_in("tablet", "101")
     for notice in 1..=2_000 {
-      expect send("desk", post_line(["101"], 24h)).contains("posted")
+      expect is_posted(send("desk", post_line(["101"], 24h)))
       expect send("tablet", "\{'op':'confirm','notice':{notice}}") == ok
     }
 
@@ -570,12 +571,7 @@ test "an overdue notice counts as open" {
 
 // Each text here is written as it is inside a JSON string.
 fn post_text(title: Str, body: Str) -> Text {
-  terms = "'deadline':'{Clock.now() + 168h}','households':['101','102']"
-  ask("sato", "\{'op':'post','title':'{title}','body':'{body}',{terms}}")
-}
-
-fn confirm_with(household: Str, comment: Str) -> Text {
-  ask(household, "\{'op':'confirm','notice':1,'comment':'{comment}'}")
+  ask("sato", post_line(["101", "102"], 168h, title, body))
 }
 
 fn is_refusal(reply: Str, field: Str, reason: Str) -> Bool {
@@ -585,7 +581,7 @@ fn is_refusal(reply: Str, field: Str, reason: Str) -> Bool {
 test "tabs and Windows line ends come back as they were sent, after a restart" {
   with_server(() => {
     (body, comment) = (`日時\t4月1日\r\n場所\t集会室`, `はい\r\n\t2名`)
-    expect post_text("t", body).contains("posted") and confirm_with("101", comment) == ok
+    expect is_posted(post_text("t", body)) and confirm("101", comment) == ok
     power_loss()
     start([])
     notice = ask("102", read_line)
@@ -596,10 +592,10 @@ test "tabs and Windows line ends come back as they were sent, after a restart" {
 test "a blank comment confirms and adds nothing, and a forbidden one does neither" {
   with_server(() => {
     post(["101", "102"])
-    expect is_refusal(confirm_with("101", `\u001b`), "comment", "U+001B")
+    expect is_refusal(confirm("101", `\u001b`), "comment", "U+001B")
     expect column(report(), "unread", "household") == ["101", "102"]
 
-    expect confirm_with("101", "") == ok and confirm_with("102", `\u3000\u200b`) == ok
+    expect confirm("101", "") == ok and confirm("102", `\u3000\u200b`) == ok
     expect report().contains(`'status':'complete'`) and report().contains(`'comments':[]`)
   })
 }
@@ -619,7 +615,7 @@ test "a notice with nothing to see is refused, though emoji and names may hold w
     expect is_refusal(post_text("t", ` \ufeff\r\n`), "body", "blank")
     expect listed_notices().is_empty()
 
-    expect post_text(`❤\ufe0f`, `葛\udb40\udd00飾区`).contains("posted")
+    expect is_posted(post_text(`❤\ufe0f`, `葛\udb40\udd00飾区`))
     expect ask("101", read_line).contains("'title':'❤\u{fe0f}','body':'葛\u{e0100}飾区'")
   })
 }
@@ -700,7 +696,7 @@ test "any text comes back exactly, or is refused for its first fault" (
     reply = match place {
       :title => post_text(written, "b")
       :body => post_text("t", written)
-      :comment => confirm_with("101", written)
+      :comment => confirm("101", written)
     }
 
     if expected_reason(place, pieces, length) is some(reason) {
@@ -1153,7 +1149,7 @@ fn Diary.play(edit self, happening: Happening) {
     }
     :post(days) => {
       @deadlines.push(Clock.now() + day * days)
-      expect post_choices(numbered(2), ["101", "102", "103"], day * days).contains("posted")
+      post(["101", "102", "103"], day * days, choices: numbered(2))
     }
     :leave(door, days) => {
       until = Clock.now() + day * days
@@ -1166,8 +1162,8 @@ fn Diary.play(edit self, happening: Happening) {
     }
     :confirm(door, is_on_latest) => {
       notice = if is_on_latest { @deadlines.size } else { 1 }
-      line: Text = "\{'op':'confirm','notice':{notice},'comment':'{door}','choice':2}"
-      if ask("{door}", line) == ok { @confirmed.get_or_insert(notice, []).push("{door}") }
+      reply = confirm("{door}", "{door}", choice: 2, notice: notice)
+      if reply == ok { @confirmed.get_or_insert(notice, []).push("{door}") }
     }
   }
 }
@@ -1335,14 +1331,7 @@ const four: List<Text> = ["101", "102", "103", "104"]
 const cleaning =
   `[{'label':'土曜午前','places':1},{'label':'土曜午後','places':1},{'label':'日曜','places':2}]`
 
-fn post_choices(choices: Str, route: [Text] = four, time_allowed: Duration = 168h) -> Text {
-  line = post_line(route.map(name => name[..]), time_allowed)
-  ask("sato", line.replace("'households'", "'choices':{choices},'households'"))
-}
-
-fn post_cleaning(time_allowed: Duration = 168h) {
-  expect post_choices(cleaning, four, time_allowed).contains("posted")
-}
+fn post_cleaning(time_allowed: Duration = 168h) { post(four, time_allowed, choices: cleaning) }
 
 fn unlimited(labels: [Text]) -> Text { "[{labels.map(label => "\{'label':'{label}'}").join(",")}]" }
 
@@ -1350,7 +1339,7 @@ fn numbered(count: Int) -> Text { unlimited(List.filled_by(count, i => "{i}")) }
 
 test "a notice's choices are in what's read, offered and reported, also after a restart" {
   with_server(() => {
-    expect post_choices(`[{'label':' 出席 ','places':3},{'label':'欠席'}]`).contains("posted")
+    post(four, 168h, choices: `[{'label':' 出席 ','places':3},{'label':'欠席'}]`)
     power_loss()
     start([])
 
@@ -1382,7 +1371,7 @@ test "a post with bad choices is refused, and adds nothing" {
       `['a','b']`,
       "null",
     ] {
-      expect is_refusal(post_choices(choices), `'choices`, "")
+      expect is_refusal(ask("sato", post_line(four, 168h, choices: choices)), `'choices`, "")
     }
 
     expect listed_notices().is_empty()
@@ -1393,7 +1382,7 @@ test "a post with bad choices is refused, and adds nothing" {
       numbered(12),
       unlimited(["a", "x".repeat(100)]),
     ] {
-      expect post_choices(choices).contains("posted")
+      post(four, 168h, choices: choices)
     }
   })
 }
@@ -1408,13 +1397,10 @@ test "a label is refused for its first fault, as a title is" {
       (`a\u202eb`, "U+202E"),
       (`\u001b` + "断".repeat(33) + "x", "100 bytes"),
     ] {
-      expect is_refusal(post_choices(unlimited(["a", label])), "choices[1].label", reason)
+      line = post_line(four, 168h, choices: unlimited(["a", label]))
+      expect is_refusal(ask("sato", line), "choices[1].label", reason)
     }
   })
-}
-
-fn confirm_choice(household: Str, choice: Int, comment: Str = "") -> Text {
-  ask(household, "\{'op':'confirm','notice':1,'choice':{choice},'comment':'{comment}'}")
 }
 
 fn places_left(household: Str) -> List<Text> {
@@ -1429,21 +1415,21 @@ test "a confirmation takes a place, and one that's refused leaves the household 
     post_cleaning()
     expect watch("102").is_empty()
     expect places_left("101") == ["1", "1", "2"] and not ask("101", read_line).contains("my_choice")
-    expect confirm_choice("101", 1) == ok
+    expect confirm("101", "", choice: 1) == ok
     expect events("102") is [offer] and column(offer, "choices", "left") == ["0", "1", "2"]
 
     before = (report(), ask("sato", `{'op':'households'}`))
-    expect is_error(confirm_choice("102", 1, "朝で"), "choice_full")
+    expect is_error(confirm("102", "朝で", choice: 1), "choice_full")
     expect is_error(confirm("102"), "bad_choice")
-      and is_error(confirm_choice("102", 4), "bad_choice")
-    expect is_error(confirm_choice("102", 0), "bad_request")
+      and is_error(confirm("102", choice: 4), "bad_choice")
+    expect is_error(confirm("102", choice: 0), "bad_request")
     expect (report(), ask("sato", `{'op':'households'}`)) == before and events("102").is_empty()
     expect column(report(), "unread", "is_holding") == ["true", "false", "false"]
     expect holders() == ["102"] and report().contains(`'comments':[]`)
 
-    expect is_error(confirm_choice("103", 9), "not_offered")
-    expect confirm_choice("102", 3) == ok and confirm_choice("103", 2) == ok
-    expect confirm_choice("104", 3) == ok
+    expect is_error(confirm("103", choice: 9), "not_offered")
+    expect confirm("102", choice: 3) == ok and confirm("103", choice: 2) == ok
+    expect confirm("104", choice: 3) == ok
     expect report().contains(`'status':'complete'`) and tally() == "[101] [103] [102,104]"
   })
 }
@@ -1456,9 +1442,9 @@ test "a choice has to be a whole number of at least 1, though a comment may be n
       expect is_refusal(ask("101", line), "choice", "")
     }
 
-    expect is_error(confirm_choice("101", Int.max_value()), "bad_choice")
+    expect is_error(confirm("101", choice: Int.max_value()), "bad_choice")
     expect ask("101", `{'op':'confirm','notice':1,'choice':1,'comment':null}`) == ok
-    expect is_error(confirm_choice("101", 9), "already_confirmed")
+    expect is_error(confirm("101", choice: 9), "already_confirmed")
   })
 }
 
@@ -1466,7 +1452,7 @@ test "when four copies want two places at once, two get them, and keep them afte
   with_server(() => {
     post_cleaning(1h)
     expect holders() == four
-    replies = simulate(only: [], () => tasks.map(four, name => confirm_choice(name, 3)))
+    replies = simulate(only: [], () => tasks.map(four, name => confirm(name, choice: 3)))
     winners = four.filter(name => four.find(name) is some(i) and replies[i] == ok)
     expect winners.size == 2 and replies.count(reply => is_error(reply, "choice_full")) == 2
 
@@ -1483,14 +1469,14 @@ test "a tablet isn't offered the notice again when a neighbor takes a place" {
   with_server(() => {
     post_cleaning(1h)
     expect is_offer(watch("102"))
-    expect confirm_choice("101", 1) == ok and events("102").is_empty()
+    expect confirm("101", choice: 1) == ok and events("102").is_empty()
   })
 }
 
 test "a report lists a choice's households in the notice's order" {
   with_server(() => {
-    expect post_choices(numbered(2), ["103", "101", "102"], 1h).contains("posted")
-    for name in ["102", "101", "103"] { expect confirm_choice(name, 2) == ok }
+    post(["103", "101", "102"], 1h, choices: numbered(2))
+    for name in ["102", "101", "103"] { expect confirm(name, choice: 2) == ok }
     expect tally() == "[] [103,101,102]"
   })
 }
@@ -1521,7 +1507,7 @@ fn has_answer(household: Str, choice: Int) -> Bool {
 test "a household changes its answer, which frees its place and leaves the rest as it was" {
   with_server(() => {
     post_cleaning()
-    expect confirm_choice("101", 1, "朝で") == ok and confirm_choice("102", 2) == ok
+    expect confirm("101", "朝で", choice: 1) == ok and confirm("102", choice: 2) == ok
     (notice, delays) = (ask("101", read_line), ask("sato", `{'op':'households'}`))
     wait(1h, jumps: 2)
 
@@ -1533,7 +1519,7 @@ test "a household changes its answer, which frees its place and leaves the rest 
     expect ask("sato", `{'op':'households'}`) == delays and holders() == ["103"]
 
     expect is_error(choose("103", 1), "not_confirmed") and is_error(choose("104", 1), "not_offered")
-    expect confirm_choice("103", 1) == ok
+    expect confirm("103", choice: 1) == ok
   })
 }
 
@@ -1541,7 +1527,7 @@ test "a change of answer gets the first refusal that applies" {
   with_server(() => {
     expect is_error(choose("101", 9), "missing") and go_away("104", 48h) == ok
     post_cleaning(1h)
-    expect confirm_choice("101", 1) == ok and excuse("102") == ok
+    expect confirm("101", choice: 1) == ok and excuse("102") == ok
     wait(2h, jumps: 2)
 
     for (name, code) in [
@@ -1555,7 +1541,7 @@ test "a change of answer gets the first refusal that applies" {
       expect is_error(choose(name, 9), code)
     }
 
-    expect confirm_choice("103", 2) == ok and is_error(choose("101", 2), "past")
+    expect confirm("103", choice: 2) == ok and is_error(choose("101", 2), "past")
     expect is_error(choose("101", 0), "bad_request")
     expect is_error(ask("101", `{'op':'choose','notice':1}`), "bad_request")
   })
@@ -1563,8 +1549,8 @@ test "a change of answer gets the first refusal that applies" {
 
 test "a complete notice takes changes until its deadline, and no longer" {
   with_server(() => {
-    expect post_choices(numbered(2), ["101"], 1h).contains("posted")
-    expect confirm_choice("101", 1) == ok and choose("101", 2) == ok
+    post(["101"], 1h, choices: numbered(2))
+    expect confirm("101", choice: 1) == ok and choose("101", 2) == ok
     wait(1h, jumps: 2)
     expect is_error(choose("101", 1), "past") and has_answer("101", 2)
   })
@@ -1578,7 +1564,7 @@ test "an organizer answers for an excused household, which stays excused" {
   with_server(() => {
     expect is_error(assign("101", 9), "missing") and go_away("101", 720h) == ok
     post_cleaning()
-    expect confirm_choice("102", 1) == ok
+    expect confirm("102", choice: 1) == ok
     expect is_error(assign("101", 2), "not_excused") and is_error(assign("102", 2), "not_excused")
     expect is_error(assign("103", 9), "not_excused") and is_error(assign("105", 9), "not_listed")
     expect excuse("101") == ok and tally() == "[102] [] []"
@@ -1597,11 +1583,11 @@ test "an organizer answers for an excused household, which stays excused" {
 test "after the deadline, answers are still given and assigned, but not changed by a household" {
   with_server(() => {
     post_cleaning(3s)
-    expect confirm_choice("104", 3) == ok
+    expect confirm("104", choice: 3) == ok
     wait(4s)
     expect is_error(choose("104", 1), "past") and is_error(choose("104", 3), "past")
     expect is_error(choose("104", 4), "bad_choice")
-    expect confirm_choice("102", 3) == ok and excuse("101") == ok and assign("101", 1) == ok
+    expect confirm("102", choice: 3) == ok and excuse("101") == ok and assign("101", 1) == ok
     expect report().contains(`'status':'overdue'`) and tally() == "[101] [] [102,104]"
   })
 }
@@ -1609,10 +1595,10 @@ test "after the deadline, answers are still given and assigned, but not changed 
 test "when a confirmation, a change and an organizer want the last place at once, one gets it" {
   with_server(() => {
     post_cleaning(1h)
-    expect confirm_choice("101", 3) == ok and excuse("103") == ok
+    expect confirm("101", choice: 3) == ok and excuse("103") == ok
     replies = simulate(only: [], () => tasks.map_index(3, i => match i {
       0 => choose("101", 1)
-      1 => confirm_choice("102", 1)
+      1 => confirm("102", choice: 1)
       else => assign("103", 1)
     }))
 
@@ -1631,7 +1617,7 @@ test "whatever fails, a changed answer is in one place, and an acknowledged one 
       ("sato", `{'op':'assign','notice':1,'household':'101','choice':2}`),
     )
     if name == "101" {
-      expect confirm_choice("101", 1) == ok
+      expect confirm("101", choice: 1) == ok
     } else {
       expect excuse("101") == ok and assign("101", 1) == ok
     }
@@ -1653,8 +1639,8 @@ fn reported_tallies() -> List<Text> {
 test "an organizer is sent a fresh report when a complete notice's answers change" {
   with_server(() => {
     expect watch("sato").is_empty()
-    expect post_choices(unlimited(["出席", "欠席"]), ["101", "102"]).contains("posted")
-    expect confirm_choice("101", 1) == ok and confirm_choice("102", 1) == ok
+    post_attendance()
+    expect confirm("101", choice: 1) == ok and confirm("102", choice: 1) == ok
     expect events("sato") is [event]
       and event.contains(`'status':'complete'`)
       and column(event, "choices", "households") == ["[101,102]", "[]"]
@@ -1668,8 +1654,8 @@ test "an organizer is sent a fresh report when a complete notice's answers chang
 
 test "so is one that began to watch after the notice was complete" {
   with_server(() => {
-    expect post_choices(numbered(2), ["101", "102"]).contains("posted")
-    expect confirm_choice("101", 1) == ok and excuse("102") == ok
+    post(["101", "102"], 168h, choices: numbered(2))
+    expect confirm("101", choice: 1) == ok and excuse("102") == ok
     expect watch("sato").is_empty() and watch("101").is_empty()
     expect assign("102", 2) == ok and reported_tallies() == ["[101] [102]"]
     expect events("101").is_empty()
@@ -1681,7 +1667,7 @@ test "an answer on an overdue notice sends no report" {
     post_cleaning(1h)
     wait(2h, jumps: 2)
     expect watch("sato").size == 1
-    expect confirm_choice("101", 1) == ok and excuse("102") == ok and assign("102", 2) == ok
+    expect confirm("101", choice: 1) == ok and excuse("102") == ok and assign("102", 2) == ok
     expect events("sato").is_empty()
   })
 }
@@ -1690,8 +1676,8 @@ test "however close together the changes are, the organizer ends up with the tru
   set_time_limit(120s)
   with_server(() => {
     route: List<Text> = ["101", "102"]
-    expect post_choices(numbered(3), route).contains("posted")
-    for name in route { expect confirm_choice(name, 1) == ok }
+    post(route, 168h, choices: numbered(3))
+    for name in route { expect confirm(name, choice: 1) == ok }
     expect watch("sato").is_empty()
 
     simulate(only: [], () => {
@@ -1704,8 +1690,8 @@ test "however close together the changes are, the organizer ends up with the tru
 
 test "a neighbor's answer leaves no trace in what a household reads, unless it takes a place" {
   with_server(() => {
-    expect post_choices(unlimited(["出席", "欠席"]), ["101", "102"]).contains("posted")
-    expect watch("102").is_empty() and confirm_choice("101", each(1, 2)) == ok
+    post_attendance()
+    expect watch("102").is_empty() and confirm("101", "", choice: each(1, 2)) == ok
     ending = `'comments':[],'choices':[{'label':'出席'},{'label':'欠席'}]}`
     expect ask("102", read_line).ends_with(ending)
     expect events("102") is [offer] and offer.ends_with(ending)
@@ -1715,7 +1701,7 @@ test "a neighbor's answer leaves no trace in what a household reads, unless it t
 test "a notice without choices shows none and takes none" {
   with_server(() => {
     post(["101", "102"])
-    expect is_error(confirm_choice("101", 1), "bad_choice") and confirm("101") == ok
+    expect is_error(confirm("101", choice: 1), "bad_choice") and confirm("101") == ok
     expect is_error(choose("101", 1), "bad_choice")
     expect excuse("102") == ok and is_error(assign("102", 1), "bad_choice")
     expect not ask("101", read_line).contains("choice") and not report().contains("choice")
@@ -1739,7 +1725,7 @@ fn entries(household: Str) -> List<Text> {
 }
 
 fn post_attendance() {
-  expect post_choices(unlimited(["出席", "欠席"]), ["101", "102"]).contains("posted")
+  post(["101", "102"], 168h, choices: unlimited(["出席", "欠席"]))
 }
 
 test "a household's list leaves out notices for others, and takes no fields" {
@@ -1755,8 +1741,8 @@ test "a household that was skipped finds the notice in its list, and confirms it
   with_server(() => {
     send_sigterm()
     start(server_settings() + ["--first-guess", "500ms", "--shortest-turn", "2s"])
-    line = post_line(["101", "102"], 168h).replace("断水", "断水のお知らせ")
-    expect ask("sato", line).contains("posted")
+    line = post_line(["101", "102"], 168h, title: "断水のお知らせ")
+    expect is_posted(ask("sato", line))
     expect column(ask("101", list_line), "notices", "title") == ["断水のお知らせ"]
     expect entries("101") == ["1 circulating unread true"]
 
@@ -1770,11 +1756,11 @@ test "a household that was skipped finds the notice in its list, and confirms it
 test "each household's list has its own answer, also after a crash" {
   with_server(() => {
     post_attendance()
-    expect confirm_choice("101", 1) == ok
+    expect confirm("101", choice: 1) == ok
     expect entries("101") == ["1 circulating confirmed false 1"]
     expect entries("102") == ["1 circulating unread true"]
 
-    expect confirm_choice("102", 1) == ok and choose("101", 2) == ok
+    expect confirm("102", choice: 1) == ok and choose("101", 2) == ok
     power_loss()
     start([])
     expect entries("101") == ["1 complete confirmed false 2"]
@@ -1805,8 +1791,7 @@ test "only a household's list has its mark, and an organizer of the same name li
   with_server(() => {
     terms = `'title':'t','deadline':'2099-01-01T00:00:00.000Z'`
     for name in ["101", "102"] {
-      expect ask("sato", "\{'op':'post',{terms},'body':'b','households':['{name}']}")
-        .contains("posted")
+      expect is_posted(ask("sato", "\{'op':'post',{terms},'body':'b','households':['{name}']}"))
     }
 
     plain = "{terms},'status':'circulating'"
@@ -1866,9 +1851,9 @@ test "a list that's made as the household confirms shows all of that change, or 
 // What's become of a notice that hasn't reached 102.
 type Fate = circulating | commented | overdue | excused | removed
 
-fn post_secret(route: [Str], fate: Fate) {
-  line = post_line(route, if fate is :overdue { 1h } else { 1_000h })
-  expect ask("sato", line.replace("断水", "Secret {fate}")).starts_with(`{'reply':'posted'`)
+fn post_secret(route: [Text], fate: Fate) {
+  line = post_line(route, if fate is :overdue { 1h } else { 1_000h }, title: "Secret {fate}")
+  expect is_posted(ask("sato", line))
   match fate {
     :circulating => {}
     :commented | :overdue => expect confirm("101", "Secret {fate}.") == ok
@@ -1975,7 +1960,7 @@ test "whatever fails, an organizer who checks the list before posting again post
     line = post_line(["101"], 24h)
     _ = sign_in("laptop", "sato")
     reply = simulate(() => send("laptop", line))
-    if not reply.contains("posted") and listed_notices().is_empty() { post(["101"], 24h) }
+    if not is_posted(reply) and listed_notices().is_empty() { post(["101"], 24h) }
 
     wait(10s)
     power_loss()
@@ -2108,7 +2093,7 @@ test "copies, absences, habits and timers survive a power failure" {
 
 test "households on different copies can confirm at once, and no comment is lost" {
   with_server(() => {
-    route = ["101", "102", "103"]
+    route: List<Text> = ["101", "102", "103"]
     post(route, 1h)
     replies = simulate(only: [], () => tasks.map(route, name => confirm(name, "from {name}")))
     expect replies.all(reply => reply == ok) and report().contains(`'status':'complete'`)
