@@ -1,6 +1,9 @@
-// What the scenario tests share. Each connection is named after whoever signs in on it.
+// What the scenario tests share. Each connection is named after whoever signs in on it. A single
+// quote in a request stands for a double one, and likewise in a reply.
 import json
-import server/scenarios { close, write_bytes }
+import server/scenarios { close, Reply, write_bytes }
+
+// ## The building
 
 pub const households: List<Text> = ["101", "102", "103", "104", "105", "106"]
 
@@ -18,12 +21,21 @@ pub fn server_settings() -> List<Text> {
   ["--listen", "127.0.0.1:8090", households_setting(households), organizers]
 }
 
-// Sends a line on the named connection, which stays open. Returns the reply, which is empty if
-// there wasn't one. A single quote in the line stands for a double one, and likewise in the reply.
-pub fn send(connection: Str, line: Str) -> Text {
-  reply = write_bytes(connection, "{line.replace("'", "\"")}\n", 10s)
-  reply.bytes().utf8_lossy().trim_end().replace("\"", "'")
+// ## Connections
+
+pub fn on_wire(line: Str) -> Text { "{line.replace("'", "\"")}\n" }
+
+pub fn lines_in(received: Reply) -> List<Text> {
+  received.bytes().utf8_lossy().lines().map(line => line.replace("\"", "'"))
 }
+
+// Sends a line on the named connection, which stays open. Returns the reply, which is empty if
+// there wasn't one.
+pub fn send(connection: Str, line: Str) -> Text {
+  lines_in(write_bytes(connection, on_wire(line), 10s)).join("\n")
+}
+
+pub fn sign_in_line(token: Str) -> Text { "\{'op':'sign_in','token':'{token}'}" }
 
 pub fn sign_in(connection: Str, name: Str) -> Text { show_token(token_of(name), connection) }
 
@@ -31,7 +43,7 @@ pub fn sign_in(connection: Str, name: Str) -> Text { show_token(token_of(name), 
 pub fn show_token(token: Str, connection: Str = "visitor") -> Text {
   _ = write_bytes(connection, "", 1ms)  // Only a connection that has been used can be closed.
   close(connection)
-  send(connection, "\{'op':'sign_in','token':'{token}'}")
+  send(connection, sign_in_line(token))
 }
 
 // Sends one request on a new connection.
@@ -40,11 +52,29 @@ pub fn ask(name: Str, line: Str) -> Text {
   send(name, line)
 }
 
+// ## Reading replies
+
+pub const ok = `{'reply':'ok'}`
+
 pub fn is_error(reply: Str, code: Str) -> Bool {
   reply.starts_with("\{'reply':'error','code':'{code}',")
 }
 
-pub const ok = `{'reply':'ok'}`
+pub fn is_posted(reply: Str) -> Bool { reply.starts_with(`{'reply':'posted'`) }
+
+pub fn parsed(reply: Str) -> json.Doc { json.parse(on_wire(reply)) }
+
+// A value as JSON, without its quotes.
+pub fn plain(value: json.Node) -> Text { value.json().replace("\"", "") }
+
+// Returns one field of each item in one of a reply's lists.
+pub fn column(reply: Str, list: Str, field: Str) -> List<Text> {
+  parsed(reply).at(list).items().map(item => plain(item.at(field)))
+}
+
+pub fn confirmed_in(reply: Str) -> List<Text> { parsed(reply).at("confirmed").decode<List<Text>>() }
+
+// ## Requests
 
 // The title, the body and the choices are written as they would be in the line.
 pub fn post_line(
@@ -61,8 +91,6 @@ pub fn post_line(
   "{line},'households':[{names}]}"
 }
 
-pub fn is_posted(reply: Str) -> Bool { reply.starts_with(`{'reply':'posted'`) }
-
 // Posts a notice that has to be accepted.
 pub fn post(route: [Text], time_allowed: Duration = 1_000h, choices: Str? = none) {
   expect is_posted(ask("sato", post_line(route, time_allowed, choices: choices)))
@@ -75,10 +103,26 @@ pub fn confirm(household: Str, comment: Str? = none, choice: Int? = none, notice
   ask(household, "{line}}")
 }
 
-// Returns one field of each item in one of a reply's lists.
-pub fn column(reply: Str, list: Str, field: Str) -> List<Text> {
-  message = json.parse(reply.replace("'", "\""))
-  message.at(list).items().map(item => item.at(field).json().replace("\"", ""))
+pub fn excuse(household: Str) -> Text {
+  ask("sato", "\{'op':'excuse','notice':1,'household':'{household}'}")
+}
+
+pub fn remove(notice: Int = 1) -> Text { ask("sato", "\{'op':'remove','notice':{notice}}") }
+
+pub fn go_away(household: Str, length: Duration) -> Text {
+  ask(household, "\{'op':'away','until':'{Clock.now() + length}'}")
+}
+
+pub fn come_back(household: Str) -> Text { ask(household, `{'op':'back'}`) }
+
+pub fn report(notice: Int = 1) -> Text { ask("sato", "\{'op':'report','notice':{notice}}") }
+
+pub fn status(notice: Int = 1) -> Text { parsed(report(notice)).at("status").text() }
+
+pub fn directory() -> Text { ask("sato", `{'op':'households'}`) }
+
+pub fn typical_seconds() -> List<F64> {
+  parsed(directory()).at("households").items().map(entry => entry.at("typical_seconds").float())
 }
 
 // The households whose tablets show a notice.
@@ -86,15 +130,7 @@ pub fn holders() -> List<Text> {
   copy households.filter(name => ask(name, `{'op':'inbox'}`) != `{'reply':'inbox','notices':[]}`)
 }
 
-pub fn excuse(household: Str) -> Text {
-  ask("sato", "\{'op':'excuse','notice':1,'household':'{household}'}")
-}
-
-pub fn report(notice: Int = 1) -> Text { ask("sato", "\{'op':'report','notice':{notice}}") }
-
-pub fn go_away(household: Str, length: Duration) -> Text {
-  ask(household, "\{'op':'away','until':'{Clock.now() + length}'}")
-}
+// ## Events
 
 // Opens a second connection for someone, and has it watch. Returns the first events.
 pub fn watch(name: Str) -> List<Text> {
@@ -105,7 +141,4 @@ pub fn watch(name: Str) -> List<Text> {
 }
 
 // The events that have come since the last look.
-pub fn events(name: Str) -> List<Text> {
-  received = write_bytes("watch-{name}", "", 1s).bytes().utf8_lossy()
-  received.lines().map(line => line.replace("\"", "'"))
-}
+pub fn events(name: Str) -> List<Text> { lines_in(write_bytes("watch-{name}", "", 1s)) }

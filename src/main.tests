@@ -7,9 +7,10 @@ import server/scenarios {
   set_disk_fault, start, wait, write_bytes, write_bytes_until,
 }
 import ./helpers {
-  ask, column, confirm, events, excuse, watch, go_away, report, holders, households_setting,
-  namesake, is_error, is_posted, ok, post, post_line, send, server_settings, show_token, sign_in,
-  token_of,
+  ask, come_back, confirmed_in, directory, lines_in, on_wire, parsed, plain, remove, sign_in_line,
+  status, typical_seconds, column, confirm, events, excuse, watch, go_away, report, holders,
+  households_setting, namesake, is_error, is_posted, ok, post, post_line, send, server_settings,
+  show_token, sign_in, token_of,
 }
 
 with scenarios
@@ -28,9 +29,8 @@ test "a token says who is calling" {
 
 test "anything but a right token closes the connection, and the lines after it aren't run" {
   with_server(() => {
-    first = each(`{"op":"sign_in","token":"a-guess"}`, `{"op":"sign_in","token":""}`, "hello")
-    second = "\{\"op\":\"sign_in\",\"token\":\"{token_of("sato")}\"}"
-    reply = write_bytes("a", "{first}\n{second}\n", 1s)
+    first = each<Text>(sign_in_line("a-guess"), sign_in_line(""), "hello")
+    reply = write_bytes("a", on_wire(first) + on_wire(sign_in_line(token_of("sato"))), 1s)
     expect reply.contains("not_signed_in") and not reply.contains("welcome") and reply.is_closed()
   })
 }
@@ -179,7 +179,7 @@ fn sign_in_tablets(name: Str, first: Int, count: Int) {
 fn last_lines(connection: Str) -> List<Text> {
   reply = write_bytes_until(connection, "", 3s, reply => reply.is_closed())
   expect reply.is_closed()
-  reply.bytes().utf8_lossy().lines().map(line => line.replace("\"", "'"))
+  lines_in(reply)
 }
 
 fn is_answered(connection: Str) -> Bool { is_error(send(connection, "hello"), "bad_request") }
@@ -235,14 +235,13 @@ test "a household and an organizer of the same name have eight connections each"
 test "when many sign in at once, all are welcomed and eight stay" {
   set_time_limit(120s)
   with_server(() => {
-    greeting = "\{'op':'sign_in','token':'{token_of("101")}'}"
+    greeting = sign_in_line(token_of("101"))
     heard = simulate(only: [], () => tasks.map_index(20, i => send("tablet-{i}", greeting)))
     wait(3s)
 
     var open = 0
     for i, first in heard {
-      later = write_bytes("tablet-{i}", "", 1ms).bytes().utf8_lossy().replace("\"", "'")
-      lines = first.lines() + later.lines()
+      lines = first.lines().map(line => Text(line)) + lines_in(write_bytes("tablet-{i}", "", 1ms))
       expect lines[0].contains("welcome")
       if lines[1..] != [replaced] {
         expect lines.size == 1 and is_answered("tablet-{i}")
@@ -403,7 +402,7 @@ test "a household that loses its token stays on its notices until it's excused" 
     expect is_error(sign_in("a", "101"), "not_signed_in")
     expect column(report(), "unread", "household") == ["101", "102"]
     expect excuse("101") == ok and confirm("102") == ok
-    expect report().contains(`'status':'complete'`)
+    expect status() == "complete"
   })
 }
 
@@ -496,7 +495,7 @@ test "only fifty notices can be open at once" {
 
 // Each entry in `households` that has `away_until`, with that time.
 fn absences() -> List<(Text, Text)> {
-  shown = json.parse(ask("sato", `{'op':'households'}`).replace("'", "\""))
+  shown = parsed(directory())
   away = shown.at("households").items().filter(entry => entry.at("away_until").has_value())
   away.map(entry => (entry.at("household").text(), entry.at("away_until").text()))
 }
@@ -516,10 +515,10 @@ test "when an empty flat stops all posting, the organizer is told why, and can s
     expect excuse("103") == ok
     post(["101"])
 
-    expect ask("103", `{'op':'back'}`) == ok and go_away("102", 2s) == ok
+    expect come_back("103") == ok and go_away("102", 2s) == ok
     expect absences().map(absence => absence.0) == ["102"]
     wait(3s)
-    expect not ask("sato", `{'op':'households'}`).contains("away_until")
+    expect not directory().contains("away_until")
   })
 }
 
@@ -543,12 +542,12 @@ test "a post that's refused as full names each limit that has been reached, and 
 
     for notice in 1..=50 {
       expect limits_named() == ["2000"]
-      expect ask("sato", "\{'op':'remove','notice':{notice}}") == ok
+      expect remove(notice) == ok
       post(["101"])
     }
 
     expect limits_named() == ["50", "incomplete", "2000"]
-    expect ask("sato", `{'op':'remove','notice':51}`) == ok
+    expect remove(51) == ok
     expect limits_named() == ["50", "incomplete"]
     expect confirm("101", notice: 2_001) == ok
     post(["101"])
@@ -560,9 +559,9 @@ test "an overdue notice counts as open" {
     for _ in 0..49 { post(["101"]) }
     post(["101"], 1h)
     wait(2h, jumps: 2)
-    expect report(50).contains(`'status':'overdue'`)
+    expect status(50) == "overdue"
     expect is_error(ask("sato", post_line(["101"], 24h)), "full")
-    expect ask("sato", `{'op':'remove','notice':50}`) == ok
+    expect remove(50) == ok
     post(["101"])
   })
 }
@@ -596,7 +595,7 @@ test "a blank comment confirms and adds nothing, and a forbidden one does neithe
     expect column(report(), "unread", "household") == ["101", "102"]
 
     expect confirm("101", "") == ok and confirm("102", `\u3000\u200b`) == ok
-    expect report().contains(`'status':'complete'`) and report().contains(`'comments':[]`)
+    expect status() == "complete" and report().contains(`'comments':[]`)
   })
 }
 
@@ -708,7 +707,7 @@ test "any text comes back exactly, or is refused for its first fault" (
     expect reply == if place is :comment { ok } else { `{'reply':'posted','notice':1}` }
     power_loss()
     start([])
-    notice = json.parse(ask("101", read_line).replace("'", "\""))
+    notice = parsed(ask("101", read_line))
     if place is :comment {
       kept: List<Text> = if pieces.any(piece => piece.is_visible) { [text] } else { [] }
       expect notice.at("comments").items().map(comment => Text(comment.at("text").text())) == kept
@@ -758,7 +757,7 @@ test "an overdue notice stays closed to a household that it has never reached" {
     post(["101", "102"], 1h)
     expect confirm("101", "Private.") == ok
     wait(2h, jumps: 2)
-    expect report().contains(`'status':'overdue'`) and events("102").is_empty()
+    expect status() == "overdue" and events("102").is_empty()
     expect is_error(ask("102", read_line), "not_offered")
     expect is_error(confirm("102"), "not_offered")
     expect is_error(ask("103", read_line), "missing")
@@ -795,9 +794,9 @@ test "the report has the comments and the unread list, and is complete only afte
     expect column(midway, "unread", "is_holding") == ["true", "false"]
 
     expect confirm("102", "Noted.") == ok
-    expect report().contains(`'status':'circulating'`)
+    expect status() == "circulating"
     expect confirm("104") == ok
-    expect report().contains(`'status':'complete'`) and report().contains(`'unread':[]`)
+    expect status() == "complete" and report().contains(`'unread':[]`)
     expect column(report(), "comments", "text") == ["Thank you.", "Noted."]
   })
 }
@@ -816,9 +815,9 @@ test "an excused household can still read the notice, but its mark is final" {
 test "a removed notice leaves the tablets, and its number isn't used again" {
   with_server(() => {
     post(["101"])
-    expect ask("sato", `{'op':'remove','notice':1}`) == ok
+    expect remove() == ok
     expect holders().is_empty() and is_error(report(), "missing")
-    expect is_error(ask("sato", `{'op':'remove','notice':1}`), "missing")
+    expect is_error(remove(), "missing")
 
     post(["101"])
     expect is_error(confirm("101"), "missing")
@@ -848,8 +847,7 @@ test "each household's typical delay is learned from its confirmations" {
       expect confirm("102", notice: notice) == ok
     }
 
-    delays = column(ask("sato", `{'op':'households'}`), "households", "typical_seconds")
-    minutes = delays.map(seconds => ((seconds.to_float() else panic("no number")) / 60.0).floor())
+    minutes = typical_seconds().map(seconds => (seconds / 60.0).floor())
     expect minutes == [60.0, 600.0, 480.0, 480.0, 480.0, 480.0]
   })
 }
@@ -878,8 +876,8 @@ test "a deadline that passes while the server is down is noticed when it starts"
     wait(25h, jumps: 2)
     start([])
     wait(5s)
-    expect report().contains(`'status':'overdue'`)
-    expect confirm("101") == ok and report().contains(`'status':'complete'`)
+    expect status() == "overdue"
+    expect confirm("101") == ok and status() == "complete"
   })
 }
 
@@ -894,7 +892,7 @@ test "an absence covers the open notices and later ones, until it ends" {
     expect report().contains(`'household':'101','copy_number':1,'is_holding':false`)
     expect report().contains("away_until")
 
-    if each(true, false) { wait(48h, jumps: 2) } else { expect ask("101", `{'op':'back'}`) == ok }
+    if each(true, false) { wait(48h, jumps: 2) } else { expect come_back("101") == ok }
     expect column(ask("101", `{'op':'inbox'}`), "notices", "notice") == ["1", "2"]
     expect not report().contains("away_until")
 
@@ -908,9 +906,9 @@ test "an absence and a return apply to an overdue notice" {
   with_server(() => {
     post(["101"], 1h)
     wait(2h, jumps: 2)
-    expect report().contains(`'status':'overdue'`)
+    expect status() == "overdue"
     expect go_away("101", 48h) == ok and holders().is_empty()
-    expect ask("101", `{'op':'back'}`) == ok and holders() == ["101"]
+    expect come_back("101") == ok and holders() == ["101"]
   })
 }
 
@@ -935,9 +933,9 @@ test "an absence doesn't erase what was learned of a household" {
       expect confirm("101", notice: notice) == ok
     }
 
-    learned = ask("sato", `{'op':'households'}`)
-    expect go_away("101", 48h) == ok and ask("101", `{'op':'back'}`) == ok
-    expect ask("sato", `{'op':'households'}`) == learned
+    learned = directory()
+    expect go_away("101", 48h) == ok and come_back("101") == ok
+    expect directory() == learned
   })
 }
 
@@ -951,7 +949,7 @@ test "a short deadline starts a second copy, and the comments from both are merg
 
     expect confirm("104", "third") == ok
     expect report().contains(`'status':'circulating','copies':2`)
-    expect confirm("102") == ok and report().contains(`'status':'complete'`)
+    expect confirm("102") == ok and status() == "complete"
     expect column(report(), "comments", "text") == ["first", "second", "third"]
     expect column(report(), "comments", "copy_number") == ["2", "1", "2"]
   })
@@ -993,8 +991,7 @@ fn check_recovered(shown: Str, until: Moment) {
 }
 
 fn has_learned_nothing() -> Bool {
-  delays = column(ask("sato", `{'op':'households'}`), "households", "typical_seconds")
-  delays == List<Text>.filled(6, "28800")
+  column(directory(), "households", "typical_seconds") == List<Text>.filled(6, "28800")
 }
 
 test "once a fast clock is put right, a notice circulates again, and an absence applies again" {
@@ -1103,8 +1100,7 @@ test "a month's delay is still learned, on a notice that an earlier build saved 
     wait(day * 30, jumps: 2)
     expect confirm("101") == ok and confirm("102", notice: 2) == ok
 
-    delays = column(ask("sato", `{'op':'households'}`), "households", "typical_seconds")
-    hours = delays.map(seconds => ((seconds.to_float() else panic("no number")) / 3_600.0).round())
+    hours = typical_seconds().map(seconds => (seconds / 3_600.0).round())
     expect hours == [720.0, 720.0, 8.0, 8.0, 8.0, 8.0]
   })
 }
@@ -1157,7 +1153,7 @@ fn Diary.play(edit self, happening: Happening) {
       @away_until["{door}"] = until
     }
     :come_back(door) => {
-      expect ask("{door}", `{'op':'back'}`) == ok
+      expect come_back("{door}") == ok
       @away_until.swap_remove("{door}")
     }
     :confirm(door, is_on_latest) => {
@@ -1170,9 +1166,9 @@ fn Diary.play(edit self, happening: Happening) {
 
 fn Diary.check(self, notice: Int) {
   reply = report(notice)
-  shown = json.parse(reply.replace("'", "\""))
+  shown = parsed(reply)
   confirmed = @confirmed.get(notice) else []
-  expect shown.at("confirmed").decode<List<Text>>() == confirmed
+  expect confirmed_in(reply) == confirmed
   expect column(reply, "comments", "text") == confirmed
   expect shown.at("choices").item(1).at("households").decode<List<Text>>() == confirmed.sorted()
 
@@ -1232,7 +1228,7 @@ test "a watching tablet is offered the notice with its comments, and told when i
     offers = events("102")
     expect is_offer(offers) and column(offers[0], "comments", "text") == ["Hello."]
 
-    expect ask("sato", `{'op':'remove','notice':1}`) == ok
+    expect remove() == ok
     expect events("102") == [moved_on] and events("103").is_empty()
   })
 }
@@ -1418,19 +1414,19 @@ test "a confirmation takes a place, and one that's refused leaves the household 
     expect confirm("101", "", choice: 1) == ok
     expect events("102") is [offer] and column(offer, "choices", "left") == ["0", "1", "2"]
 
-    before = (report(), ask("sato", `{'op':'households'}`))
+    before = (report(), directory())
     expect is_error(confirm("102", "朝で", choice: 1), "choice_full")
     expect is_error(confirm("102"), "bad_choice")
       and is_error(confirm("102", choice: 4), "bad_choice")
     expect is_error(confirm("102", choice: 0), "bad_request")
-    expect (report(), ask("sato", `{'op':'households'}`)) == before and events("102").is_empty()
+    expect (report(), directory()) == before and events("102").is_empty()
     expect column(report(), "unread", "is_holding") == ["true", "false", "false"]
     expect holders() == ["102"] and report().contains(`'comments':[]`)
 
     expect is_error(confirm("103", choice: 9), "not_offered")
     expect confirm("102", choice: 3) == ok and confirm("103", choice: 2) == ok
     expect confirm("104", choice: 3) == ok
-    expect report().contains(`'status':'complete'`) and tally() == "[101] [103] [102,104]"
+    expect status() == "complete" and tally() == "[101] [103] [102,104]"
   })
 }
 
@@ -1459,7 +1455,7 @@ test "when four copies want two places at once, two get them, and keep them afte
     power_loss()
     start([])
     expect tally() == "[] [] [{winners.join(",")}]"
-    confirmed = json.parse(report().replace("'", "\"")).at("confirmed").decode<List<Text>>()
+    confirmed = confirmed_in(report())
     expect confirmed.sorted() == winners and column(report(), "unread", "household") == holders()
     expect holders() == four.filter(name => not winners.has(name))
   })
@@ -1508,7 +1504,7 @@ test "a household changes its answer, which frees its place and leaves the rest 
   with_server(() => {
     post_cleaning()
     expect confirm("101", "朝で", choice: 1) == ok and confirm("102", choice: 2) == ok
-    (notice, delays) = (ask("101", read_line), ask("sato", `{'op':'households'}`))
+    (notice, delays) = (ask("101", read_line), directory())
     wait(1h, jumps: 2)
 
     expect is_error(choose("101", 2), "choice_full") and has_answer("101", 1)
@@ -1516,7 +1512,7 @@ test "a household changes its answer, which frees its place and leaves the rest 
     expect places_left("101") == ["1", "0", "1"] and has_answer("101", 3)
     expect column(ask("101", read_line), "comments", "text") == ["朝で"]
     expect column(ask("101", read_line), "comments", "at") == column(notice, "comments", "at")
-    expect ask("sato", `{'op':'households'}`) == delays and holders() == ["103"]
+    expect directory() == delays and holders() == ["103"]
 
     expect is_error(choose("103", 1), "not_confirmed") and is_error(choose("104", 1), "not_offered")
     expect confirm("103", choice: 1) == ok
@@ -1588,7 +1584,7 @@ test "after the deadline, answers are still given and assigned, but not changed 
     expect is_error(choose("104", 1), "past") and is_error(choose("104", 3), "past")
     expect is_error(choose("104", 4), "bad_choice")
     expect confirm("102", choice: 3) == ok and excuse("101") == ok and assign("101", 1) == ok
-    expect report().contains(`'status':'overdue'`) and tally() == "[101] [] [102,104]"
+    expect status() == "overdue" and tally() == "[101] [] [102,104]"
   })
 }
 
@@ -1718,9 +1714,9 @@ fn entries(household: Str) -> List<Text> {
   reply = ask(household, list_line)
   expect reply.starts_with(`{'reply':'list',`)
   fields = ["notice", "status", "my_mark", "is_holding", "my_choice"]
-  json.parse(reply.replace("'", "\"")).at("notices").items().map(entry => {
+  parsed(reply).at("notices").items().map(entry => {
     shown = fields.filter(field => entry.at(field).value() is not :missing)
-    shown.map(field => entry.at(field).json().replace("\"", "")).join(" ")
+    shown.map(field => plain(entry.at(field))).join(" ")
   })
 }
 
@@ -1783,7 +1779,7 @@ test "a household's list is in order of number, whatever the status, until a not
     wait(3s)
     later: List<Text> = ["2 overdue unread true", "3 complete confirmed false"]
     expect entries("101") == ["1 circulating unread true"] + later
-    expect ask("sato", `{'op':'remove','notice':1}`) == ok and entries("101") == later
+    expect remove() == ok and entries("101") == later
   })
 }
 
@@ -1794,12 +1790,12 @@ test "only a household's list has its mark, and an organizer of the same name li
       expect is_posted(ask("sato", "\{'op':'post',{terms},'body':'b','households':['{name}']}"))
     }
 
-    plain = "{terms},'status':'circulating'"
+    shown = "{terms},'status':'circulating'"
     expect ask(each("sato", namesake), list_line)
-      == "\{'reply':'list','notices':[\{'notice':1,{plain}},\{'notice':2,{plain}}]}"
-    expect ask("101", inbox_line) == "\{'reply':'inbox','notices':[\{'notice':1,{plain}}]}"
+      == "\{'reply':'list','notices':[\{'notice':1,{shown}},\{'notice':2,{shown}}]}"
+    expect ask("101", inbox_line) == "\{'reply':'inbox','notices':[\{'notice':1,{shown}}]}"
     expect ask("101", list_line)
-      == "\{'reply':'list','notices':[\{'notice':1,{plain},'my_mark':'unread','is_holding':true}]}"
+      == "\{'reply':'list','notices':[\{'notice':1,{shown},'my_mark':'unread','is_holding':true}]}"
   })
 }
 
@@ -1807,9 +1803,9 @@ test "a household can list while it's away, and that changes nothing" {
   with_server(() => {
     post(["101", "102"], 168h)
     expect holders() == ["101"] and go_away("101", 720h) == ok
-    before = (report(), ask("sato", `{'op':'households'}`))
+    before = (report(), directory())
     for _ in 0..10 { expect entries("101") == ["1 circulating unread false"] }
-    expect (report(), ask("sato", `{'op':'households'}`)) == before
+    expect (report(), directory()) == before
   })
 }
 
@@ -1823,7 +1819,7 @@ test "a notice joins a household's list only once it's offered or excused, thoug
     expect excuse("104") == ok and entries("104") == ["1 circulating excused false"]
     expect confirm("102") == ok and entries("103") == ["1 circulating unread true"]
     expect confirm("103") == ok and ask("101", list_line) == empty_list
-    expect ask("101", `{'op':'back'}`) == ok and entries("101") == ["1 circulating unread true"]
+    expect come_back("101") == ok and entries("101") == ["1 circulating unread true"]
   })
 }
 
@@ -1858,7 +1854,7 @@ fn post_secret(route: [Text], fate: Fate) {
     :circulating => {}
     :commented | :overdue => expect confirm("101", "Secret {fate}.") == ok
     :excused => expect excuse("101") == ok
-    :removed => expect ask("sato", `{'op':'remove','notice':1}`) == ok
+    :removed => expect remove() == ok
   }
 }
 
@@ -1884,8 +1880,8 @@ test "a household is sent the same bytes, whatever becomes of a notice that hasn
     terms = `'title':'t','body':'b','deadline':'2099-01-01T00:00:00Z'`
     _ = ask("sato", "\{'op':'post',{terms},'households':['101','102']}")
     expect confirm("101", notice: 2) == ok
-    if is_listed and fate is not :removed { _ = ask("sato", `{'op':'remove','notice':1}`) }
-    expect ask("102", `{'op':'back'}`) == ok
+    if is_listed and fate is not :removed { _ = remove() }
+    expect come_back("102") == ok
     shown = `'notice':2,'title':'t','body':'b','organizer':'sato','deadline':'2099-01-01T00:00:00.000Z','comments':[]`
     expect events("102") == ["\{'event':'offer',{shown}}"]
     expect ask("102", `{'op':'read','notice':2}`) == "\{'reply':'notice',{shown}}"
@@ -1925,7 +1921,7 @@ fn listed_notices() -> List<Text> { column(ask("sato", `{'op':'list'}`), "notice
 fn send_and_hang_up(name: Str, line: Str) {
   _ = sign_in("cut-off", name)
   set_disk_fault(:slow(2s))
-  expect write_bytes("cut-off", "{line.replace("'", "\"")}\n", 100ms).bytes().is_empty()
+  expect write_bytes("cut-off", on_wire(line), 100ms).bytes().is_empty()
   close("cut-off")
 }
 
@@ -1977,7 +1973,7 @@ test "a household that sends changes on many connections doesn't put them all ah
 
     set_disk_fault(:slow(1s))
     for year in years {
-      line = "\{\"op\":\"away\",\"until\":\"{year}-01-01T00:00:00Z\"}\n"
+      line = on_wire("\{'op':'away','until':'{year}-01-01T00:00:00Z'}")
       _ = write_bytes("tablet-{year}", line, 1ms)
     }
 
@@ -1993,7 +1989,7 @@ test "a household that sends changes on many connections doesn't put them all ah
 
 // Sends a line without waiting for its reply.
 fn send_only(connection: Str, line: Str) {
-  expect write_bytes(connection, "{line.replace("'", "\"")}\n", 1ms).bytes().is_empty()
+  expect write_bytes(connection, on_wire(line), 1ms).bytes().is_empty()
 }
 
 test "a change that's being saved as its connection is replaced is in the caller's next read" {
@@ -2048,7 +2044,7 @@ test "whatever fails as a connection is replaced, a confirmation that it acknowl
     (reply, _) = simulate(
       () => tasks.all(
         () => send("tablet-0", `{'op':'confirm','notice':1,'comment':'Hello.'}`),
-        () => send("tablet-8", "\{'op':'sign_in','token':'{token_of("101")}'}"),
+        () => send("tablet-8", sign_in_line(token_of("101"))),
       )
     )
 
@@ -2080,12 +2076,12 @@ test "copies, absences, habits and timers survive a power failure" {
     post(["101", "102", "103", "104", "105", "106"], 42h)
     wait(9h, jumps: 2)
     expect confirm("101", "Hello.") == ok and go_away("102", 2h) == ok
-    before = (report(), ask("sato", `{'op':'households'}`))
+    before = (report(), directory())
     expect holders() == ["103", "104"]
 
     power_loss()
     start([])
-    expect (report(), ask("sato", `{'op':'households'}`)) == before
+    expect (report(), directory()) == before
     wait(7h + 5s, jumps: 2)
     expect holders() == ["103", "105"]
   })
@@ -2096,7 +2092,7 @@ test "households on different copies can confirm at once, and no comment is lost
     route: List<Text> = ["101", "102", "103"]
     post(route, 1h)
     replies = simulate(only: [], () => tasks.map(route, name => confirm(name, "from {name}")))
-    expect replies.all(reply => reply == ok) and report().contains(`'status':'complete'`)
+    expect replies.all(reply => reply == ok) and status() == "complete"
     expect column(report(), "comments", "text").sorted() == ["from 101", "from 102", "from 103"]
   })
 }
