@@ -1648,7 +1648,7 @@ test "an organizer is sent a fresh report when a complete notice's answers chang
   })
 }
 
-test "so is one that began to watch after the notice was complete" {
+test "an organizer who began to watch after a notice was complete is sent its changed answers" {
   with_server(() => {
     post(["101", "102"], 168h, choices: numbered(2))
     expect confirm("101", choice: 1) == ok and excuse("102") == ok

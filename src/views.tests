@@ -177,7 +177,7 @@ fn attempt(edit state: State, change: fn(edit State) fails Rejection) -> Text {
   "ok"
 }
 
-// These three are the ticket's table of refusals.
+// These three follow README.md's table of which refusal comes first.
 fn World.reply_to_confirm(self, name: Str, id: Int, choice: Int?) -> Text {
   notice = @posted.get(id) else return "missing"
   if not notice.route.has(name) { return "missing" }
@@ -425,12 +425,16 @@ test "whatever happens, what everyone is shown agrees with what people did" (ste
   check_steps(:no_choices, steps)
 }
 
-test "so do the answers and the places left" (question: Question, steps: Steps) {
+test "whatever happens, the answers and the places left agree with what people did" (
+  question: Question,
+  steps: Steps,
+) {
   check_steps(question, steps)
 }
 
-// Random steps seldom fill a choice and then move an answer, so this tries every short way to.
-test "so does any run of three answers, by a confirmed, an excused and an unread household" {
+// Random steps seldom fill a choice and then move an answer, so this tries every short way to,
+// with a confirmed, an excused and an unread household.
+test "after any three answers, whoever gives them, what's shown agrees with what people did" {
   set_time_limit(120s)
   var start = World()
   start.play(:post(:a, [:b, :c], 1, each(:one_place_each, :uneven)))
