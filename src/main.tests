@@ -6,16 +6,16 @@ import server/scenarios {
   Checkpoint, checkpoint, close, day, main_host, move_clock, power_loss, send_sigterm,
   set_disk_fault, start, wait, write_bytes, write_bytes_until,
 }
-import ./helpers {
-  ask, come_back, confirmed_in, directory, lines_in, on_wire, parsed, plain, remove, sign_in_line,
-  status, typical_seconds, column, confirm, events, excuse, watch, go_away, report, holders,
-  households_setting, namesake, is_error, is_posted, ok, post, post_line, send, server_settings,
-  show_token, sign_in, token_of,
+import ./scenes/helpers {
+  absences, any_choices, ask, choices_labeled, column, come_back, confirm, confirmed_in, directory,
+  empty_inbox, empty_list, events, excuse, first_four, go_away, holders, households,
+  households_setting, inbox_line, is_error, is_offer, is_posted, is_refusal, lines_in, list_line,
+  listed_notices, moved_on, namesake, ok, on_wire, parsed, plain, post, post_attendance, post_line,
+  read_line, remove, report, send, server_settings, show_token, sign_in, sign_in_line, status,
+  token_of, typical_seconds, watch, with_server,
 }
 
 with scenarios
-
-fn with_server(scenario: fn()) { scenarios.run(main, settings: server_settings(), scenario) }
 
 // ## Connections
 
@@ -164,8 +164,6 @@ test "however tokens are written, the server starts only if all have 16 bytes, a
 }
 
 // ## Many connections
-
-const inbox_line = `{'op':'inbox'}`
 
 const replaced =
   `{'reply':'error','code':'replaced','message':'a newer connection has taken this one's place'}`
@@ -349,9 +347,9 @@ test "whoever comes and goes, each caller keeps just its newest eight connection
 fn check_only_for(right: Str, wrong: Str, lines: [Text]) {
   post(["101", "102", "103"])
   for line in lines {
-    before = (report(), ask("sato", `{'op':'list'}`))
+    before = (report(), ask("sato", list_line))
     expect is_error(ask(wrong, line), "forbidden")
-    expect (report(), ask("sato", `{'op':'list'}`)) == before
+    expect (report(), ask("sato", list_line)) == before
     reply = ask(right, line)
     expect reply.starts_with(`{'reply':`) and not reply.starts_with(`{'reply':'error'`)
   }
@@ -374,8 +372,8 @@ test "an organizer can't act as the household of the same name" {
   with_server(() => {
     expect sign_in("a", namesake) == `{'reply':'welcome','name':'101','role':'organizer'}`
     lines: List<Text> = [
-      `{'op':'inbox'}`,
-      `{'op':'read','notice':1}`,
+      inbox_line,
+      read_line,
       `{'op':'away','until':'2099-01-01T00:00:00Z'}`,
       `{'op':'back'}`,
       `{'op':'confirm','notice':1}`,
@@ -447,7 +445,7 @@ test "a blank body, or a body or a comment that's unsafe or too long, is rejecte
     }
 
     expect is_error(confirm("101", "x".repeat(1_001)), "bad_request")
-    expect column(ask("sato", `{'op':'list'}`), "notices", "notice") == ["1"]
+    expect listed_notices() == ["1"]
     expect confirm("101", "x".repeat(1_000)) == ok
   })
 }
@@ -491,13 +489,6 @@ test "only fifty notices can be open at once" {
     expect confirm("101") == ok
     post(["101"])
   })
-}
-
-// Each entry in `households` that has `away_until`, with that time.
-fn absences() -> List<(Text, Text)> {
-  shown = parsed(directory())
-  away = shown.at("households").items().filter(entry => entry.at("away_until").has_value())
-  away.map(entry => (entry.at("household").text(), entry.at("away_until").text()))
 }
 
 test "when an empty flat stops all posting, the organizer is told why, and can see who's away" {
@@ -571,10 +562,6 @@ test "an overdue notice counts as open" {
 // Each text here is written as it is inside a JSON string.
 fn post_text(title: Str, body: Str) -> Text {
   ask("sato", post_line(["101", "102"], 168h, title, body))
-}
-
-fn is_refusal(reply: Str, field: Str, reason: Str) -> Bool {
-  is_error(reply, "bad_request") and reply.contains(field) and reply.contains(reason)
 }
 
 test "tabs and Windows line ends come back as they were sent, after a restart" {
@@ -720,13 +707,11 @@ test "any text comes back exactly, or is refused for its first fault" (
 
 // ## Passing it on
 
-const read_line = `{'op':'read','notice':1}`
-
 test "each household gets the notice in turn, with the earlier comments" {
   with_server(() => {
     post(["103", "101", "102", "104"])
     expect holders() == ["103"]
-    expect column(ask("103", `{'op':'inbox'}`), "notices", "title") == ["断水"]
+    expect column(ask("103", inbox_line), "notices", "title") == ["断水"]
     expect confirm("103", "何時からですか") == ok
     expect confirm("101") == ok
     expect confirm("102", "From nine.") == ok
@@ -821,7 +806,7 @@ test "a removed notice leaves the tablets, and its number isn't used again" {
 
     post(["101"])
     expect is_error(confirm("101"), "missing")
-    expect column(ask("sato", `{'op':'list'}`), "notices", "notice") == ["2"]
+    expect listed_notices() == ["2"]
   })
 }
 
@@ -893,7 +878,7 @@ test "an absence covers the open notices and later ones, until it ends" {
     expect report().contains("away_until")
 
     if each(true, false) { wait(48h, jumps: 2) } else { expect come_back("101") == ok }
-    expect column(ask("101", `{'op':'inbox'}`), "notices", "notice") == ["1", "2"]
+    expect column(ask("101", inbox_line), "notices", "notice") == ["1", "2"]
     expect not report().contains("away_until")
 
     post(["101", "104"])
@@ -922,7 +907,7 @@ test "confirming doesn't end an absence, and a new absence replaces it" {
 
     expect go_away("101", 1h) == ok
     wait(2h, jumps: 2)
-    expect column(ask("101", `{'op':'inbox'}`), "notices", "notice") == ["2", "3"]
+    expect column(ask("101", inbox_line), "notices", "notice") == ["2", "3"]
   })
 }
 
@@ -979,7 +964,7 @@ fn spoil_notice() -> Moment {
   post(["101", "102", "103", "104"], day * 7)
   move_clock(one_year)
   wait(5s)
-  expect report().contains(`'status':'overdue','copies':4`) and holders() == four
+  expect report().contains(`'status':'overdue','copies':4`) and holders() == first_four
   until
 }
 
@@ -1003,7 +988,7 @@ test "once a fast clock is put right, a notice circulates again, and an absence 
     wait(1m)
     expect events("101") == [moved_on]
     check_recovered(report(), until)
-    expect column(ask("sato", `{'op':'list'}`), "notices", "status") == ["circulating"]
+    expect column(ask("sato", list_line), "notices", "status") == ["circulating"]
     expect holders() == ["102", "103", "104"]
     expect ask("101", read_line).starts_with(`{'reply':'notice'`)
 
@@ -1145,7 +1130,7 @@ fn Diary.play(edit self, happening: Happening) {
     }
     :post(days) => {
       @deadlines.push(Clock.now() + day * days)
-      post(["101", "102", "103"], day * days, choices: numbered(2))
+      post(["101", "102", "103"], day * days, choices: any_choices(2))
     }
     :leave(door, days) => {
       until = Clock.now() + day * days
@@ -1210,12 +1195,6 @@ test "a minute after any wrong clock is put right, the notices agree with what p
 }
 
 // ## Watching
-
-fn is_offer(found: [Text], notice: Int = 1) -> Bool {
-  found is [event] and event.starts_with("\{'event':'offer','notice':{notice},")
-}
-
-const moved_on = `{'event':'moved_on','notice':1}`
 
 test "a watching tablet is offered the notice with its comments, and told when it has moved on" {
   with_server(() => {
@@ -1294,9 +1273,9 @@ test "whatever a watching connection is asking meanwhile, it's sent each event j
     request = each(
       "hello",
       read_line,
-      `{'op':'inbox'}`,
+      inbox_line,
       `{'op':'back'}`,
-      `{'op':'list'}`,
+      list_line,
       `{'op':'report','notice':1}`,
       `{'op':'households'}`,
       `{'op':'watch'}`,
@@ -1322,20 +1301,16 @@ test "a shutdown doesn't wait for a watching tablet" {
 
 // ## Choices
 
-const four: List<Text> = ["101", "102", "103", "104"]
-
 const cleaning =
   `[{'label':'土曜午前','places':1},{'label':'土曜午後','places':1},{'label':'日曜','places':2}]`
 
-fn post_cleaning(time_allowed: Duration = 168h) { post(four, time_allowed, choices: cleaning) }
-
-fn unlimited(labels: [Text]) -> Text { "[{labels.map(label => "\{'label':'{label}'}").join(",")}]" }
-
-fn numbered(count: Int) -> Text { unlimited(List.filled_by(count, i => "{i}")) }
+fn post_cleaning(time_allowed: Duration = 168h) {
+  post(first_four, time_allowed, choices: cleaning)
+}
 
 test "a notice's choices are in what's read, offered and reported, also after a restart" {
   with_server(() => {
-    post(four, 168h, choices: `[{'label':' 出席 ','places':3},{'label':'欠席'}]`)
+    post(first_four, 168h, choices: `[{'label':' 出席 ','places':3},{'label':'欠席'}]`)
     power_loss()
     start([])
 
@@ -1352,11 +1327,11 @@ test "a post with bad choices is refused, and adds nothing" {
   with_server(() => {
     for choices in [
       "[]",
-      numbered(1),
-      numbered(13),
-      unlimited(["出席", "出席"]),
-      unlimited(["a", `\u200b`]),
-      unlimited(["a", "x".repeat(101)]),
+      any_choices(1),
+      any_choices(13),
+      choices_labeled(["出席", "出席"]),
+      choices_labeled(["a", `\u200b`]),
+      choices_labeled(["a", "x".repeat(101)]),
       `[{'label':'a','places':0},{'label':'b'}]`,
       `[{'label':'a','places':501},{'label':'b'}]`,
       `[{'label':'a','places':1.5},{'label':'b'}]`,
@@ -1367,7 +1342,7 @@ test "a post with bad choices is refused, and adds nothing" {
       `['a','b']`,
       "null",
     ] {
-      expect is_refusal(ask("sato", post_line(four, 168h, choices: choices)), `'choices`, "")
+      expect is_refusal(ask("sato", post_line(first_four, 168h, choices: choices)), `'choices`, "")
     }
 
     expect listed_notices().is_empty()
@@ -1375,10 +1350,10 @@ test "a post with bad choices is refused, and adds nothing" {
       `[{'label':'a','places':1},{'label':'b','places':1},{'label':'c'}]`,
       `[{'label':'a','places':500},{'label':'b','places':500}]`,
       cleaning,
-      numbered(12),
-      unlimited(["a", "x".repeat(100)]),
+      any_choices(12),
+      choices_labeled(["a", "x".repeat(100)]),
     ] {
-      post(four, 168h, choices: choices)
+      post(first_four, 168h, choices: choices)
     }
   })
 }
@@ -1393,7 +1368,7 @@ test "a label is refused for its first fault, as a title is" {
       (`a\u202eb`, "U+202E"),
       (`\u001b` + "断".repeat(33) + "x", "100 bytes"),
     ] {
-      line = post_line(four, 168h, choices: unlimited(["a", label]))
+      line = post_line(first_four, 168h, choices: choices_labeled(["a", label]))
       expect is_refusal(ask("sato", line), "choices[1].label", reason)
     }
   })
@@ -1447,9 +1422,9 @@ test "a choice has to be a whole number of at least 1, though a comment may be n
 test "when four copies want two places at once, two get them, and keep them after a crash" {
   with_server(() => {
     post_cleaning(1h)
-    expect holders() == four
-    replies = simulate(only: [], () => tasks.map(four, name => confirm(name, choice: 3)))
-    winners = four.filter(name => four.find(name) is some(i) and replies[i] == ok)
+    expect holders() == first_four
+    replies = simulate(only: [], () => tasks.map(first_four, name => confirm(name, choice: 3)))
+    winners = first_four.filter(name => first_four.find(name) is some(i) and replies[i] == ok)
     expect winners.size == 2 and replies.count(reply => is_error(reply, "choice_full")) == 2
 
     power_loss()
@@ -1457,7 +1432,7 @@ test "when four copies want two places at once, two get them, and keep them afte
     expect tally() == "[] [] [{winners.join(",")}]"
     confirmed = confirmed_in(report())
     expect confirmed.sorted() == winners and column(report(), "unread", "household") == holders()
-    expect holders() == four.filter(name => not winners.has(name))
+    expect holders() == first_four.filter(name => not winners.has(name))
   })
 }
 
@@ -1471,7 +1446,7 @@ test "a tablet isn't offered the notice again when a neighbor takes a place" {
 
 test "a report lists a choice's households in the notice's order" {
   with_server(() => {
-    post(["103", "101", "102"], 1h, choices: numbered(2))
+    post(["103", "101", "102"], 1h, choices: any_choices(2))
     for name in ["102", "101", "103"] { expect confirm(name, choice: 2) == ok }
     expect tally() == "[] [103,101,102]"
   })
@@ -1545,7 +1520,7 @@ test "a change of answer gets the first refusal that applies" {
 
 test "a complete notice takes changes until its deadline, and no longer" {
   with_server(() => {
-    post(["101"], 1h, choices: numbered(2))
+    post(["101"], 1h, choices: any_choices(2))
     expect confirm("101", choice: 1) == ok and choose("101", 2) == ok
     wait(1h, jumps: 2)
     expect is_error(choose("101", 1), "past") and has_answer("101", 2)
@@ -1650,7 +1625,7 @@ test "an organizer is sent a fresh report when a complete notice's answers chang
 
 test "an organizer who began to watch after a notice was complete is sent its changed answers" {
   with_server(() => {
-    post(["101", "102"], 168h, choices: numbered(2))
+    post(["101", "102"], 168h, choices: any_choices(2))
     expect confirm("101", choice: 1) == ok and excuse("102") == ok
     expect watch("sato").is_empty() and watch("101").is_empty()
     expect assign("102", 2) == ok and reported_tallies() == ["[101] [102]"]
@@ -1672,7 +1647,7 @@ test "however close together the changes are, the organizer ends up with the tru
   set_time_limit(120s)
   with_server(() => {
     route: List<Text> = ["101", "102"]
-    post(route, 168h, choices: numbered(3))
+    post(route, 168h, choices: any_choices(3))
     for name in route { expect confirm(name, choice: 1) == ok }
     expect watch("sato").is_empty()
 
@@ -1706,9 +1681,6 @@ test "a notice without choices shows none and takes none" {
 
 // ## A household's list
 
-const list_line = `{'op':'list'}`
-const empty_list = `{'reply':'list','notices':[]}`
-
 // Each entry's number, status, mark, whether it's held, and any answer.
 fn entries(household: Str) -> List<Text> {
   reply = ask(household, list_line)
@@ -1718,10 +1690,6 @@ fn entries(household: Str) -> List<Text> {
     shown = fields.filter(field => entry.at(field).value() is not :missing)
     shown.map(field => plain(entry.at(field))).join(" ")
   })
-}
-
-fn post_attendance() {
-  post(["101", "102"], 168h, choices: unlimited(["出席", "欠席"]))
 }
 
 test "a household's list leaves out notices for others, and takes no fields" {
@@ -1743,7 +1711,7 @@ test "a household that was skipped finds the notice in its list, and confirms it
     expect entries("101") == ["1 circulating unread true"]
 
     wait(3s)
-    expect ask("101", inbox_line) == `{'reply':'inbox','notices':[]}`
+    expect ask("101", inbox_line) == empty_inbox
     expect entries("101") == ["1 circulating unread false"]
     expect confirm("101") == ok and entries("101") == ["1 circulating confirmed false"]
   })
@@ -1873,7 +1841,7 @@ test "a household is sent the same bytes, whatever becomes of a notice that hasn
     }
 
     expect ask("102", read_line) == refusal and confirm("102", "Hello?") == refusal
-    expect ask("102", `{'op':'inbox'}`) == `{'reply':'inbox','notices':[]}`
+    expect ask("102", inbox_line) == empty_inbox
     expect ask("102", list_line) == empty_list and events("102").is_empty()
 
     // Nothing of it shows in a notice that 102 may see, either.
@@ -1899,7 +1867,7 @@ test "whatever fails, a confirmation is saved whole or not at all, and an acknow
     reply = simulate(() => send("tablet", `{'op':'confirm','notice':1,'comment':'Hello.'}`))
 
     // If there was no reply, the change may still be on its way. The tablet's next request waits.
-    _ = ask("101", `{'op':'inbox'}`)
+    _ = ask("101", inbox_line)
     comments = column(report(), "comments", "text")
     was_saved = comments == ["Hello."] and holders() == ["102"]
     was_dropped = comments.is_empty() and holders() == ["101"]
@@ -1914,8 +1882,6 @@ test "whatever fails, a confirmation is saved whole or not at all, and an acknow
     expect column(report(), "comments", "text") == ["Hello."]
   })
 }
-
-fn listed_notices() -> List<Text> { column(ask("sato", `{'op':'list'}`), "notices", "notice") }
 
 // Sends a change, and hangs up while a slow disk is saving it.
 fn send_and_hang_up(name: Str, line: Str) {
@@ -1941,7 +1907,7 @@ test "whichever change loses its connection, its caller's next read shows what b
       ("sato", `{'op':'excuse','notice':1,'household':'101'}`),
       ("sato", `{'op':'remove','notice':1}`),
     )
-    look = if name == "sato" { `{'op':'list'}` } else { `{'op':'inbox'}` }
+    look = if name == "sato" { list_line } else { inbox_line }
     before = ask(name, look)
 
     send_and_hang_up(name, change)
@@ -2004,7 +1970,7 @@ test "a change that's being saved as its connection is replaced is in the caller
     sign_in_tablets("101", 8, 1)
     expect last_lines("tablet-0") == [replaced] and Clock.now() - began < 1s
 
-    expect send("tablet-8", inbox_line) == `{'reply':'inbox','notices':[]}`
+    expect send("tablet-8", inbox_line) == empty_inbox
     expect column(report(), "comments", "text") == ["Hello."]
   })
 }

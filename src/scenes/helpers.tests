@@ -1,11 +1,15 @@
-// What the scenario tests share. Each connection is named after whoever signs in on it. A single
-// quote in a request stands for a double one, and likewise in a reply.
+// What the scenario tests share. They run the real main on a simulated network, disk and clock.
+// Each connection is named after whoever signs in on it. A single quote in a request stands for a
+// double one, and likewise in a reply.
 import json
 import server/scenarios { close, Reply, write_bytes }
+import ../main
 
 // ## The building
 
 pub const households: List<Text> = ["101", "102", "103", "104", "105", "106"]
+
+pub const first_four: List<Text> = ["101", "102", "103", "104"]
 
 pub fn token_of(name: Str) -> Text { "the-secret-token-of-{name}" }
 
@@ -19,6 +23,10 @@ pub fn households_setting(names: [Text]) -> Text {
 pub fn server_settings() -> List<Text> {
   organizers = "ORGANIZERS=sato:{token_of("sato")},101:{token_of(namesake)}"
   ["--listen", "127.0.0.1:8090", households_setting(households), organizers]
+}
+
+pub fn with_server(scenario: fn()) {
+  scenarios.run(main.main, settings: server_settings(), scenario)
 }
 
 // ## Connections
@@ -55,9 +63,15 @@ pub fn ask(name: Str, line: Str) -> Text {
 // ## Reading replies
 
 pub const ok = `{'reply':'ok'}`
+pub const empty_inbox = `{'reply':'inbox','notices':[]}`
+pub const empty_list = `{'reply':'list','notices':[]}`
 
 pub fn is_error(reply: Str, code: Str) -> Bool {
   reply.starts_with("\{'reply':'error','code':'{code}',")
+}
+
+pub fn is_refusal(reply: Str, field: Str, reason: Str) -> Bool {
+  is_error(reply, "bad_request") and reply.contains(field) and reply.contains(reason)
 }
 
 pub fn is_posted(reply: Str) -> Bool { reply.starts_with(`{'reply':'posted'`) }
@@ -75,6 +89,10 @@ pub fn column(reply: Str, list: Str, field: Str) -> List<Text> {
 pub fn confirmed_in(reply: Str) -> List<Text> { parsed(reply).at("confirmed").decode<List<Text>>() }
 
 // ## Requests
+
+pub const inbox_line = `{'op':'inbox'}`
+pub const list_line = `{'op':'list'}`
+pub const read_line = `{'op':'read','notice':1}`
 
 // The title, the body and the choices are written as they would be in the line.
 pub fn post_line(
@@ -94,6 +112,17 @@ pub fn post_line(
 // Posts a notice that has to be accepted.
 pub fn post(route: [Text], time_allowed: Duration = 1_000h, choices: Str? = none) {
   expect is_posted(ask("sato", post_line(route, time_allowed, choices: choices)))
+}
+
+// These two write a notice's `choices`, with no limit on places.
+pub fn choices_labeled(labels: [Text]) -> Text {
+  "[{labels.map(label => "\{'label':'{label}'}").join(",")}]"
+}
+
+pub fn any_choices(count: Int) -> Text { choices_labeled(List.filled_by(count, i => "{i}")) }
+
+pub fn post_attendance() {
+  post(["101", "102"], 168h, choices: choices_labeled(["出席", "欠席"]))
 }
 
 pub fn confirm(household: Str, comment: Str? = none, choice: Int? = none, notice: Int = 1) -> Text {
@@ -119,15 +148,24 @@ pub fn report(notice: Int = 1) -> Text { ask("sato", "\{'op':'report','notice':{
 
 pub fn status(notice: Int = 1) -> Text { parsed(report(notice)).at("status").text() }
 
+pub fn listed_notices() -> List<Text> { column(ask("sato", list_line), "notices", "notice") }
+
 pub fn directory() -> Text { ask("sato", `{'op':'households'}`) }
 
 pub fn typical_seconds() -> List<F64> {
   parsed(directory()).at("households").items().map(entry => entry.at("typical_seconds").float())
 }
 
+// Each entry in `households` that has `away_until`, with that time.
+pub fn absences() -> List<(Text, Text)> {
+  shown = parsed(directory())
+  away = shown.at("households").items().filter(entry => entry.at("away_until").has_value())
+  away.map(entry => (entry.at("household").text(), entry.at("away_until").text()))
+}
+
 // The households whose tablets show a notice.
 pub fn holders() -> List<Text> {
-  copy households.filter(name => ask(name, `{'op':'inbox'}`) != `{'reply':'inbox','notices':[]}`)
+  copy households.filter(name => ask(name, inbox_line) != empty_inbox)
 }
 
 // ## Events
@@ -142,3 +180,9 @@ pub fn watch(name: Str) -> List<Text> {
 
 // The events that have come since the last look.
 pub fn events(name: Str) -> List<Text> { lines_in(write_bytes("watch-{name}", "", 1s)) }
+
+pub fn is_offer(found: [Text], notice: Int = 1) -> Bool {
+  found is [event] and event.starts_with("\{'event':'offer','notice':{notice},")
+}
+
+pub const moved_on = `{'event':'moved_on','notice':1}`
