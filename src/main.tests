@@ -6,12 +6,11 @@ import server/scenarios {
   set_disk_fault, start, wait, write_bytes,
 }
 import ./scenes/helpers {
-  absences, any_choices, ask, choices_labeled, column, come_back, confirm, confirmed_in, directory,
-  empty_inbox, empty_list, events, excuse, first_four, go_away, holders, households,
-  households_setting, inbox_line, is_error, is_offer, is_posted, is_refusal, list_line,
-  listed_notices, moved_on, namesake, ok, on_wire, parsed, plain, post, post_attendance, post_line,
-  read_line, remove, report, send, server_settings, show_token, sign_in, status, token_of,
-  typical_seconds, watch, with_server,
+  absences, any_choices, ask, assign, choices_labeled, choose, column, come_back, confirm,
+  confirmed_in, directory, events, excuse, first_four, go_away, holders, households, inbox_line,
+  is_error, is_offer, is_posted, is_refusal, list_line, listed_notices, moved_on, namesake, ok,
+  on_wire, parsed, post, post_attendance, post_line, read_line, remove, report, send,
+  server_settings, show_token, sign_in, status, token_of, typical_seconds, watch, with_server,
 }
 
 with scenarios
@@ -111,69 +110,6 @@ test "however tokens are written, the server starts only if all have 16 bytes, a
     } else {
       for (name, token) in owners { expect show_token(token).contains("'name':'{name}'") }
     }
-  })
-}
-
-// ## Roles
-
-// Sends each line as the wrong caller, which has to change nothing, and then as the right one.
-fn check_only_for(right: Str, wrong: Str, lines: [Text]) {
-  post(["101", "102", "103"])
-  for line in lines {
-    before = (report(), ask("sato", list_line))
-    expect is_error(ask(wrong, line), "forbidden")
-    expect (report(), ask("sato", list_line)) == before
-    reply = ask(right, line)
-    expect reply.starts_with(`{'reply':`) and not reply.starts_with(`{'reply':'error'`)
-  }
-}
-
-test "a household can't do an organizer's work, and any organizer can" {
-  with_server(() => {
-    lines: List<Text> = [
-      post_line(["101"], 24h),
-      `{'op':'households'}`,
-      `{'op':'report','notice':1}`,
-      `{'op':'excuse','notice':1,'household':'101'}`,
-      `{'op':'remove','notice':1}`,
-    ]
-    check_only_for(namesake, "101", lines)
-  })
-}
-
-test "an organizer can't act as the household of the same name" {
-  with_server(() => {
-    expect sign_in("a", namesake) == `{'reply':'welcome','name':'101','role':'organizer'}`
-    lines: List<Text> = [
-      inbox_line,
-      read_line,
-      `{'op':'away','until':'2099-01-01T00:00:00Z'}`,
-      `{'op':'back'}`,
-      `{'op':'confirm','notice':1}`,
-    ]
-    check_only_for("101", namesake, lines)
-  })
-}
-
-test "an organizer and a household of the same name each get their own role's events" {
-  with_server(() => {
-    expect watch("101").is_empty() and watch(namesake).is_empty()
-    post(["101"])
-    expect is_offer(events("101")) and events(namesake).is_empty()
-    expect confirm("101") == ok and events("101") == [moved_on]
-    expect events(namesake) is [event] and event.starts_with(`{'event':'report'`)
-  })
-}
-
-test "a household that loses its token stays on its notices until it's excused" {
-  with_server(() => {
-    post(["101", "102"])
-    send_sigterm()
-    start([households_setting(["102"])])
-    expect is_error(sign_in("a", "101"), "not_signed_in")
-    expect column(report(), "unread", "household") == ["101", "102"]
-    expect excuse("101") == ok and confirm("102") == ok
-    expect status() == "complete"
   })
 }
 
@@ -494,31 +430,6 @@ test "each household gets the notice in turn, with the earlier comments" {
     expect notice.contains(`'body':'No water on Monday.','organizer':'sato'`)
     expect column(notice, "comments", "household") == ["103", "102"]
     expect column(notice, "comments", "text") == ["何時からですか", "From nine."]
-  })
-}
-
-test "a household can't read or confirm a notice that isn't for it, or hasn't reached it" {
-  with_server(() => {
-    post(["101", "102"])
-    expect is_error(ask("102", read_line), "not_offered")
-      and is_error(confirm("102"), "not_offered")
-    expect is_error(ask("103", read_line), "missing") and is_error(confirm("103"), "missing")
-    expect is_error(confirm("101", notice: 2), "missing")
-    expect is_error(confirm("sato"), "forbidden")
-    expect holders() == ["101"]
-  })
-}
-
-test "an overdue notice stays closed to a household that it has never reached" {
-  with_server(() => {
-    expect go_away("102", 48h) == ok and watch("102").is_empty()
-    post(["101", "102"], 1h)
-    expect confirm("101", "Private.") == ok
-    wait(2h, jumps: 2)
-    expect status() == "overdue" and events("102").is_empty()
-    expect is_error(ask("102", read_line), "not_offered")
-    expect is_error(confirm("102"), "not_offered")
-    expect is_error(ask("103", read_line), "missing")
   })
 }
 
@@ -1240,10 +1151,6 @@ test "whatever fails, a confirmation and its answer are saved together or not at
   })
 }
 
-fn choose(household: Str, choice: Int) -> Text {
-  ask(household, "\{'op':'choose','notice':1,'choice':{choice}}")
-}
-
 fn has_answer(household: Str, choice: Int) -> Bool {
   ask(household, read_line).ends_with("'my_choice':{choice}}")
 }
@@ -1298,10 +1205,6 @@ test "a complete notice takes changes until its deadline, and no longer" {
     wait(1h, jumps: 2)
     expect is_error(choose("101", 1), "past") and has_answer("101", 2)
   })
-}
-
-fn assign(household: Str, choice: Int, caller: Str = "sato") -> Text {
-  ask(caller, "\{'op':'assign','notice':1,'household':'{household}','choice':{choice}}")
 }
 
 test "an organizer answers for an excused household, which stays excused" {
@@ -1449,183 +1352,6 @@ test "a notice without choices shows none and takes none" {
     expect is_error(choose("101", 1), "bad_choice")
     expect excuse("102") == ok and is_error(assign("102", 1), "bad_choice")
     expect not ask("101", read_line).contains("choice") and not report().contains("choice")
-  })
-}
-
-// ## A household's list
-
-// Each entry's number, status, mark, whether it's held, and any answer.
-fn entries(household: Str) -> List<Text> {
-  reply = ask(household, list_line)
-  expect reply.starts_with(`{'reply':'list',`)
-  fields = ["notice", "status", "my_mark", "is_holding", "my_choice"]
-  parsed(reply).at("notices").items().map(entry => {
-    shown = fields.filter(field => entry.at(field).value() is not :missing)
-    shown.map(field => plain(entry.at(field))).join(" ")
-  })
-}
-
-test "a household's list leaves out notices for others, and takes no fields" {
-  with_server(() => {
-    expect ask("101", list_line) == empty_list
-    post(["102", "103"], 168h)
-    expect ask("101", list_line) == empty_list
-    expect is_error(ask("101", `{'op':'list','notice':1}`), "bad_request")
-  })
-}
-
-test "a household that was skipped finds the notice in its list, and confirms it" {
-  with_server(() => {
-    send_sigterm()
-    start(server_settings() + ["--first-guess", "500ms", "--shortest-turn", "2s"])
-    line = post_line(["101", "102"], 168h, title: "断水のお知らせ")
-    expect is_posted(ask("sato", line))
-    expect column(ask("101", list_line), "notices", "title") == ["断水のお知らせ"]
-    expect entries("101") == ["1 circulating unread true"]
-
-    wait(3s)
-    expect ask("101", inbox_line) == empty_inbox
-    expect entries("101") == ["1 circulating unread false"]
-    expect confirm("101") == ok and entries("101") == ["1 circulating confirmed false"]
-  })
-}
-
-test "each household's list has its own answer, also after a crash" {
-  with_server(() => {
-    post_attendance()
-    expect confirm("101", choice: 1) == ok
-    expect entries("101") == ["1 circulating confirmed false 1"]
-    expect entries("102") == ["1 circulating unread true"]
-
-    expect confirm("102", choice: 1) == ok and choose("101", 2) == ok
-    power_loss()
-    start([])
-    expect entries("101") == ["1 complete confirmed false 2"]
-    expect entries("102") == ["1 complete confirmed false 1"]
-  })
-}
-
-test "an excused household's list has the notice, and any answer that it's assigned" {
-  with_server(() => {
-    post_attendance()
-    expect excuse("101") == ok and entries("101") == ["1 circulating excused false"]
-    expect assign("101", 2) == ok and entries("101") == ["1 circulating excused false 2"]
-  })
-}
-
-test "a household's list is in order of number, whatever the status, until a notice is removed" {
-  with_server(() => {
-    for time_allowed in [168h, 2s, 168h] { post(["101"], time_allowed) }
-    expect confirm("101", notice: 3) == ok
-    wait(3s)
-    later: List<Text> = ["2 overdue unread true", "3 complete confirmed false"]
-    expect entries("101") == ["1 circulating unread true"] + later
-    expect remove() == ok and entries("101") == later
-  })
-}
-
-test "only a household's list has its mark, and an organizer of the same name lists everything" {
-  with_server(() => {
-    terms = `'title':'t','deadline':'2099-01-01T00:00:00.000Z'`
-    for name in ["101", "102"] {
-      expect is_posted(ask("sato", "\{'op':'post',{terms},'body':'b','households':['{name}']}"))
-    }
-
-    shown = "{terms},'status':'circulating'"
-    expect ask(each("sato", namesake), list_line)
-      == "\{'reply':'list','notices':[\{'notice':1,{shown}},\{'notice':2,{shown}}]}"
-    expect ask("101", inbox_line) == "\{'reply':'inbox','notices':[\{'notice':1,{shown}}]}"
-    expect ask("101", list_line)
-      == "\{'reply':'list','notices':[\{'notice':1,{shown},'my_mark':'unread','is_holding':true}]}"
-  })
-}
-
-test "a household can list while it's away, and that changes nothing" {
-  with_server(() => {
-    post(["101", "102"], 168h)
-    expect holders() == ["101"] and go_away("101", 720h) == ok
-    before = (report(), directory())
-    for _ in 0..10 { expect entries("101") == ["1 circulating unread false"] }
-    expect (report(), directory()) == before
-  })
-}
-
-test "a notice joins a household's list only once it's offered or excused, though it's addressed" {
-  with_server(() => {
-    expect go_away("101", 720h) == ok
-    post(["101", "102", "103", "104"])
-    expect entries("102") == ["1 circulating unread true"]
-    for name in ["101", "103", "104"] { expect ask(name, list_line) == empty_list }
-
-    expect excuse("104") == ok and entries("104") == ["1 circulating excused false"]
-    expect confirm("102") == ok and entries("103") == ["1 circulating unread true"]
-    expect confirm("103") == ok and ask("101", list_line) == empty_list
-    expect come_back("101") == ok and entries("101") == ["1 circulating unread true"]
-  })
-}
-
-test "a list that's made as the household confirms shows all of that change, or none of it" {
-  with_server(() => {
-    post_attendance()
-    _ = sign_in("tablet", "101")
-    (reply, own, neighbors) = simulate(
-      only: [],
-      () => tasks.all(
-        () => send("tablet", `{'op':'confirm','notice':1,'choice':2}`),
-        () => entries("101"),
-        () => entries("102"),
-      ),
-    )
-
-    expect reply == ok
-    expect own == ["1 circulating unread true"] or own == ["1 circulating confirmed false 2"]
-    expect neighbors.is_empty() or neighbors == ["1 circulating unread true"]
-  })
-}
-
-// ## Secrets
-
-// What's become of a notice that hasn't reached 102.
-type Fate = circulating | commented | overdue | excused | removed
-
-fn post_secret(route: [Text], fate: Fate) {
-  line = post_line(route, if fate is :overdue { 1h } else { 1_000h }, title: "Secret {fate}")
-  expect is_posted(ask("sato", line))
-  match fate {
-    :circulating => {}
-    :commented | :overdue => expect confirm("101", "Secret {fate}.") == ok
-    :excused => expect excuse("101") == ok
-    :removed => expect remove() == ok
-  }
-}
-
-// privacy.stet leaves out whether the notice exists, how far it has got, and the connection's code.
-test "a household is sent the same bytes, whatever becomes of a notice that hasn't reached it" {
-  with_server(() => {
-    (is_listed, fate) = (each(true, false), each(Fate.all))
-    expect watch("102").is_empty() and go_away("102", 48h) == ok
-    post_secret(if is_listed { ["101", "103", "102"] } else { ["101"] }, fate)
-    wait(2h, jumps: 2)
-
-    refusal = if is_listed and fate is not :removed {
-      `{'reply':'error','code':'not_offered','message':'the notice hasn't reached that household yet'}`
-    } else {
-      `{'reply':'error','code':'missing','message':'there's no such notice'}`
-    }
-
-    expect ask("102", read_line) == refusal and confirm("102", "Hello?") == refusal
-    expect ask("102", inbox_line) == empty_inbox
-    expect ask("102", list_line) == empty_list and events("102").is_empty()
-
-    // Nothing of it shows in a notice that 102 may see, either.
-    terms = `'title':'t','body':'b','deadline':'2099-01-01T00:00:00Z'`
-    _ = ask("sato", "\{'op':'post',{terms},'households':['101','102']}")
-    expect confirm("101", notice: 2) == ok
-    if is_listed and fate is not :removed { _ = remove() }
-    expect come_back("102") == ok
-    shown = `'notice':2,'title':'t','body':'b','organizer':'sato','deadline':'2099-01-01T00:00:00.000Z','comments':[]`
-    expect events("102") == ["\{'event':'offer',{shown}}"]
-    expect ask("102", `{'op':'read','notice':2}`) == "\{'reply':'notice',{shown}}"
   })
 }
 

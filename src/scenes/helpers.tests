@@ -132,6 +132,14 @@ pub fn confirm(household: Str, comment: Str? = none, choice: Int? = none, notice
   ask(household, "{line}}")
 }
 
+pub fn choose(household: Str, choice: Int) -> Text {
+  ask(household, "\{'op':'choose','notice':1,'choice':{choice}}")
+}
+
+pub fn assign(household: Str, choice: Int, caller: Str = "sato") -> Text {
+  ask(caller, "\{'op':'assign','notice':1,'household':'{household}','choice':{choice}}")
+}
+
 pub fn excuse(household: Str) -> Text {
   ask("sato", "\{'op':'excuse','notice':1,'household':'{household}'}")
 }
