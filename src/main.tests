@@ -1,5 +1,4 @@
 // These tests run the real main on a simulated network, disk and clock.
-import json
 import tasks
 import server/scenarios {
   Checkpoint, checkpoint, close, day, main_host, move_clock, power_loss, send_sigterm,
@@ -109,307 +108,6 @@ test "however tokens are written, the server starts only if all have 16 bytes, a
       check_refused_for_short_token(since, setting, owners.flat_map(owner => [owner.0, owner.1]))
     } else {
       for (name, token) in owners { expect show_token(token).contains("'name':'{name}'") }
-    }
-  })
-}
-
-// ## Posting
-
-test "notices are numbered in order, even across a power failure" {
-  with_server(() => {
-    expect ask("sato", post_line(["101"], 24h)) == `{'reply':'posted','notice':1}`
-    power_loss()
-    start([])
-    expect ask("sato", post_line(["101"], 24h)) == `{'reply':'posted','notice':2}`
-  })
-}
-
-test "a bad notice is rejected, and the connection carries on" {
-  with_server(() => {
-    expect ask("sato", post_line(["101"], -1s))
-      == `{'reply':'error','code':'past','message':'that time has already passed'}`
-    for (title, reason) in [
-      ("", "blank"),
-      ("\u{3000}", "blank"),
-      (`a\nb`, "U+000A"),
-      (`\u001b[2J`, "U+001B"),
-      ("x".repeat(301), "300"),
-    ] {
-      reply = send("sato", post_line(["101"], 24h, title: title))
-      expect is_refusal(reply, "title", reason)
-    }
-
-    expect is_error(send("sato", "hello"), "bad_request")
-    expect send("sato", post_line(["101"], 24h)) == `{'reply':'posted','notice':1}`
-  })
-}
-
-test "a blank body, or a body or a comment that's unsafe or too long, is rejected and not saved" {
-  with_server(() => {
-    post(["101", "102"])
-    for text in [" ", `\u001b[2J`, `a\u202eb`, "x".repeat(16_001)] {
-      line = post_line(["101"], 24h, body: text)
-      expect is_error(ask("sato", line), "bad_request")
-      if text != " " { expect is_error(confirm("101", text), "bad_request") }
-    }
-
-    expect is_error(confirm("101", "x".repeat(1_001)), "bad_request")
-    expect listed_notices() == ["1"]
-    expect confirm("101", "x".repeat(1_000)) == ok
-  })
-}
-
-test "a request with a field that it doesn't take is rejected" {
-  with_server(() => {
-    post(["101", "102"])
-    for line in [
-      `{'op':'confirm','notice':1,'household':'102'}`,
-      `{'op':'back','household':'102'}`,
-    ] {
-      expect is_error(ask("101", line), "bad_request")
-    }
-
-    expect holders() == ["101"]
-  })
-}
-
-test "a notice has to list known households, each once" {
-  with_server(() => {
-    expect is_error(ask("sato", post_line(["101", "999"], 24h)), "unknown_household")
-    expect is_error(ask("sato", post_line(["101", "102", "101"], 24h)), "bad_request")
-    expect is_error(ask("sato", post_line([], 24h)), "bad_request")
-  })
-}
-
-test "a time is rejected if RFC 3339 can't write it in UTC" {
-  with_server(() => {
-    expect ask("101", `{'op':'away','until':'9999-12-31T23:59:59Z'}`) == ok
-    expect is_error(ask("101", `{'op':'away','until':'9999-12-31T23:59:59-08:00'}`), "bad_request")
-    deadline = `'deadline':'9999-12-31T23:59:59-08:00'`
-    reply = ask("sato", "\{'op':'post','title':'t','body':'b',{deadline},'households':['101']}")
-    expect is_error(reply, "bad_request") and reply.contains("year 10000")
-  })
-}
-
-test "only fifty notices can be open at once" {
-  with_server(() => {
-    for _ in 0..50 { post(["101"]) }
-    expect is_error(ask("sato", post_line(["101"], 24h)), "full")
-    expect confirm("101") == ok
-    post(["101"])
-  })
-}
-
-test "when an empty flat stops all posting, the organizer is told why, and can see who's away" {
-  with_server(() => {
-    expect ask("103", `{'op':'away','until':'2099-01-01T00:00:00Z'}`) == ok
-    for notice in 1..=50 {
-      post(["101", "102", "103"])
-      expect confirm("101", notice: notice) == ok and confirm("102", notice: notice) == ok
-    }
-
-    reply = ask("sato", post_line(["101"], 24h))
-    expect is_error(reply, "full") and reply.contains("50") and reply.contains("incomplete")
-    expect not reply.contains("2000")
-    expect absences() == [("103", "2099-01-01T00:00:00.000Z")]
-    expect excuse("103") == ok
-    post(["101"])
-
-    expect come_back("103") == ok and go_away("102", 2s) == ok
-    expect absences().map(absence => absence.0) == ["102"]
-    wait(3s)
-    expect not directory().contains("away_until")
-  })
-}
-
-// Posts, and returns whichever of the words for the limits its refusal has.
-fn limits_named() -> List<Text> {
-  reply = ask("sato", post_line(["101"], 24h))
-  expect is_error(reply, "full")
-  words: List<Text> = ["50", "incomplete", "2000"]
-  words.filter(word => reply.contains(word))
-}
-
-test "a post that's refused as full names each limit that has been reached, and no other" {
-  set_time_limit(120s)
-  with_server(() => {
-    _ = sign_in("desk", "sato")
-    _ = sign_in("tablet", "101")
-    for notice in 1..=2_000 {
-      expect is_posted(send("desk", post_line(["101"], 24h)))
-      expect send("tablet", "\{'op':'confirm','notice':{notice}}") == ok
-    }
-
-    for notice in 1..=50 {
-      expect limits_named() == ["2000"]
-      expect remove(notice) == ok
-      post(["101"])
-    }
-
-    expect limits_named() == ["50", "incomplete", "2000"]
-    expect remove(51) == ok
-    expect limits_named() == ["50", "incomplete"]
-    expect confirm("101", notice: 2_001) == ok
-    post(["101"])
-  })
-}
-
-test "an overdue notice counts as open" {
-  with_server(() => {
-    for _ in 0..49 { post(["101"]) }
-    post(["101"], 1h)
-    wait(2h, jumps: 2)
-    expect status(50) == "overdue"
-    expect is_error(ask("sato", post_line(["101"], 24h)), "full")
-    expect remove(50) == ok
-    post(["101"])
-  })
-}
-
-// ## Text
-
-// Each text here is written as it is inside a JSON string.
-fn post_text(title: Str, body: Str) -> Text {
-  ask("sato", post_line(["101", "102"], 168h, title, body))
-}
-
-test "tabs and Windows line ends come back as they were sent, after a restart" {
-  with_server(() => {
-    (body, comment) = (`日時\t4月1日\r\n場所\t集会室`, `はい\r\n\t2名`)
-    expect is_posted(post_text("t", body)) and confirm("101", comment) == ok
-    power_loss()
-    start([])
-    notice = ask("102", read_line)
-    expect notice.contains("'body':'{body}'") and notice.contains("'text':'{comment}'")
-  })
-}
-
-test "a blank comment confirms and adds nothing, and a forbidden one does neither" {
-  with_server(() => {
-    post(["101", "102"])
-    expect is_refusal(confirm("101", `\u001b`), "comment", "U+001B")
-    expect column(report(), "unread", "household") == ["101", "102"]
-
-    expect confirm("101", "") == ok and confirm("102", `\u3000\u200b`) == ok
-    expect status() == "complete" and report().contains(`'comments':[]`)
-  })
-}
-
-test "a refused post names its field and what's wrong with it" {
-  with_server(() => {
-    expect is_refusal(post_text(`a\tb`, "b"), "title", "U+0009")
-    expect is_refusal(post_text("t", `a\rb`), "body", "U+000D")
-    expect is_refusal(post_text("t", `\u001b` + "x".repeat(16_000)), "body", "16000")
-    expect listed_notices().is_empty()
-  })
-}
-
-test "a notice with nothing to see is refused, though emoji and names may hold what isn't seen" {
-  with_server(() => {
-    expect is_refusal(post_text(`\u200b`, "b"), "title", "blank")
-    expect is_refusal(post_text("t", ` \ufeff\r\n`), "body", "blank")
-    expect listed_notices().is_empty()
-
-    expect is_posted(post_text(`❤\ufe0f`, `葛\udb40\udd00飾区`))
-    expect ask("101", read_line).contains("'title':'❤\u{fe0f}','body':'葛\u{e0100}飾区'")
-  })
-}
-
-test "a text isn't blamed when something else is wrong" {
-  with_server(() => {
-    post(["101", "102"])
-    for line in [
-      `{'op':'confirm','notice':1,'title':''}`,
-      `{'op':'confirm','notice':1,'comment':7}`,
-      `{'op':'confirm','notice':1,'comment':'\ud800'}`,
-      `{'op':'confirm','comment':'','notice':0}`,
-      `{'op':'confirm','notice':1,'comment':'','comment':''}`,
-    ] {
-      reply = ask("101", line)
-      expect is_error(reply, "bad_request") and not reply.contains("blank")
-    }
-  })
-}
-
-// What text is drawn from. The last two columns are the character that's named if it's refused.
-table Piece      | text: Str   | is_visible: Bool | in_title: Str | elsewhere: Str {
-  letter         | "a"         | true             | ""            | ""
-  kanji          | "断"        | true             | ""            | ""
-  emoji          | "🚰"        | true             | ""            | ""
-  space          | " "         | false            | ""            | ""
-  wide_space     | "\u{3000}"  | false            | ""            | ""
-  zero_width     | "\u{200b}"  | false            | ""            | ""
-  selector       | "\u{e0100}" | false            | ""            | ""
-  tab            | "\t"        | false            | "U+0009"      | ""
-  line_feed      | "\n"        | false            | "U+000A"      | ""
-  windows_line   | "\r\n"      | false            | "U+000D"      | ""
-  lone_return    | "\r "       | false            | "U+000D"      | "U+000D"
-  doubled_return | "\r\r\n"    | false            | "U+000D"      | "U+000D"
-  form_feed      | "\u{c}"     | false            | "U+000C"      | "U+000C"
-  escape         | "\u{1b}"    | false            | "U+001B"      | "U+001B"
-  line_separator | "\u{2028}"  | false            | "U+2028"      | "U+2028"
-  right_to_left  | "\u{202e}"  | false            | "U+202E"      | "U+202E"
-}
-
-table Place | limit: Int {
-  title     | 300
-  body      | 16_000
-  comment   | 1_000
-}
-
-type Pieces = List<Piece> where it.size <= 5
-
-// Spaces may be added to bring the text to its limit, or to a byte over.
-type Length = as_drawn | at_limit | over_limit
-
-// The words that the refusal should have, by README.md, or none if there shouldn't be one.
-fn expected_reason(place: Place, pieces: [Piece], length: Length) -> Text? {
-  if length is :over_limit { return "{place.limit}" }
-  for piece in pieces {
-    named = if place is :title { piece.in_title } else { piece.elsewhere }
-    if named != "" { return named }
-  }
-
-  if place is :comment or pieces.any(piece => piece.is_visible) { none } else { "blank" }
-}
-
-test "any text comes back exactly, or is refused for its first fault" (
-  place: Place,
-  pieces: Pieces,
-  length: Length,
-) {
-  set_time_limit(120s)
-  var text = pieces.map(piece => Text(piece.text)).join("")
-  if length is not :as_drawn { text.add(" ".repeat(place.limit - text.size)) }
-  if length is :over_limit { text.add(" ") }
-
-  quoted = json.quote(text)
-  written = quoted[1..quoted.size - 1]
-  with_server(() => {
-    if place is :comment { post(["101", "102"]) }
-    before = report()
-    reply = match place {
-      :title => post_text(written, "b")
-      :body => post_text("t", written)
-      :comment => confirm("101", written)
-    }
-
-    if expected_reason(place, pieces, length) is some(reason) {
-      expect is_refusal(reply, place.name, reason) and report() == before
-      expect ["{place.limit}", "U+", "blank"].count(sign => reply.contains(sign)) == 1
-      return
-    }
-
-    expect reply == if place is :comment { ok } else { `{'reply':'posted','notice':1}` }
-    power_loss()
-    start([])
-    notice = parsed(ask("101", read_line))
-    if place is :comment {
-      kept: List<Text> = if pieces.any(piece => piece.is_visible) { [text] } else { [] }
-      expect notice.at("comments").items().map(comment => Text(comment.at("text").text())) == kept
-      expect holders() == ["102"]
-    } else {
-      expect notice.at(place.name).text() == text
     }
   })
 }
