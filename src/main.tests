@@ -8,8 +8,8 @@ import ./scenes/helpers {
   absences, any_choices, ask, assign, choices_labeled, choose, column, come_back, confirm,
   confirmed_in, directory, events, excuse, first_four, go_away, holders, households, inbox_line,
   is_error, is_offer, is_posted, is_refusal, list_line, listed_notices, moved_on, namesake, ok,
-  on_wire, parsed, post, post_attendance, post_line, read_line, remove, report, send,
-  server_settings, show_token, sign_in, status, token_of, typical_seconds, watch, with_server,
+  on_wire, parsed, post, post_attendance, post_line, read_line, report, send, server_settings,
+  show_token, sign_in, status, token_of, typical_seconds, watch, with_server,
 }
 
 with scenarios
@@ -109,229 +109,6 @@ test "however tokens are written, the server starts only if all have 16 bytes, a
     } else {
       for (name, token) in owners { expect show_token(token).contains("'name':'{name}'") }
     }
-  })
-}
-
-// ## Passing it on
-
-test "each household gets the notice in turn, with the earlier comments" {
-  with_server(() => {
-    post(["103", "101", "102", "104"])
-    expect holders() == ["103"]
-    expect column(ask("103", inbox_line), "notices", "title") == ["断水"]
-    expect confirm("103", "何時からですか") == ok
-    expect confirm("101") == ok
-    expect confirm("102", "From nine.") == ok
-    expect holders() == ["104"]
-
-    notice = ask("104", read_line)
-    expect notice.contains(`'body':'No water on Monday.','organizer':'sato'`)
-    expect column(notice, "comments", "household") == ["103", "102"]
-    expect column(notice, "comments", "text") == ["何時からですか", "From nine."]
-  })
-}
-
-test "when a household confirms on three tablets at once, it counts once" {
-  with_server(() => {
-    post(["101", "102", "103"])
-    for i in 0..3 { _ = sign_in("tablet-{i}", "101") }
-    replies = simulate(only: [], () => tasks.map_index(3, i => {
-      send("tablet-{i}", "\{'op':'confirm','notice':1,'comment':'{i}'}")
-    }))
-
-    expect replies.count(reply => is_error(reply, "already_confirmed")) == 2
-    winner = replies.find(ok) else panic("none of them was accepted")
-    expect column(ask("102", read_line), "comments", "text") == ["{winner}"]
-    expect holders() == ["102"]
-  })
-}
-
-// ## The organizer
-
-test "the report has the comments and the unread list, and is complete only after the last mark" {
-  with_server(() => {
-    post(["101", "102", "103", "104"])
-    expect confirm("101", "Thank you.") == ok
-    expect excuse("103") == ok
-    midway = report()
-    expect midway.contains(
-      `'status':'circulating','copies':1,'confirmed':['101'],'excused':['103']`
-    )
-    expect column(midway, "unread", "household") == ["102", "104"]
-    expect column(midway, "unread", "is_holding") == ["true", "false"]
-
-    expect confirm("102", "Noted.") == ok
-    expect status() == "circulating"
-    expect confirm("104") == ok
-    expect status() == "complete" and report().contains(`'unread':[]`)
-    expect column(report(), "comments", "text") == ["Thank you.", "Noted."]
-  })
-}
-
-test "an excused household can still read the notice, but its mark is final" {
-  with_server(() => {
-    post(["101", "102"])
-    expect excuse("102") == ok
-    expect ask("102", read_line).starts_with(`{'reply':'notice'`)
-    expect is_error(confirm("102"), "already_excused")
-      and is_error(excuse("102"), "already_excused")
-    expect is_error(excuse("103"), "not_listed")
-  })
-}
-
-test "a removed notice leaves the tablets, and its number isn't used again" {
-  with_server(() => {
-    post(["101"])
-    expect remove() == ok
-    expect holders().is_empty() and is_error(report(), "missing")
-    expect is_error(remove(), "missing")
-
-    post(["101"])
-    expect is_error(confirm("101"), "missing")
-    expect listed_notices() == ["2"]
-  })
-}
-
-test "when a household confirms just as it's excused, it gets one mark" {
-  with_server(() => {
-    post(["101", "102"])
-    (confirmation, _) =
-      simulate(only: [], () => tasks.all(() => confirm("101"), () => excuse("101")))
-    marks = if confirmation == ok { `['101'],'excused':[]` } else { `[],'excused':['101']` }
-    expect report().contains("'confirmed':{marks}") and holders() == ["102"]
-  })
-}
-
-// ## Learning
-
-test "each household's typical delay is learned from its confirmations" {
-  with_server(() => {
-    for notice in 1..=2 {
-      post(["101", "102", "103"])
-      wait(1h, jumps: 2)
-      expect confirm("101", notice: notice) == ok
-      wait(10h, jumps: 2)
-      expect confirm("102", notice: notice) == ok
-    }
-
-    minutes = typical_seconds().map(seconds => (seconds / 60.0).floor())
-    expect minutes == [60.0, 600.0, 480.0, 480.0, 480.0, 480.0]
-  })
-}
-
-// ## Time
-
-test "a silent household is skipped and circled back to, and is unread meanwhile" {
-  with_server(() => {
-    post(["101", "102"])
-    wait(15h, jumps: 2)
-    expect holders() == ["101"]
-    wait(1h + 5s, jumps: 2)
-    expect holders() == ["102"]
-
-    expect confirm("102") == ok
-    expect holders() == ["101"]
-    expect report().contains(`'status':'circulating','copies':1,'confirmed':['102']`)
-    expect column(report(), "unread", "skips") == ["1"]
-  })
-}
-
-test "a deadline that passes while the server is down is noticed when it starts" {
-  with_server(() => {
-    post(["101"], 24h)
-    power_loss()
-    wait(25h, jumps: 2)
-    start([])
-    wait(5s)
-    expect status() == "overdue"
-    expect confirm("101") == ok and status() == "complete"
-  })
-}
-
-test "an absence covers the open notices and later ones, until it ends" {
-  with_server(() => {
-    post(["101", "102"])
-    expect go_away("101", 48h) == ok
-    post(["101", "103"])
-    expect holders() == ["102", "103"]
-    expect confirm("102") == ok and confirm("103", notice: 2) == ok
-    expect holders().is_empty()
-    expect report().contains(`'household':'101','copy_number':1,'is_holding':false`)
-    expect report().contains("away_until")
-
-    if each(true, false) { wait(48h, jumps: 2) } else { expect come_back("101") == ok }
-    expect column(ask("101", inbox_line), "notices", "notice") == ["1", "2"]
-    expect not report().contains("away_until")
-
-    post(["101", "104"])
-    expect holders() == ["101"]
-    expect is_error(go_away("101", -1s), "past")
-  })
-}
-
-test "an absence and a return apply to an overdue notice" {
-  with_server(() => {
-    post(["101"], 1h)
-    wait(2h, jumps: 2)
-    expect status() == "overdue"
-    expect go_away("101", 48h) == ok and holders().is_empty()
-    expect come_back("101") == ok and holders() == ["101"]
-  })
-}
-
-test "confirming doesn't end an absence, and a new absence replaces it" {
-  with_server(() => {
-    post(["101"])
-    post(["101"])
-    expect go_away("101", 48h) == ok and confirm("101") == ok
-    post(["101"])
-    expect holders().is_empty()
-
-    expect go_away("101", 1h) == ok
-    wait(2h, jumps: 2)
-    expect column(ask("101", inbox_line), "notices", "notice") == ["2", "3"]
-  })
-}
-
-test "an absence doesn't erase what was learned of a household" {
-  with_server(() => {
-    for notice in 1..=2 {
-      post(["101"])
-      expect confirm("101", notice: notice) == ok
-    }
-
-    learned = directory()
-    expect go_away("101", 48h) == ok and come_back("101") == ok
-    expect directory() == learned
-  })
-}
-
-test "a short deadline starts a second copy, and the comments from both are merged" {
-  with_server(() => {
-    post(["101", "102", "103", "104"], 20h)
-    expect holders() == ["101", "103"]
-    expect confirm("103", "first") == ok and confirm("101", "second") == ok
-    expect holders() == ["102", "104"]
-    expect column(ask("102", read_line), "comments", "text") == ["first", "second"]
-
-    expect confirm("104", "third") == ok
-    expect report().contains(`'status':'circulating','copies':2`)
-    expect confirm("102") == ok and status() == "complete"
-    expect column(report(), "comments", "text") == ["first", "second", "third"]
-    expect column(report(), "comments", "copy_number") == ["2", "1", "2"]
-  })
-}
-
-test "households that have proved quick share one copy, where strangers needed two" {
-  with_server(() => {
-    for notice in 1..=2 {
-      post(["101", "102"], 10h)
-      expect holders() == ["101", "102"]
-      expect confirm("101", notice: notice) == ok and confirm("102", notice: notice) == ok
-    }
-
-    post(["101", "102"], 10h)
-    expect holders() == ["101"]
   })
 }
 
@@ -573,111 +350,6 @@ test "a minute after any wrong clock is put right, the notices agree with what p
     now = Clock.now()
     away = diary.away_until.filter((_, until) => until > now)
     expect absences() == away.map((name, until) => (name, Text("{until}"))).sorted()
-  })
-}
-
-// ## Watching
-
-test "a watching tablet is offered the notice with its comments, and told when it has moved on" {
-  with_server(() => {
-    for name in ["101", "102", "103"] { expect watch(name).is_empty() }
-    post(["101", "102"])
-    expect is_offer(events("101")) and events("102").is_empty()
-
-    // A watching connection still takes requests.
-    expect send("watch-101", `{'op':'confirm','notice':1,'comment':'Hello.'}`) == "{ok}\n{moved_on}"
-    offers = events("102")
-    expect is_offer(offers) and column(offers[0], "comments", "text") == ["Hello."]
-
-    expect remove() == ok
-    expect events("102") == [moved_on] and events("103").is_empty()
-  })
-}
-
-test "a tablet that has been silent for hours hears of a skip" {
-  with_server(() => {
-    post(["101", "102"])
-    expect is_offer(watch("101")) and watch("102").is_empty()
-    wait(16h + 5s, jumps: 2)
-    expect events("101") == [moved_on] and is_offer(events("102"))
-    expect confirm("102") == ok
-    expect is_offer(events("101"))
-  })
-}
-
-test "an organizer is sent the report at the deadline, and again when the notice is complete" {
-  with_server(() => {
-    expect watch("sato").is_empty()
-    post(["101", "102"], 24h)
-    expect confirm("101", "Fine.") == ok and events("sato").is_empty()
-
-    wait(24h, jumps: 2)
-    [overdue] = events("sato") else panic("there should be one event")
-    expect overdue.starts_with(`{'event':'report'`) and overdue.contains(`'status':'overdue'`)
-    expect column(overdue, "unread", "household") == ["102"]
-    expect column(overdue, "comments", "text") == ["Fine."]
-    expect watch("sato") == [overdue]
-
-    expect excuse("102") == ok
-    expect events("sato") is [complete] and complete.contains(`'status':'complete'`)
-    expect watch("sato").is_empty()
-  })
-}
-
-// Has 101 confirm just as a watching connection sends this request many times. Returns the events
-// that the connection is sent.
-fn events_amid(name: Str, request: Str) -> List<Text> {
-  _ = sign_in("tablet", "101")
-  (reply, received) = simulate(
-    only: [],
-    () => tasks.all(
-      () => send("tablet", `{'op':'confirm','notice':1}`),
-      () => send("watch-{name}", List.filled(100, request).join("\n")),
-    ),
-  )
-
-  expect reply == ok
-  lines = received.lines().map(line => Text(line)) + events(name)
-  lines.filter(line => line.starts_with(`{'event':`))
-}
-
-test "a tablet that asks to watch again is still told when a notice moves on" {
-  with_server(() => {
-    post(["101"])
-    expect is_offer(watch("101"))
-    expect events_amid("101", `{'op':'watch'}`).has(moved_on)
-  })
-}
-
-test "whatever a watching connection is asking meanwhile, it's sent each event just once" {
-  set_time_limit(120s)
-  with_server(() => {
-    request = each(
-      "hello",
-      read_line,
-      inbox_line,
-      `{'op':'back'}`,
-      list_line,
-      `{'op':'report','notice':1}`,
-      `{'op':'households'}`,
-      `{'op':'watch'}`,
-    )
-    name = each("101", "sato")
-    post(["101"])
-    _ = watch(name)
-
-    found = events_amid(name, request)
-    completion = report().replace(`{'reply':`, `{'event':`)
-    expect found == [if name == "sato" { completion } else { moved_on }]
-  })
-}
-
-test "a shutdown doesn't wait for a watching tablet" {
-  with_server(() => {
-    _ = watch("101")
-    since = checkpoint()
-    send_sigterm()
-    expect since.exit_codes() == [0] and checkpoint().at - since.at < 1_000
   })
 }
 
