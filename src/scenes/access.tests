@@ -3,7 +3,7 @@ import server/scenarios { send_sigterm, start, wait }
 import ./helpers {
   ask, column, come_back, confirm, empty_inbox, empty_list, events, excuse, go_away, holders,
   households_setting, inbox_line, is_error, is_offer, is_posted, list_line, moved_on, namesake, ok,
-  post, post_line, read_line, remove, report, sign_in, status, watch, with_server,
+  post, post_line, read_line, remove, report, sign_in, status, token_of, watch, with_server,
 }
 
 with scenarios
@@ -68,6 +68,20 @@ test "a household that loses its token stays on its notices until it's excused" 
     expect column(report(), "unread", "household") == ["101", "102"]
     expect excuse("101") == ok and confirm("102") == ok
     expect status() == "complete"
+  })
+}
+
+test "a household's new token inherits its notices, and a new name has none" {
+  with_server(() => {
+    post(["101", "102"])
+    expect confirm("101", "Noted.") == ok
+    send_sigterm()
+    start(["{households_setting(["101b", "102", "103", "104"])},101:{token_of("newcomer")}"])
+
+    expect is_error(sign_in("a", "101"), "not_signed_in")
+    expect column(ask("newcomer", list_line), "notices", "my_mark") == ["confirmed"]
+    expect column(ask("newcomer", read_line), "comments", "text") == ["Noted."]
+    expect ask("101b", list_line) == empty_list and is_error(ask("101b", read_line), "missing")
   })
 }
 

@@ -3,9 +3,9 @@ import tasks
 import server/scenarios { power_loss, start, wait }
 import ./helpers {
   any_choices, ask, assign, choices_labeled, choose, column, confirm, confirmed_in, directory,
-  events, excuse, first_four, go_away, holders, households, inbox_line, is_error, is_offer,
-  is_refusal, listed_notices, namesake, ok, post, post_attendance, post_line, read_line, report,
-  send, sign_in, status, watch, with_server,
+  events, excuse, first_four, go_away, holders, inbox_line, is_error, is_offer, is_refusal,
+  listed_notices, namesake, ok, post, post_attendance, post_line, read_line, report, send, sign_in,
+  status, watch, with_server,
 }
 
 with scenarios
@@ -133,6 +133,18 @@ test "a choice has to be a whole number of at least 1, though a comment may be n
     expect is_error(confirm("101", choice: Int.max_value()), "bad_choice")
     expect ask("101", `{'op':'confirm','notice':1,'choice':1,'comment':null}`) == ok
     expect is_error(confirm("101", choice: 9), "already_confirmed")
+  })
+}
+
+test "labels may differ by a space, and a choice has no point or exponent, and fits in 64 bits" {
+  with_server(() => {
+    post(first_four, choices: choices_labeled(["出席", "出席 "]))
+    for choice in ["1.0", "1e0", "9223372036854775808"] {
+      expect is_error(ask("101", "\{'op':'confirm','notice':1,'choice':{choice}}"), "bad_request")
+    }
+
+    expect confirm("101", choice: 2) == ok
+    expect column(report(), "choices", "label") == ["出席", "出席 "] and tally() == "[] [101]"
   })
 }
 

@@ -63,6 +63,15 @@ test "a line that's too long closes the connection" {
   })
 }
 
+test "a sign-in line may have 1,000 bytes, but one of 1,100 closes the connection" {
+  with_server(() => {
+    line = sign_in_line(token_of("101"))
+    expect send("a", line.pad_end(1_000)) == `{'reply':'welcome','name':'101','role':'household'}`
+    reply = write_bytes("b", on_wire(line.pad_end(1_100)), 1s)
+    expect lines_in(reply) is [refusal] and is_error(refusal, "too_long") and reply.is_closed()
+  })
+}
+
 // ## Many connections
 
 const replaced =
@@ -104,6 +113,18 @@ test "a ninth sign-in replaces the earliest connection, and changes nobody's tur
     expect report() == before
     expect before.contains(`{'household':'101','copy_number':1,'is_holding':true,'skips':0}`)
     expect send("tablet-8", `{'op':'watch'}`).starts_with("{ok}\n\{'event':'offer','notice':1,")
+  })
+}
+
+test "a connection that's silent for five minutes is closed with no message, unless it watches" {
+  with_server(() => {
+    sign_in_tablets("101", 0, 3)
+    expect send("tablet-2", `{'op':'watch'}`) == ok
+    wait(4m)
+    expect send("tablet-0", inbox_line) == empty_inbox
+    wait(2m)
+    expect last_lines("tablet-1").is_empty()
+    for i in [0, 2] { expect send("tablet-{i}", inbox_line) == empty_inbox }
   })
 }
 

@@ -1,6 +1,6 @@
 // A notice's way around the building, and what the organizer sees of it.
 import tasks
-import server/scenarios { power_loss, start, wait }
+import server/scenarios { day, power_loss, send_sigterm, start, wait }
 import ./helpers {
   ask, column, come_back, confirm, directory, excuse, go_away, holders, inbox_line, is_error,
   listed_notices, ok, post, read_line, remove, report, send, sign_in, status, typical_seconds,
@@ -113,6 +113,17 @@ test "each household's typical delay is learned from its confirmations" {
 
     minutes = typical_seconds().map(seconds => (seconds / 60.0).floor())
     expect minutes == [60.0, 600.0, 480.0, 480.0, 480.0, 480.0]
+  })
+}
+
+test "a reading delay includes the time that the server was stopped" {
+  with_server(() => {
+    post(["101"], day * 7)
+    send_sigterm()
+    wait(day * 2, jumps: 2)
+    start([])
+    expect confirm("101") == ok
+    expect (typical_seconds()[0] - 172_800.0).abs() <= 60.0
   })
 }
 

@@ -55,6 +55,18 @@ test "a notice with nothing to see is refused, though emoji and names may hold w
   })
 }
 
+test "U+10FE80 to U+10FEFF are refused, but not the characters beside them, or blank Braille" {
+  with_server(() => {
+    expect is_refusal(post_text("\u{10fe80}", "b"), "title", "U+10FE80")
+    expect is_refusal(post_text("\u{10feff}", "b"), "title", "U+10FEFF")
+    for earlier, title in ["\u{10fe7f}", "\u{10ff00}", "\u{2800}"] {
+      notice = earlier + 1
+      expect post_text(title, "b") == "\{'reply':'posted','notice':{notice}}"
+      expect parsed(ask("101", "\{'op':'read','notice':{notice}}")).at("title").text() == title
+    }
+  })
+}
+
 test "a text isn't blamed when something else is wrong" {
   with_server(() => {
     post(["101", "102"])

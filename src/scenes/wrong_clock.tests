@@ -3,8 +3,8 @@ import server/scenarios { day, move_clock, send_sigterm, set_disk_fault, start, 
 import ../main
 import ./helpers {
   absences, any_choices, ask, column, come_back, confirm, confirmed_in, directory, events,
-  first_four, go_away, holders, households, is_error, is_offer, list_line, moved_on, ok, parsed,
-  post, read_line, report, server_settings, typical_seconds, watch, with_server,
+  first_four, go_away, holders, is_error, is_offer, list_line, moved_on, ok, parsed, post,
+  read_line, report, server_settings, status, typical_seconds, watch, with_server,
 }
 
 with scenarios
@@ -107,6 +107,40 @@ test "a notice that can't be saved as it recovers is tried again" {
     set_disk_fault(:ok)
     wait(50s)
     check_recovered(report(), until)
+  })
+}
+
+test "a turn that began while the clock was ahead doesn't start again once it's put right" {
+  with_server(() => {
+    post(["101", "102", "103"], day * 30)
+    move_clock(day * 3)
+    wait(5s)
+    expect holders() == ["102"]
+    move_clock(-day * 3)
+
+    wait(day * 3 + 15h)
+    expect holders() == ["102"]
+    wait(2h)
+    expect holders() == ["103"] and report().contains(`'copies':1,`)
+  })
+}
+
+test "an overdue notice circulates while the clock is behind, and is then reported once more" {
+  with_server(() => {
+    post(["101", "102"], day)
+    expect confirm("101", "Noted.") == ok
+    wait(day * 2, jumps: 2)
+    expect watch("sato") is [first] and first.contains(`'status':'overdue'`)
+
+    move_clock(-one_year)
+    wait(1m)
+    expect status() == "circulating" and events("sato").is_empty()
+
+    move_clock(one_year)
+    wait(1m - 1s)  // `events` takes up to a second.
+    [again] = events("sato") else panic("there should be one event")
+    expect again.starts_with(`{'event':'report'`) and again.contains(`'status':'overdue'`)
+    expect confirmed_in(again) == ["101"] and column(again, "comments", "text") == ["Noted."]
   })
 }
 
