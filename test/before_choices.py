@@ -7,13 +7,12 @@ holds. Its deadline is in 2099.
 import tarfile
 from pathlib import Path
 
-from harness import HOUSEHOLDS, Client, after, start_server
+from harness import HOUSEHOLDS, Client, Server, after
 
 with tarfile.open(Path(__file__).with_name("before_choices.tar.xz")) as archive:
     archive.extractall()
 
-server = start_server()
-try:
+with Server() as server:
     tablet, organizer = Client(HOUSEHOLDS[0]), Client("sato")
     for shown in tablet.ask("read", notice=1), organizer.ask("report", notice=1):
         assert shown["title"] == "断水" and "choices" not in shown
@@ -28,12 +27,7 @@ try:
     # The same data can go on to hold answers.
     notice = organizer.post(HOUSEHOLDS[:1], after(days=7), choices=[{"label": "出席"}, {"label": "欠席"}])
     assert tablet.ask("confirm", notice=notice, choice=2)["reply"] == "ok"
-    server.kill()
-    server.wait()
 
-    server = start_server()
+    server.kill_and_restart()
     assert Client(HOUSEHOLDS[0]).ask("read", notice=notice)["my_choice"] == 2
     assert Client("sato").ask("report", notice=1)["status"] == "complete"
-finally:
-    server.kill()
-    server.wait()

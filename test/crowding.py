@@ -7,7 +7,7 @@ import resource
 import socket
 import time
 
-from harness import HOUSEHOLDS, PORT, Client, after, start_server
+from harness import HOUSEHOLDS, LONGEST_COMMENT, PORT, Client, Server, after
 
 FAULTY, NEIGHBOR = HOUSEHOLDS[:2]
 
@@ -34,7 +34,7 @@ def others_get_in():
 def connections():
     """How many sockets the server has open, apart from the one that it listens on."""
     count = -1
-    for file in os.scandir(f"/proc/{server.pid}/fd"):
+    for file in os.scandir(f"/proc/{server.process.pid}/fd"):
         with contextlib.suppress(FileNotFoundError):  # It has just been closed.
             count += os.readlink(file).startswith("socket:")
     return count
@@ -79,7 +79,7 @@ def slow_reader_is_told():
     """One that's replaced partway through the longest reply gets the rest of it, and then the error."""
     notice = Client("sato").post(HOUSEHOLDS, after(days=3650))
     for name in HOUSEHOLDS:
-        assert Client(name).ask("confirm", notice=notice, comment="覧" * 333)["reply"] == "ok"
+        assert Client(name).ask("confirm", notice=notice, comment=LONGEST_COMMENT)["reply"] == "ok"
 
     idle = [Client(FAULTY) for _ in range(8)]
     tablet = Client(FAULTY)
@@ -137,8 +137,7 @@ def refused_connections_leave(get_refused):
 
 _, most_files = resource.getrlimit(resource.RLIMIT_NOFILE)
 resource.setrlimit(resource.RLIMIT_NOFILE, (min(most_files, 4096), most_files))
-server = start_server(open_files=1024)
-try:
+with Server(open_files=1024) as server:
     others_get_in()
     assert falls_to(0)
     slow_reader_is_told()
@@ -150,6 +149,3 @@ try:
         room_is_left(misbehave)
     for get_refused in [send_too_much, send_wrong_token]:
         refused_connections_leave(get_refused)
-finally:
-    server.kill()
-    server.wait()

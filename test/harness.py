@@ -8,24 +8,53 @@ from datetime import datetime, timedelta, timezone
 
 PORT = int(os.environ["PORT"])
 HOUSEHOLDS = [f"room-{number:03}" for number in range(500)]
-BODY = "回" * 5333
+LONGEST_BODY = "回" * 5333
+LONGEST_COMMENT = "覧" * 333
 
 
 def token_of(name):
     return f"the-secret-token-of-{name}"
 
 
-def start_server(*flags, open_files=None):
-    settings = {
-        "HOUSEHOLDS": ",".join(f"{name}:{token_of(name)}" for name in HOUSEHOLDS),
-        "BACKUP_SENT": "none",
-        "ORGANIZERS": f"sato:{token_of('sato')}",
-    }
-    command = [os.environ["PROGRAM"], "--listen", f"127.0.0.1:{PORT}", *flags]
-    limit = open_files and (lambda: resource.setrlimit(resource.RLIMIT_NOFILE, (open_files,) * 2))
-    server = subprocess.Popen(command, env=os.environ | settings, stdout=subprocess.PIPE, preexec_fn=limit)
-    assert server.stdout.readline().startswith(b"listening"), "the server didn't start"
-    return server
+SETTINGS = {
+    "HOUSEHOLDS": ",".join(f"{name}:{token_of(name)}" for name in HOUSEHOLDS),
+    "ORGANIZERS": f"sato:{token_of('sato')}",
+    "BACKUP_SENT": "none",
+}
+
+
+class Server:
+    """The built program, which runs for the length of a `with` block."""
+
+    def __init__(self, *flags, open_files=None):
+        self.command = [os.environ["PROGRAM"], "--listen", f"127.0.0.1:{PORT}", *flags]
+        self.limit = open_files and (lambda: resource.setrlimit(resource.RLIMIT_NOFILE, (open_files,) * 2))
+
+    def __enter__(self):
+        self._start()
+        return self
+
+    def __exit__(self, *_):
+        self._kill()
+
+    def kill_and_restart(self):
+        self._kill()
+        self._start()
+
+    def stop_and_restart(self):
+        self.process.terminate()
+        assert self.process.wait(30) == 0, "the server didn't stop cleanly"
+        self._start()
+
+    def _start(self):
+        self.process = subprocess.Popen(
+            self.command, env=os.environ | SETTINGS, stdout=subprocess.PIPE, preexec_fn=self.limit
+        )
+        assert self.process.stdout.readline().startswith(b"listening"), "the server didn't start"
+
+    def _kill(self):
+        self.process.kill()
+        self.process.wait()
 
 
 def after(**span):
@@ -50,5 +79,5 @@ class Client:
         return self.receive()
 
     def post(self, households, deadline, **extra):
-        reply = self.ask("post", title="断" * 100, body=BODY, deadline=deadline, households=households, **extra)
-        return reply["notice"]
+        text = {"title": "断" * 100, "body": LONGEST_BODY}
+        return self.ask("post", **text, deadline=deadline, households=households, **extra)["notice"]

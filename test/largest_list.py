@@ -1,9 +1,8 @@
 #!/usr/bin/env python3
 """Runs the built server with the longest list that a household can have."""
-from harness import HOUSEHOLDS, Client, after, start_server
+from harness import HOUSEHOLDS, Client, Server, after
 
-server = start_server()
-try:
+with Server() as server:
     organizer, tablet = Client("sato"), Client(HOUSEHOLDS[0])
     for _ in range(2000):
         notice = organizer.post(HOUSEHOLDS[:1], after(days=7))
@@ -14,9 +13,7 @@ try:
     for entry in listed["notices"]:
         assert (entry["status"], entry["my_mark"], entry["is_holding"]) == ("complete", "confirmed", False)
 
-    server.kill()
-    server.wait()
-    server = start_server()
+    server.kill_and_restart()
 
     # Every tablet in the building lists at once, and only one has anything to see.
     tablets = [Client(name) for name in HOUSEHOLDS]
@@ -24,6 +21,3 @@ try:
         tablet.send("list")
     assert tablets[0].receive() == listed
     assert all(tablet.receive() == {"reply": "list", "notices": []} for tablet in tablets[1:])
-finally:
-    server.kill()
-    server.wait()

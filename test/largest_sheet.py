@@ -2,9 +2,7 @@
 """Runs the built server on a notice with the most choices and households, all answering at once."""
 import json
 
-from harness import HOUSEHOLDS, Client, after, start_server
-
-COMMENT = "覧" * 333
+from harness import HOUSEHOLDS, LONGEST_COMMENT, Client, Server, after
 
 
 def longest_line():
@@ -19,8 +17,9 @@ def longest_line():
 
 def all_at_once(tablets, op, notice, choice):
     """Sends the same answer from each of these tablets, and returns those that were refused."""
+    extra = {"comment": LONGEST_COMMENT} if op == "confirm" else {}
     for tablet in tablets.values():
-        tablet.send(op, notice=notice, choice=choice, **({"comment": COMMENT} if op == "confirm" else {}))
+        tablet.send(op, notice=notice, choice=choice, **extra)
 
     codes = {name: tablet.receive().get("code") for name, tablet in tablets.items()}
     assert set(codes.values()) <= {None, "choice_full"}
@@ -52,15 +51,9 @@ def busiest_sheet():
     return report
 
 
-server = start_server()
-try:
+with Server() as server:
     longest_line()
     report = busiest_sheet()
 
-    server.kill()
-    server.wait()
-    server = start_server()
+    server.kill_and_restart()
     assert Client("sato").ask("report", notice=report["notice"]) == report
-finally:
-    server.kill()
-    server.wait()

@@ -7,7 +7,7 @@ and the first has confirmed it with a comment.
 import tarfile
 from pathlib import Path
 
-from harness import HOUSEHOLDS, Client, start_server
+from harness import HOUSEHOLDS, Client, Server
 
 with tarfile.open(Path(__file__).with_name("old_data.tar.xz")) as archive:
     archive.extractall()
@@ -21,16 +21,10 @@ def check_text():
     assert (entry["title"], entry["my_mark"]) == ("\u200b", "confirmed")
 
 
-server = start_server()
-try:
+with Server() as server:
     check_text()
     assert Client(HOUSEHOLDS[1]).ask("confirm", notice=1)["reply"] == "ok"
-    server.terminate()
-    assert server.wait(30) == 0, "the server didn't stop cleanly"
 
-    server = start_server()
+    server.stop_and_restart()
     check_text()
     assert Client("sato").ask("report", notice=1)["status"] == "complete"
-finally:
-    server.kill()
-    server.wait()

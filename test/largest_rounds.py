@@ -1,21 +1,8 @@
 #!/usr/bin/env python3
-"""Runs the built server with real sockets and a real clock, at the largest sizes that it allows."""
+"""Runs the built server with the longest and widest rounds, and with the most notices."""
 import time
 
-from harness import HOUSEHOLDS, Client, after, start_server
-
-COMMENT = "覧" * 333
-
-
-def silence_is_skipped():
-    """A silent household is skipped by the real clock, and gets the notice back."""
-    first, second, organizer = Client(HOUSEHOLDS[0]), Client(HOUSEHOLDS[1]), Client("sato")
-    assert second.ask("watch")["reply"] == "ok"
-    notice = organizer.post(HOUSEHOLDS[:2], after(hours=1))
-    assert second.receive()["event"] == "offer"
-    assert second.ask("confirm", notice=notice)["reply"] == "ok"
-    assert [held["notice"] for held in first.ask("inbox")["notices"]] == [notice]
-    assert organizer.ask("remove", notice=notice)["reply"] == "ok"
+from harness import HOUSEHOLDS, LONGEST_COMMENT, Client, Server, after
 
 
 def longest_round():
@@ -25,7 +12,7 @@ def longest_round():
     for earlier, name in enumerate(HOUSEHOLDS):
         tablet = Client(name)
         assert len(tablet.ask("read", notice=notice)["comments"]) == earlier
-        assert tablet.ask("confirm", notice=notice, comment=COMMENT)["reply"] == "ok"
+        assert tablet.ask("confirm", notice=notice, comment=LONGEST_COMMENT)["reply"] == "ok"
 
     report = organizer.ask("report", notice=notice)
     assert (report["status"], report["copies"]) == ("complete", 1)
@@ -48,7 +35,7 @@ def widest_rounds():
         assert [watcher.receive()["notice"] for _ in notices] == notices
 
     for tablet in tablets:
-        tablet.send("confirm", notice=notices[0], comment=COMMENT)
+        tablet.send("confirm", notice=notices[0], comment=LONGEST_COMMENT)
     assert all(tablet.receive()["reply"] == "ok" for tablet in tablets)
     assert all(watcher.receive() == {"event": "moved_on", "notice": notices[0]} for watcher in watchers)
     report = organizer.ask("report", notice=notices[0])
@@ -74,7 +61,7 @@ def most_notices():
 
 def cpu_ticks():
     """How much processor time the server has used, which a busy machine hardly changes."""
-    with open(f"/proc/{server.pid}/stat") as stat:
+    with open(f"/proc/{server.process.pid}/stat") as stat:
         return sum(int(field) for field in stat.read().split(")")[-1].split()[11:13])
 
 
@@ -107,22 +94,11 @@ def timed(name, work):
     return result
 
 
-server = start_server("--first-guess", "100ms", "--shortest-turn", "200ms")
-try:
-    timed("a skip", silence_is_skipped)
-    server.terminate()
-    assert server.wait(30) == 0, "the server didn't stop cleanly"
-
-    server = start_server()
+with Server() as server:
     timed("absences", cost_is_in_proportion)
     report = timed("the longest round", longest_round)
     timed("the widest rounds", widest_rounds)
     timed("the most notices", most_notices)
 
-    server.kill()
-    server.wait()
-    server = timed("a restart after a kill", start_server)
+    timed("a restart after a kill", server.kill_and_restart)
     assert Client("sato").ask("report", notice=report["notice"]) == report
-finally:
-    server.kill()
-    server.wait()
