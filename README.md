@@ -166,4 +166,4 @@ The rest is only tested:
 - That `post`, `excuse`, `remove`, `away` and `back` do what was asked, that a read which should be answered is, the rest of what replies say, and when events are sent.
 - That acknowledged changes survive a crash, and that a caller's requests are carried out one at a time.
 
-src/views.tests plays random steps on several notices, and compares what everyone is shown with a plain record. src/main.tests sets the clock ahead and behind at random, and starts the server on the data in test/before_posting_times. test/largest_rounds.py runs the built server at its limits, and checks that a change costs time in proportion to its households. test/largest_sheet.py has 500 households race for the places of 12 choices. test/largest_list.py has a household list 2,000 notices. test/crowding.py has one household sign in thousands of times, and be refused hundreds, on a server that may open 1,024 files. test/old_data.py and test/before_choices.py start it on data that earlier builds saved.
+src/views.tests plays random steps on several notices, and compares what everyone is shown with a plain record. src/main.tests sets the clock ahead and behind at random, and starts the server on the data in test/old_data/no_posting_time. test/largest_rounds.py runs the built server at its limits, and checks that a change costs time in proportion to its households. test/largest_sheet.py has 500 households race for the places of 12 choices. test/largest_list.py has a household list 2,000 notices. test/crowding.py has one household sign in thousands of times, and be refused hundreds, on a server that may open 1,024 files. test/old_blank_text.py and test/old_notice_without_choices.py start it on data that earlier builds saved.

@@ -2,9 +2,11 @@
 import json
 import os
 import resource
+import shutil
 import socket
 import subprocess
 from datetime import datetime, timedelta, timezone
+from pathlib import Path
 
 PORT = int(os.environ["PORT"])
 HOUSEHOLDS = [f"room-{number:03}" for number in range(500)]
@@ -55,6 +57,12 @@ class Server:
     def _kill(self):
         self.process.kill()
         self.process.wait()
+
+
+def copy_old_data(name):
+    """Makes one of the folders in old_data/ the server's data, just as the earlier build left it."""
+    shutil.copytree(Path(__file__).parent / "old_data" / name, "data")
+    Path("data/state.room").write_bytes(bytes(1_318_912))
 
 
 def after(**span):

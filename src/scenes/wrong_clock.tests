@@ -163,15 +163,15 @@ test "a turn that began while the clock was a year behind isn't learned as a rea
   })
 }
 
-// The build of commit 09cca75 saved this, after posting a notice for 101 alone at that time.
-const old_data = embed "../../test/before_posting_times/"
-const old_data_time = Moment.from_seconds(1_799_341_394)
+// A notice for 101 alone, and the time that it was posted, which the earlier build didn't save.
+const no_posting_time = embed "../../test/old_data/no_posting_time/"
+const unsaved_posting_time = Moment.from_seconds(1_799_341_394)
 
 test "a month's delay is still learned, on a notice that an earlier build saved and on a new one" {
-  paths = old_data.map(file => Text("data/{file.0}"))
-  files = List.filled_by(paths.size, i => (paths[i][..], old_data[i].1))
+  paths = no_posting_time.map(file => Text("data/{file.0}"))
+  files = List.filled_by(paths.size, i => (paths[i][..], no_posting_time[i].1))
   scenarios.run(main.main, autostart: false, settings: server_settings(), files: files, () => {
-    move_clock(old_data_time - Clock.now())
+    move_clock(unsaved_posting_time - Clock.now())
     start([])
     post(["102"], day * 7)
     wait(day * 30, jumps: 2)

@@ -1,17 +1,8 @@
 #!/usr/bin/env python3
-"""Starts the built server on data that was saved before notices had choices.
+"""Starts the built server on a notice that was saved before there were choices."""
+from harness import HOUSEHOLDS, Client, Server, after, copy_old_data
 
-In before_choices.tar.xz, the build of commit 29ec77c has posted a notice, which the first household
-holds. Its deadline is in 2099.
-"""
-import tarfile
-from pathlib import Path
-
-from harness import HOUSEHOLDS, Client, Server, after
-
-with tarfile.open(Path(__file__).with_name("before_choices.tar.xz")) as archive:
-    archive.extractall()
-
+copy_old_data("no_choices")
 with Server() as server:
     tablet, organizer = Client(HOUSEHOLDS[0]), Client("sato")
     for shown in tablet.ask("read", notice=1), organizer.ask("report", notice=1):

@@ -1,16 +1,6 @@
 #!/usr/bin/env python3
-"""Starts the built server on data that an earlier build saved, with text that would now be blank.
-
-In old_data.tar.xz, the build of commit 1985ad5 has posted a notice for the first two households,
-and the first has confirmed it with a comment.
-"""
-import tarfile
-from pathlib import Path
-
-from harness import HOUSEHOLDS, Client, Server
-
-with tarfile.open(Path(__file__).with_name("old_data.tar.xz")) as archive:
-    archive.extractall()
+"""Starts the built server on text that an earlier build saved, and that would now be blank."""
+from harness import HOUSEHOLDS, Client, Server, copy_old_data
 
 
 def check_text():
@@ -21,6 +11,7 @@ def check_text():
     assert (entry["title"], entry["my_mark"]) == ("\u200b", "confirmed")
 
 
+copy_old_data("blank_text")
 with Server() as server:
     check_text()
     assert Client(HOUSEHOLDS[1]).ask("confirm", notice=1)["reply"] == "ok"

@@ -1,0 +1,2 @@
+
+587532461 2607 6 2 2107

@@ -1,0 +1,2 @@
+
+190919028 2371 5 2 2144

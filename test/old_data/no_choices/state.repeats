@@ -1,0 +1,1 @@
+к€,‘~Љэ+зд5qМrWъ…Щ8 <у±¦*ьuЯ¦ч,[ўП
