@@ -119,12 +119,12 @@ These are proved of a notice's round (src/round.stet and src/folder.stet), whate
 - Only confirming marks a household as having read it, and only that household. Skips, absences and splits change no mark, and no mark is ever changed or lost.
 - No copy is held by a household that the round has down as away, or lies idle while it has one down as at home.
 
-These are proved of a notice's answers (src/sheet.stet and src/answers.stet), after any run of changes:
+These are proved of a notice's answers (src/sheet.stet and src/state/answers.stet), after any run of changes:
 - Each answer is one of the notice's choices, and no choice has more households than places.
 - A listed household that has yet to answer always has a choice with room.
 - If a notice has choices, a confirmed household has exactly one answer, an excused one at most one, and an unread one none.
 
-These are proved of every change that a request or a timer makes (src/state.stet and src/authors.stet). They're also checked as it runs, and a change that broke one wouldn't be saved:
+These are proved of every change that a request or a timer makes (src/state/rules.stet and src/state/authors.stet). They're also checked as it runs, and a change that broke one wouldn't be saved:
 - Until a notice is removed, it keeps its text, its choices, its households, its deadline, its marks and its comments, and a household that has an answer goes on having one.
 - Only a household itself adds its confirmation or its comment, or changes its saved reading delays and absence, which new notices are planned from. An organizer of the same name can't.
 - Only a confirmed household itself gives or changes its answer, and only an organizer does so for an excused one.

@@ -1,6 +1,6 @@
 // The stored data, and the rules that every change to it has to follow. A change edits a draft,
 // which is discarded if it fails, so the methods here don't undo their earlier edits.
-part authors, answers
+part state/rules, state/authors, state/answers, state/secrets
 
 import server/saved_state
 import server/store
@@ -49,71 +49,6 @@ pub State is store.Tables
 
 pub const database = saved_state.Database<State>.new()
 
-pub State is saved_state.Stored {
-  // This runs after every change, and nothing is saved if a rule is broken. It's also proved that
-  // no request or review can break one.
-  fn rules(before: State, after: State, edit tx: saved_state.Tx) {
-    is_unedited =
-      after.notices.all_changes(before.notices, (_, was, now) => was is none or now is none)
-    kept_text = tx.keeps_rule("a notice isn't edited once it's posted", is_unedited)
-    proved require kept_text
-
-    keeps_terms = after.rounds.all_changes(before.rounds, (id, was, now) => {
-      earlier = was else return true
-      later = now else return not after.notices.has(id)
-      later.listed == earlier.listed and later.deadline == earlier.deadline
-    })
-
-    kept_terms = tx.keeps_rule("a notice keeps its households and its deadline", keeps_terms)
-    proved require kept_terms
-
-    keeps_marks = after.rounds.all_changes(before.rounds, (id, was, now) => {
-      earlier = was else return true
-      later = now else return not after.notices.has(id)
-      later.marks.first_items(earlier.marks.size) == earlier.marks
-    })
-
-    kept_marks = tx.keeps_rule("a notice keeps its marks", keeps_marks)
-    proved require kept_marks
-
-    keeps_comments = after.comments.all_changes(
-      before.comments,
-      ((id, _), was, _) => was is none or not after.notices.has(id),
-    )
-    kept_comments = tx.keeps_rule("a notice keeps its comments", keeps_comments)
-    proved require kept_comments
-
-    keeps_sheets = after.sheets.all_changes(before.sheets, (id, was, now) => {
-      earlier = was else return not before.notices.has(id)
-      later = now else return not after.notices.has(id)
-      later.choices == earlier.choices and earlier.answers.all((name, _) => later.answers.has(name))
-    })
-
-    kept_sheets = tx.keeps_rule("a notice keeps its choices, and loses no answer", keeps_sheets)
-    proved require kept_sheets
-
-    has_answers = after.rounds.all_changes(
-      before.rounds,
-      (id, was, now) => answers_new_marks(after.sheets.get(id), was, now),
-    )
-    kept_answers = tx.keeps_rule("a household that confirms gives its answer", has_answers)
-    proved require kept_answers
-
-    if not tx.skips_proof {
-      proved require if before.has_sound_sheets() { after.has_sound_sheets() }
-    }
-  }
-}
-
-// Whether each household that has just confirmed is on the sheet, if there is one.
-pub fn answers_new_marks(found: Sheet?, was: Round?, now: Round?) -> Bool {
-  sheet = found else return true
-  later = now else return true
-  every i in (was?.marks.size else 0)..later.marks.size {
-    later.marks[i].outcome is :excused or sheet.answers.has(later.marks[i].household)
-  }
-}
-
 // ## Terms for claims
 
 pub spec fn State.round_row(self, id: NoticeId) -> Round? { @rounds.row(id) }
@@ -140,35 +75,6 @@ pub spec fn State.takes_answer(self, id: NoticeId, household: Str, choice: Choic
 
 pub spec fn State.differs_only_in_answers(self, other: State) -> Bool {
   identical(other, State { ..self, sheets: other.sheets })
-}
-
-// A household may see a notice once it has had a turn with it, or has been excused.
-pub spec fn State.may_see(self, id: NoticeId, household: Str) -> Bool {
-  @rounds.row(id) is some(round)
-    and (round.was_offered_to(household) or round.is_marked_by(household))
-}
-
-// Whether two states are the same, but for what a household may not know: the text, comments and
-// choices of a notice that it may not see, and which neighbor gave which answer on any.
-pub spec fn State.differs_only_in_secrets(self, other: State, household: Str) -> Bool {
-  identical(other, State {
-    ..self,
-    notices: other.notices,
-    comments: other.comments,
-    sheets: other.sheets,
-  })
-    and every id: NoticeId {
-      if @may_see(id, household) {
-        other.notices.row(id) == @notices.row(id)
-          and every name: Text { other.comments.row((id, name)) == @comments.row((id, name)) }
-          and sheets_look_alike(@sheets.row(id), other.sheets.row(id), household)
-      }
-    }
-}
-
-spec fn sheets_look_alike(one: Sheet?, other: Sheet?, household: Str) -> Bool {
-  first = one else return other is none
-  other is some(second) and first.looks_like(second, household)
 }
 
 // ## Reading
