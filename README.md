@@ -130,7 +130,7 @@ These are proved of every change that a request or a timer makes (src/state/rule
 - Only a confirmed household itself gives or changes its answer, and only an organizer does so for an excused one.
 - Only an organizer posts, excuses or removes.
 
-These are proved of a wrong clock (src/state.stet):
+These are proved of a wrong clock (src/state/absences.stet and src/state/changes.stet):
 - The step that recovers from one leaves no notice overdue before its deadline, and none held by a household that's away. It changes no mark, comment, answer or reading delay. That it runs within a minute, and that it also restores the absences of those who hold no copy, are only tested.
 - If a notice has its posting time, confirming it never teaches a delay that's longer than the time since then, or than a millisecond if that's longer. That new notices have that time, and that every other delay is learned, are only tested.
 
