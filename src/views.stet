@@ -78,10 +78,7 @@ pub fn directory(state: State, names: [Text], first_guess: Delay, now: Moment) -
 
 // A notice as a household reads it.
 pub fn offer(state: State, id: NoticeId, household: Str) -> Offer {
-  round = state.round(id)
-  if not round.listed.has(household) { fail Rejection.missing }
-  if not round.has_reached(household) { fail Rejection.not_offered }
-
+  round = state.round_seen_by(id, household)
   notice = state.notice(id)
   sheet = state.sheet(id)
   Offer {

@@ -51,11 +51,7 @@ pub fn State.confirm(
         and learned <= max(now - posted, 1ms)
   }
 
-  var round = @round(id)
-
-  // A household isn't told that a notice for others exists.
-  delay = round.confirm(household, now) catch :not_listed { fail Rejection.missing }
-  @rounds.put(id, round)
+  delay = @record_confirmation(id, household, now)
   if choice is some(number) {
     @record_answer(id, household, number)
   } else if @sheets.has(id) {
@@ -63,11 +59,26 @@ pub fn State.confirm(
   }
 
   if comment is some(text) and not is_blank(text) { @comments.insert((id, household), text) }
+  if @is_possible_delay(id, delay, now) { @record_delay(household, delay) }
+}
 
-  // Only a wrong clock makes a delay longer than the notice has been posted.
+// Returns how long the household took to read the notice.
+fn State.record_confirmation(edit self, id: NoticeId, household: Str, now: Moment) -> Duration {
+  var round = @round_seen_by(id, household)
+  delay = round.confirm(household, now)
+  @rounds.put(id, round)
+  delay
+}
+
+// Only a wrong clock makes a delay longer than the notice has been posted. Any delay is possible if
+// an earlier build saved the notice without that time.
+fn State.is_possible_delay(self, id: NoticeId, delay: Duration, now: Moment) -> Bool {
   posted_at = @notices.read(id, notice => notice.posted_at) else none
-  if posted_at is some(posted) and delay > now - posted { return }
+  posted = posted_at else return true
+  delay <= now - posted
+}
 
+fn State.record_delay(edit self, household: Str, delay: Duration) {
   var row = @household(household)
   row.history.record(delay)
   @households.put(household, row)
@@ -81,9 +92,7 @@ pub fn State.excuse(edit self, id: NoticeId, household: Str, now: Moment) {
 
 // Changes the answer of a household that has confirmed.
 pub fn State.choose(edit self, id: NoticeId, household: Str, choice: ChoiceNumber, now: Moment) {
-  round = @round(id)
-  if not round.listed.has(household) { fail Rejection.missing }
-  if not round.has_reached(household) { fail Rejection.not_offered }
+  round = @round_seen_by(id, household)
   outcome = round.outcome_of(household) else fail Rejection.not_confirmed
   if outcome is :excused { fail Rejection.already_excused }
   if not (@sheet(id) is some(sheet) and sheet.has_choice(choice)) { fail Rejection.bad_choice }

@@ -7,6 +7,14 @@ pub fn State.notice(self, id: NoticeId) -> Notice { @notices.get(id) else fail R
 
 pub fn State.round(self, id: NoticeId) -> Round { @rounds.get(id) else fail Rejection.missing }
 
+// The round of a notice that a household may see. It isn't told that a notice for others exists.
+pub fn State.round_seen_by(self, id: NoticeId, household: Str) -> Round {
+  round = @round(id)
+  if not round.listed.has(household) { fail Rejection.missing }
+  if not round.has_reached(household) { fail Rejection.not_offered }
+  round
+}
+
 // Doesn't copy the round, as `round` does, which would be most of the cost of a long list.
 pub inline fn State.read_round<R: Owned>(self, id: NoticeId, look: fn(Round) -> R) -> R {
   @rounds.read(id, look) else fail Rejection.missing
