@@ -9,7 +9,7 @@ import ./plan
 pub data Reader {
   household: Text,
   pace: Pace,
-  away_until: Moment?,  // `pass_on` clears this once the time has come.
+  away_until: Moment?,  // The round's copy of an absence, which `pass_on` clears when it ends.
   was_offered: Bool = false,
   skips: Int = 0,
   held_before: Duration = 0s,  // The length of its earlier turns.

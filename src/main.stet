@@ -29,7 +29,7 @@ data Options is cli.Cli {
 claim never uses saved_state.Store except [
   requests.save,
   review_rounds,
-  watch_clock,
+  recover_when_needed,
   saved_state.Database.attend,  // the store's own upkeep
   saved_state.Database.state,
   saved_state.Database.watch,
@@ -52,11 +52,11 @@ fn review_round(edit state: State, id: NoticeId, edit tx: saved_state.Tx) {
   check_author(before, state, none, edit tx)
 }
 
-// Mends the rounds after a fast clock has been put right. No timer falls due for that, and it may
-// have happened while the server was stopped, so this goes by what's saved.
-fn watch_clock() {
+// Recovers the rounds after a fast clock has been put right. No timer falls due for that, and it
+// may have happened while the server was stopped, so this goes by what's saved.
+fn recover_when_needed() {
   while tasks.sleep(2s) is :woke {
-    if database.state().ahead_of(Clock.now()).is_empty() { continue }
+    if database.state().needing_recovery(Clock.now()).is_empty() { continue }
     database.change(rules.no_caller(), (state, tx) => recover_rounds(edit state, edit tx)) catch e {
       Log.line("can't recover from a wrong clock yet: {e}")
     }
@@ -79,7 +79,7 @@ fn serve(address: net.Address, building: Building) {
     port => Console.line("listening on {address.line_with_port(port)}"),
     connection => talk.handle_connection(edit connection, building),
     talk.send_goodbye,
-    background: () => { _ = tasks.all(review_rounds, watch_clock) },
+    background: () => { _ = tasks.all(review_rounds, recover_when_needed) },
   )
   if not has_listened { tasks.quit(1) }
 }

@@ -141,6 +141,8 @@ pub spec fn Round.was_offered_to(self, household: Str) -> Bool {
   }
 }
 
+// Here and in recovery, `absence_of` gives the end of a household's current absence, or none if
+// it's at home.
 pub fn Round.new(
   listed: Route,
   deadline: Moment,
@@ -308,9 +310,11 @@ pub fn Round.review(edit self, now: Moment) {
   move_on(edit @folders, @deadline, now)
 }
 
+// ## Recovery from a clock that was ahead
+
 // Whether the clock has been set back to before the deadline that made the round overdue, or into
-// an absence that the round has ended. `absence_of` gives the end of a household's current absence.
-pub fn Round.is_ahead_of(self, now: Moment, absence_of: fn(Str) -> Moment?) -> Bool {
+// an absence that the round has ended.
+pub fn Round.needs_recovery(self, now: Moment, absence_of: fn(Str) -> Moment?) -> Bool {
   claim result or every household in @holders() { absence_of(household) is none }
 
   (@status() is :overdue and now < @deadline) or @folders.any(folder => {
@@ -318,8 +322,8 @@ pub fn Round.is_ahead_of(self, now: Moment, absence_of: fn(Str) -> Moment?) -> B
   })
 }
 
-// Mends a round that's ahead of the clock. Its copies, skips and marks stay. The absences are all
-// restored before it moves on, or it could pass from one absent household to another.
+// Its copies, skips and marks stay. The absences are all restored before it moves on, or it could
+// pass from one absent household to another.
 pub fn Round.recover(edit self, now: Moment, absence_of: fn(Str) -> Moment?) {
   claim if @status() is :overdue { @deadline <= now }
   claim every household in @holders() { (absence_of(household) else now) <= now }

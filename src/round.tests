@@ -313,7 +313,7 @@ type Witness {
 
 fn Witness.has_marked(self, name: Str) -> Bool { @marks.any(mark => mark.0 == name) }
 
-fn Witness.watch(edit self, round: Round, now: Moment) {
+fn Witness.observe(edit self, round: Round, now: Moment) {
   @away_until.retain((_, until) => until > now)
   @shown_to.extend(round.holders())
 
@@ -333,7 +333,7 @@ fn Witness.wait(edit self, edit round: Round, edit now: Moment, end: Moment) {
     expect due > now
     now = due
     round.review(now)
-    @watch(round, now)
+    @observe(round, now)
   }
 
   now = end
@@ -341,7 +341,7 @@ fn Witness.wait(edit self, edit round: Round, edit now: Moment, end: Moment) {
 
 test "whatever happens, the round agrees with what people did" (steps: List<Step>, time: Minutes) {
   var round = round_of(names_up_to(6), 2m * time), witness = Witness {}, now = start
-  witness.watch(round, now)
+  witness.observe(round, now)
   for step in steps {
     match step {
       :confirm(door) => if witness.shown_to.has("{door}") and not witness.has_marked("{door}") {
@@ -366,7 +366,7 @@ test "whatever happens, the round agrees with what people did" (steps: List<Step
       :set_clock_back(minutes) => now -= 1m * minutes
     }
 
-    witness.watch(round, now)
+    witness.observe(round, now)
   }
 
   // However it went, the notice comes round to everyone who's left.

@@ -16,7 +16,7 @@ import ./values { Body, CommentText, is_blank, NoticeId, Route, Title }
 pub data Notice { title: Title, body: Body, organizer: Text, posted_at: Moment? = none }
 
 // What the server knows of a household. There's no row until there's something to know.
-// `away_until` is kept once it has passed, since the clock may turn out to have been ahead.
+// `away_until` may have passed, so read it with `State.absence`. state/absences.stet says why.
 pub data Household { history: History = History(), away_until: Moment? = none }
 
 data RoundIndexes { status: store.Index<Text>, holder: store.Index<Text>, review: store.Due }

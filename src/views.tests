@@ -274,7 +274,7 @@ fn World.wait_until(edit self, end: Moment) {
 // ## Checks
 
 fn World.check(edit self) {
-  expect @state.ahead_of(@now).is_empty()
+  expect @state.needing_recovery(@now).is_empty()
   expect all_notices(@state).notices.map(heading => Int(heading.notice)) == @posted.keys().sorted()
 
   var held = Map<Text, List<Int>>()

@@ -1,4 +1,14 @@
 // Absences, and recovery from a clock that was ahead.
+//
+// An absence is saved in two places, which have different jobs:
+// - `Household.away_until` is what the household last said. Only the household changes it, so it's
+//   still there once it has passed. `State.absence` says whether it applies now.
+// - `Reader.away_until` is a copy of that in each round that's waiting for the household. A round
+//   needs its own, since its holders and its next review are indexed from its row alone. It clears
+//   the copy when the clock says that the absence is over.
+//
+// So a clock that's ahead clears the copies too soon, and it makes notices overdue too soon.
+// Recovery restores the copies from what the households said, and then reviews those rounds.
 part of state
 
 // ## Absences
@@ -15,7 +25,7 @@ pub fn State.absence(self, name: Str, now: Moment) -> Moment? {
   if until > now { until } else { none }
 }
 
-// Records that a household is away until then, or with none that it's back.
+// Records that a household is away until then, or with none that it's back, in both places.
 pub fn State.set_away(edit self, household: Str, until: Moment?, now: Moment) {
   claim if until is some(end) and end <= now { fails :past } else { succeeds }
   claim if (old self).has_sound_sheets() { @has_sound_sheets() }
@@ -47,19 +57,19 @@ spec fn has_same_record(was: Round?, now: Round?) -> Bool {
 // ## Recovery
 
 // It isn't overdue before its deadline, and no household holds it while it's away.
-spec fn State.is_timely(self, round: Round, now: Moment) -> Bool {
+spec fn State.is_recovered(self, round: Round, now: Moment) -> Bool {
   (round.status() is not :overdue or round.deadline <= now)
     and every name in round.holders() { not @is_away(name, now) }
 }
 
-// The notices that `recover` would mend.
-pub fn State.ahead_of(self, now: Moment) -> List<NoticeId> {
+// The notices that `recover` would change.
+pub fn State.needing_recovery(self, now: Moment) -> List<NoticeId> {
   claim every id: NoticeId {
-    if @rounds.row(id) is some(round) { result.has(id) or @is_timely(round, now) }
+    if @rounds.row(id) is some(round) { result.has(id) or @is_recovered(round, now) }
   }
 
   @open_ids().filter(id => {
-    @rounds.read(id, round => round.is_ahead_of(now, name => @absence(name, now))) == true
+    @rounds.read(id, round => round.needs_recovery(now, name => @absence(name, now))) == true
   })
 }
 
@@ -68,7 +78,7 @@ pub fn State.recover(edit self, now: Moment) {
   claim succeeds
 
   claim every id: NoticeId {
-    if @rounds.row(id) is some(round) { @is_timely(round, now) }
+    if @rounds.row(id) is some(round) { @is_recovered(round, now) }
   }
 
   // It changes no mark, comment, answer or reading delay.
@@ -76,10 +86,10 @@ pub fn State.recover(edit self, now: Moment) {
   claim every id: NoticeId { has_same_record((old @rounds).row(id), @rounds.row(id)) }
   claim if (old self).has_sound_sheets() { @has_sound_sheets() }
 
-  ids = @ahead_of(now)
+  ids = @needing_recovery(now)
   for done, id in ids {
     invariant every other: NoticeId {
-      if @rounds.row(other) is some(round) { ids[done..].has(other) or @is_timely(round, now) }
+      if @rounds.row(other) is some(round) { ids[done..].has(other) or @is_recovered(round, now) }
     }
 
     invariant every other: NoticeId {

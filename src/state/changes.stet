@@ -30,7 +30,7 @@ pub fn State.post(
       deadline,
       now,
       name => @household(name).history.pace(timing),
-      name => @household(name).away_until,
+      name => @absence(name, now),
     ),
   )
   id
