@@ -15,7 +15,8 @@ pub type Status = circulating | overdue | complete
 // `copy_number` says which copy the household was on, counting from 1.
 pub data Mark { household: Text, outcome: Outcome, at: Moment, copy_number: Int }
 
-// The marks are in the order that they were made.
+// The marks are in the order that they were made. `reviewed_at` is when `move_on` last ran, and
+// the round is overdue if that was at or after the deadline.
 pub type Round {
   pub readonly listed: Route,
   pub readonly deadline: Moment,
@@ -158,9 +159,9 @@ pub fn Round.new(
     away_until: absence_of(household),
   })
 
-  var folders: List<Folder> = [Folder(queue)]
-  move_on(edit folders, deadline, now)
-  Round { listed, deadline, folders, reviewed_at: now }
+  var folders: List<Folder> = [Folder(queue)], reviewed_at = now
+  move_on(edit folders, edit reviewed_at, deadline, now)
+  Round { listed, deadline, folders, reviewed_at }
 }
 
 // ## Reading
@@ -278,8 +279,7 @@ fn Round.mark(edit self, place: Place, outcome: Outcome, now: Moment) {
   household = @folders[place.folder].queue[place.position].household
   @marks.push(Mark { household, outcome, at: now, copy_number: place.folder + 1 })
   @folders[place.folder].remove(place.position)
-  move_on(edit @folders, @deadline, now)
-  @reviewed_at = now
+  move_on(edit @folders, edit @reviewed_at, @deadline, now)
 }
 
 // ## Moving on
@@ -291,8 +291,7 @@ pub fn Round.set_away(edit self, household: Str, until: Moment?, now: Moment) ->
   if @folders[place.folder].queue[place.position].away_until == until { return false }
 
   @folders[place.folder].set_away(place.position, until)
-  move_on(edit @folders, @deadline, now)
-  @reviewed_at = now
+  move_on(edit @folders, edit @reviewed_at, @deadline, now)
   true
 }
 
@@ -306,8 +305,35 @@ pub fn Round.next_review(self) -> Moment? {
 // Brings the round up to date: skips whoever is absent, makes the next offers, and starts any
 // copies that the deadline calls for.
 pub fn Round.review(edit self, now: Moment) {
-  @reviewed_at = now
-  move_on(edit @folders, @deadline, now)
+  move_on(edit @folders, edit @reviewed_at, @deadline, now)
+}
+
+// Ends every change to a round. It takes the fields and not the round, whose claims may not hold
+// until it returns.
+fn move_on(edit folders: List<Folder>, edit reviewed_at: Moment, deadline: Moment, now: Moment) {
+  claim every household: Text {
+    place_count(folders, household) == place_count(old folders, household)
+  }
+
+  claim every folder in folders { folder.is_moving() }
+  claim every folder in folders {
+    every reader in folder.queue { place_count(old folders, reader.household) >= 1 }
+  }
+
+  claim every household: Text {
+    if has_at_home(folders, household, now) { has_at_home(old folders, household, now) }
+  }
+
+  var extras = List<Folder>()
+  for done, edit folder in folders {
+    invariant every earlier in folders[..done] { earlier.is_moving() }
+
+    folder.pass_on(now)
+    extras.append(folder.split(deadline, now))
+  }
+
+  folders.append(extras)
+  reviewed_at = now
 }
 
 // ## Recovery from a clock that was ahead
@@ -334,32 +360,6 @@ pub fn Round.recover(edit self, now: Moment, absence_of: fn(Str) -> Moment?) {
     if has_at_home(@folders, name, now) { (absence_of(name) else now) <= now }
   }
 
-  move_on(edit @folders, @deadline, now)
+  move_on(edit @folders, edit @reviewed_at, @deadline, now)
   prove every name in @holders() { has_at_home(@folders, name, now) }
-  @reviewed_at = now
-}
-
-fn move_on(edit folders: List<Folder>, deadline: Moment, now: Moment) {
-  claim every household: Text {
-    place_count(folders, household) == place_count(old folders, household)
-  }
-
-  claim every folder in folders { folder.is_moving() }
-  claim every folder in folders {
-    every reader in folder.queue { place_count(old folders, reader.household) >= 1 }
-  }
-
-  claim every household: Text {
-    if has_at_home(folders, household, now) { has_at_home(old folders, household, now) }
-  }
-
-  var extras = List<Folder>()
-  for done, edit folder in folders {
-    invariant every earlier in folders[..done] { earlier.is_moving() }
-
-    folder.pass_on(now)
-    extras.append(folder.split(deadline, now))
-  }
-
-  folders.append(extras)
 }
