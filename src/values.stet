@@ -30,13 +30,10 @@ pub table Field | max_size: Int | is_one_line: Bool {
 
 // These are saved, so they can never be narrowed. That's why they leave out what counts as blank.
 // A client is told `Field.fault` in place of their messages.
+pub type Title = Text where Field.title.can_hold(it), "isn't allowed"
 pub type Body = Text where Field.body.can_hold(it), "isn't allowed"
 pub type CommentText = Text where Field.comment.can_hold(it), "isn't allowed"
 pub type Label = Text where Field.label.can_hold(it), "isn't allowed"
-
-pub type Title = Body
-  where it.size <= Field.title.max_size and not it.has('\n') and not it.char_list().has('\t'),
-    "isn't allowed"
 
 // What a new notice may have.
 pub type NewTitle = Title where not is_blank(it), "isn't allowed"

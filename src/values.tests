@@ -69,6 +69,22 @@ test "each text has its limit, in bytes" {
   expect accepted_as("断".repeat(5_333) + "xx") == (false, false, false)
 }
 
+// Stet couldn't prove this when Title was reworded, so saved/ has it down as vouched for.
+test "a saved title opens just if it passes the rule that earlier builds saved it under" {
+  pieces = ["", "a", "断", " ", "\t", "\n", "\r", "\u{1b}", "\u{2028}", "\u{202e}", "\u{200b}"]
+  padding = "x".repeat(each(0, 298))
+  for first in pieces {
+    for second in pieces {
+      for third in pieces {
+        text: Text = "{padding}{first}{second}{third}"
+        is_one_line = not text.has('\n') and not text.has('\t')
+        was_accepted = Body.of(text) is not none and text.size <= 300 and is_one_line
+        expect (Title.of(text) is not none) == was_accepted
+      }
+    }
+  }
+}
+
 test "a route names up to 500 households" {
   expect Route.of(List.filled_by(500, i => "{i}")) is not none
   expect Route.of(List.filled_by(501, i => "{i}")) is none
