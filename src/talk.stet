@@ -142,7 +142,7 @@ fn reply_to(building: Building, caller: Caller, edit feed: Feed?, line: [u8]) ->
 
   requests.respond(building, caller, edit feed, request) catch e {
     match e {
-      Rejection(reason) => problem(reason.code(), reason.message)
+      Rejection(reason) => problem(reason.code, reason.message)
       error.Error(failure) => {
         Log.line("can't save a change: {failure}")
         if failure.had_no_effect() {

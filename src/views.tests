@@ -172,7 +172,7 @@ fn World.post(edit self, doors: [Door], deadline: Moment, question: Question) {
 // Makes a change to a draft, as the store does, and returns its refusal or "ok".
 fn attempt(edit state: State, change: fn(edit State) fails Rejection) -> Text {
   var draft = copy state
-  change(edit draft) catch reason { return reason.code() }
+  change(edit draft) catch reason { return reason.code }
   state = draft
   "ok"
 }
