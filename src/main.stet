@@ -9,6 +9,7 @@ import server/jobs
 import server/listener
 import server/rules
 import server/saved_state
+import ./closing
 import ./pace { Delay, Timing }
 import ./privacy
 import ./requests { Building }
@@ -78,7 +79,7 @@ fn serve(address: net.Address, building: Building) {
     talk.options,
     port => Console.line("listening on {address.line_with_port(port)}"),
     connection => talk.handle_connection(edit connection, building),
-    talk.send_goodbye,
+    closing.send_goodbye,
     background: () => { _ = tasks.all(review_rounds, recover_when_needed) },
   )
   if not has_listened { tasks.quit(1) }

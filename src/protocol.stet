@@ -6,6 +6,10 @@ import ./round { Status }
 import ./sheet { ChoiceNumber, has_places_for, NewChoices, Places }
 import ./values { Body, CommentText, Field, Label, NewBody, NewTitle, NoticeId, Route, Time, Title }
 
+// The largest notice fits, even if every character of its text is written as an escape.
+pub const max_line_size = 128 << 10
+pub const max_greeting_size = 1_024
+
 // ## Requests
 
 // A connection begins with this, and goes on with Requests.
@@ -159,6 +163,8 @@ pub data Directory { households: List<Profile> }
 pub data Profile { household: Text, typical_seconds: time.Seconds, away_until: Moment? }
 
 pub fn problem(code: Str, message: Str) -> Reply { :error(Problem { code, message }) }
+
+pub fn line_of(reply: Reply) -> Text { "{json.encode(reply)}\n" }
 
 // ## Events, which are sent to a connection that has asked to watch
 

@@ -14,6 +14,9 @@ pub type Role = household | organizer
 // Someone who has shown their token. Only this module can make one.
 pub type Caller { pub readonly name: Text, pub readonly role: Role }
 
+// Tells a household from an organizer of the same name, for the limits that are kept by caller.
+pub fn Caller.slot_key(self) -> Text { "{@role} {@name}" }
+
 // A resident who is also an organizer has two tokens, so their hallway tablet can't post or excuse.
 pub type Roster { households: config.Tokens, organizers: config.Tokens }
 
