@@ -1,4 +1,8 @@
 // Ends a connection with a last line that says why.
+//
+// A close resets a connection that has unread input, and then the client may lose that line. So a
+// connection may linger, which means that it waits a little for its client before it's closed. The
+// listener's own way of closing would let any number of them do that, and so fill the server.
 import net
 import tasks
 import server/listener
@@ -6,73 +10,23 @@ import server/slots
 import ./protocol { line_of, max_line_size, problem, Reply }
 import ./sessions { Session }
 
-// A replaced connection that's behind gets time to read its last lines. Only a few of a caller's do
-// at once, or one that signed in fast enough could fill the server with those.
 const time_to_linger = 2s
-const lingering = slots.Limit { name: "lingering", max_per_key: sessions.max_per_caller }
 
-// Refused connections get that time too. They may have no caller, so they share one limit.
-const refusing = slots.Limit { name: "refusing", max_per_key: 32 }
+// How many may linger at once. The rest are sent their line and closed without waiting.
+const lingering_replaced = slots.Limit { name: "replaced", max_per_key: sessions.max_per_caller }
+const lingering_refused = slots.Limit { name: "refused", max_per_key: 32 }
 
 // After a plain close the system holds unsent bytes for minutes, so any more are discarded.
 const max_left_unsent = 1_024
 
-// Tells a client that its connection has been replaced, and closes it. The listener's own way of
-// closing would let a client that's sending or isn't reading keep its place for a while.
+// Tells a client that its connection has been replaced, and closes it.
 pub fn hang_up(socket: net.Conn, session: Session) {
-  goodbye = line_of(problem("replaced", "a newer connection has taken this one's place"))
-
-  // Closing with unread input resets a connection, which could lose the goodbye.
-  needs_time = is_behind(socket, session) or Net.peek(socket) is :has_input
-  has_lingered = needs_time
-    and slots.try_run(lingering, session.caller.slot_key(), () => linger(socket, session, goodbye))
-      is not none
-
-  if session.is_busy(:sending) { return net.reset(socket) }
-  if not has_lingered { _ = Net.write_some(socket, goodbye) }
-  close(socket)
+  goodbye = problem("replaced", "a newer connection has taken this one's place")
+  close_with(socket, goodbye, :replaced(session))
 }
 
-fn is_behind(socket: net.Conn, session: Session) -> Bool {
-  session.is_busy(:sending) or has_backlog(socket)
-}
-
-fn linger(socket: net.Conn, session: Session, goodbye: Str) {
-  tasks.limit_waits(time_to_linger, () => {
-    if session.wait_for_end_of(:sending) and Net.write(socket, goodbye) is :sent {
-      Net.shutdown(socket)
-      _ = Net.wait_for_close(socket)
-    }
-  })
-}
-
-// Sends an error and closes the connection. What the client is still sending is read meanwhile, so
-// that it doesn't meet a reset first.
-pub fn refuse(socket: net.Conn, refusal: Reply) {
-  lingered = slots.try_run(refusing, "anyone", () => tasks.limit_waits(time_to_linger, () => {
-    if Net.write(socket, line_of(refusal)) is not :sent { return }
-    Net.shutdown(socket)
-
-    // A shutdown waits for this, so it ends as soon as the client is silent and has caught up.
-    loop {
-      var ignored = List<u8>()
-      match tasks.limit_waits(250ms, () => Net.read(socket, edit ignored, max_line_size)) {
-        :ok(_) => {}
-        :timed_out if has_backlog(socket) => {}
-        else => return
-      }
-    }
-  }))
-
-  if lingered is none { _ = Net.write_some(socket, line_of(refusal)) }
-  close(socket)
-}
-
-fn close(socket: net.Conn) {
-  if has_backlog(socket) { net.reset(socket) } else { Net.close(socket) }
-}
-
-fn has_backlog(socket: net.Conn) -> Bool { Net.unacked_bytes(socket) > max_left_unsent }
+// Sends an error and closes the connection.
+pub fn refuse(socket: net.Conn, refusal: Reply) { close_with(socket, refusal, :refused) }
 
 // The listener calls this whenever a connection ends, unless handle_connection returned normally.
 pub fn send_goodbye(socket: net.Conn, reason: listener.EndReason) {
@@ -80,5 +34,73 @@ pub fn send_goodbye(socket: net.Conn, reason: listener.EndReason) {
     :full => _ = Net.write(socket, line_of(problem("try_later", "the server is full")))
     :too_long => refuse(socket, problem("too_long", "the line is too long"))
     :draining | :idle | :stopped(_) | :closed | :aborted => {}
+  }
+}
+
+fn close_with(socket: net.Conn, last_reply: Reply, ending: Ending) {
+  line = line_of(last_reply)
+  has_lingered = ending.try_to_linger(socket, () => tasks.limit_waits(time_to_linger, () => {
+    if ending.wait_for_line_end() and Net.write(socket, line) is :sent {
+      Net.shutdown(socket)
+      ending.wait_for_client(socket)
+    }
+  }))
+
+  if ending.is_mid_line() { return net.reset(socket) }
+  if not has_lingered { _ = Net.write_some(socket, line) }
+  if has_backlog(socket) { net.reset(socket) } else { Net.close(socket) }
+}
+
+fn has_backlog(socket: net.Conn) -> Bool { Net.unacked_bytes(socket) > max_left_unsent }
+
+// ## How the two endings differ
+
+// A replaced connection is closed from a second task, while its own may still be reading or
+// sending. A refused one has no other task, and its client is likely to be partway through sending.
+type Ending = replaced(read Session) | refused
+
+// Calls `linger` and returns true, if there's both a need and room for it.
+fn Ending.try_to_linger(self, socket: net.Conn, linger: fn()) -> Bool {
+  match self {
+    // Most are idle and need no time. Each caller has its own room, so it can't use up another's.
+    :replaced(session) => {
+      needs_time = @is_mid_line() or has_backlog(socket) or Net.peek(socket) is :has_input
+      needs_time
+        and slots.try_run(lingering_replaced, session.caller.slot_key(), linger) is not none
+    }
+
+    // These may have no caller, so they all share theirs.
+    :refused => slots.try_run(lingering_refused, "anyone", linger) is not none
+  }
+}
+
+// Whether the connection's own task is partway through a line, which the last one mustn't break.
+fn Ending.is_mid_line(self) -> Bool { self is :replaced(session) and session.is_busy(:sending) }
+
+// Returns false if the time runs out first.
+fn Ending.wait_for_line_end(self) -> Bool {
+  match self {
+    :replaced(session) => session.wait_for_end_of(:sending)
+    :refused => true
+  }
+}
+
+fn Ending.wait_for_client(self, socket: net.Conn) {
+  match self {
+    :replaced(_) => _ = Net.wait_for_close(socket)  // Its own task may be reading, so this doesn't.
+    :refused => discard_input(socket)
+  }
+}
+
+// Reads what the client is still sending, so that it doesn't meet a reset first. A shutdown waits
+// for this, so it ends as soon as the client is silent and has caught up.
+fn discard_input(socket: net.Conn) {
+  loop {
+    var ignored = List<u8>()
+    match tasks.limit_waits(250ms, () => Net.read(socket, edit ignored, max_line_size)) {
+      :ok(_) => {}
+      :timed_out if has_backlog(socket) => {}
+      else => return
+    }
   }
 }
