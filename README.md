@@ -1,43 +1,65 @@
 # Kairanban
 
-A TCP server that passes notices from household to household, like a Japanese circular board. Each hallway tablet is offered the notice in turn, with the neighbors' comments. The server learns how long each household takes, skips those that are absent and circles back to them, and starts extra copies when one round would miss the deadline. A notice may ask a question, with limited places for each choice. The organizer gets the merged comments, the answers and the unread list.
+Residents of a Japanese apartment building are used to a *kairanban*, a folder of notices that each household reads, marks and passes to the next. This program is a TCP server that does that job for their hallway tablets.
 
-## Running it
+An organizer posts a notice with a deadline, and the server offers it to each household in turn, with the earlier neighbors' comments. It learns how long each household takes, skips those that are absent and circles back to them, and starts extra copies when one round would miss the deadline. A notice may also ask a question, with limited places for each choice. The organizer gets the merged comments, the answers and a list of who hasn't read it.
+
+## Trying it
+Build the server, and start it with two households and an organizer. It saves everything in a new folder named `data`.
 
     stet build
     export HOUSEHOLDS=101:demo-token-for-room-101,102:demo-token-for-room-102
     export ORGANIZERS=sato:demo-token-for-sato
     tmp/main --listen 127.0.0.1:9000
 
-| Setting | Meaning |
-|-|-|
-| `HOUSEHOLDS`, `ORGANIZERS` | `name:token` pairs. Make each real token from 16 random bytes, as with `openssl rand -hex 16`. If any is under 16 bytes long, the server exits with code 2, without listening or touching its data. A change takes a restart |
-| `DATA` | The folder that everything is saved in, `data` by default |
-| `--first-guess 8h` | How long a new household is expected to take |
-| `--shortest-turn 12h` | How long a silent household keeps a notice, at the least |
-
-Once this build has saved a notice, one from before posting times were saved refuses to start on that data.
-
-Connections aren't encrypted, so use a network that you trust, or a tunnel. The server takes about two connections for every three files that it may open, so set `ulimit -n` to leave room for eight for each household and organizer.
-
-Try it from a second terminal, in bash:
+In a second terminal that runs bash, define this function. It signs in, sends one request and prints the reply.
 
     call() {
       exec 3<> /dev/tcp/127.0.0.1/9000
       printf '{"op":"sign_in","token":"demo-token-for-%s"}\n%s\n' "$1" "$2" >&3
       head -n 2 <&3 | tail -n 1
     }
+
+Now the organizer posts a notice, 101 confirms it with a comment, 102 reads it, and the organizer asks how far it has got. Each reply is shown as a comment below its request. Your `at` times will differ.
+
     call sato '{"op":"post","title":"断水のお知らせ","body":"No water on Monday.","deadline":"2099-04-01T18:00:00+09:00","households":["101","102"]}'
+    # {"reply":"posted","notice":1}
+
     call room-101 '{"op":"confirm","notice":1,"comment":"From what time?"}'
+    # {"reply":"ok"}
+
     call room-102 '{"op":"read","notice":1}'
+    # {"reply":"notice","notice":1,"title":"断水のお知らせ","body":"No water on Monday.","organizer":"sato","deadline":"2099-04-01T09:00:00.000Z","comments":[{"household":"101","at":"2027-01-07T18:07:53.051Z","copy_number":1,"text":"From what time?"}]}
+
     call sato '{"op":"report","notice":1}'
+    # {"reply":"report","notice":1,"title":"断水のお知らせ","deadline":"2099-04-01T09:00:00.000Z","status":"circulating","copies":1,"confirmed":["101"],"excused":[],"unread":[{"household":"102","copy_number":1,"is_holding":true,"skips":0}],"comments":[{"household":"101","at":"2027-01-07T18:07:53.051Z","copy_number":1,"text":"From what time?"}]}
+
+## Running it for a building
+
+| Setting | Meaning |
+|-|-|
+| `HOUSEHOLDS`, `ORGANIZERS` | These list the callers, as `name:token` pairs. A change takes a restart. |
+| `DATA` | This is the folder that everything is saved in, which is `data` by default. |
+| `DATA_THERE` | Set this to `1` after the first start. The server then refuses to start if its data is missing, where otherwise it would start empty. |
+| `BACKUP_SENT` | This is the folder where Stet's backup tool, which `stet deploy backup` writes, leaves a receipt for each backup that it sends. The server logs a warning if it knows of no recent backup, unless you set this to `none`. Setting it doesn't make a backup. |
+| `--first-guess 8h` | This is how long a new household is expected to take. |
+| `--shortest-turn 12h` | This is how long a silent household keeps a notice, at the least. |
+
+- **Back up the data folder.** One way is to stop the server and copy the folder. If the journal in it is cut short after a crash, the server starts without the changes at its end, and the only sign is a line in the log.
+- **Make each token random as well as long,** as with `openssl rand -hex 16`. Guesses of 16 bytes or more aren't limited, so a predictable token can be guessed. If any token is under 16 bytes, the server exits with code 2, without listening or touching its data.
+- **Give a new resident a new household name.** With the old name and a new token, they can list and read the last resident's notices.
+- **Removing a notice doesn't erase it at once.** Its text can stay in the data folder for a day. A watching organizer that's behind may never get its last report.
+- **Use a network that you trust, or a tunnel,** since connections aren't encrypted.
+- **Allow enough open files.** The server takes about two connections for every three files that it may open, so set `ulimit -n` to leave room for eight for each household and organizer.
+- **Don't go back to a build from before posting times were saved.** It refuses to start on data in which this one has saved a notice.
 
 ## How a notice travels
 - **In turn.** It visits the households in the order that the organizer listed them.
 - **Learning.** A household's typical delay is the median time for which it held its last seven notices before it confirmed them. Until it has seven, the first guess counts as one. Nothing is learned from a delay that's longer than the time from the notice's posting to its confirmation, since only a wrong clock can cause that. Other clock errors can still be learned, such as a confirmation that's made while the clock is ahead. So can any delay on a notice that an earlier build saved without its posting time.
-- **Skipping.** A household that has said it's away is skipped at once. A silent one is skipped after twice its typical delay, or the shortest turn if that's longer, provided that another on its copy is at home. Either goes to the back of its copy's queue.
+- **Skipping.** A household that has said it's away is skipped at once. A silent one is skipped after twice its typical delay, or the shortest turn if that's longer, provided that another on its copy is at home. Either goes to the back of its copy's queue, and may still read and confirm the notice if it was ever offered it.
 - **Splitting.** Whenever the typical delays of those at home on a copy add up to more than the time left, its queue is cut into the fewest runs that fit, and each becomes a copy. So by the deadline, every unread household that's at home has one.
-- **A wrong clock.** Within a minute of a fast clock being put right, or of the next start, an incomplete notice whose deadline is still ahead is `circulating` again, and is reported again at that deadline. An absence whose end is still ahead applies again, unless the household has since ended or replaced it. Copies, skips and marks made meanwhile stay, and a household that was offered the notice can still read and confirm it. A turn that began while the clock was ahead runs from that later time, though the round is still split to meet the deadline.
+- **The deadline.** A notice that's incomplete at its deadline becomes `overdue`, and stays open until everyone has confirmed it or been excused.
+- **A wrong clock.** Within a minute of a fast clock being put right, or of the next start, an incomplete notice whose deadline is still ahead is `circulating` again, and is reported again at that deadline. An absence whose end is still ahead applies again, unless the household has since ended or replaced it. Copies, skips and marks made meanwhile stay, and a household that was offered the notice can still read and confirm it. A turn that began while the clock was ahead doesn't start again, so a silent holder may keep the notice longer by the size of the jump. The round is still split to meet the deadline.
 
 ## The protocol
 Each message is one line of JSON, in UTF-8. Times are RFC 3339, and the server sends them in UTC. Each request names its `op`, and gets one line that names its `reply`, in order.
@@ -106,64 +128,52 @@ If several apply to an answer, it gets the first in its row:
 
 A change is answered only once it's on disk. After `unsure`, `replaced` or no reply, it's safe to send any request again except `post`, for which the same organizer should check `list` first. Each household's or organizer's requests are carried out one at a time, across all of its connections, so a read waits for a change that it sent earlier.
 
-**Text.** A title, body or comment is kept and shown exactly as it was sent. It can't hold a control character, a line or paragraph separator, or a mark that changes the direction of text, except that a body or a comment may have tabs, line feeds, and a carriage return directly before a line feed. A title or a body can't be blank, and a blank comment counts as no comment. A refusal is a `bad_request` that names the field and the first of these that applies: it's too long (with the limit), it holds a forbidden character (the first, as in `U+001B`), or it's `blank`.
+**Text.** A title, body or comment is kept and shown exactly as it was sent. It can't hold a control character, a line or paragraph separator, or a mark that changes the direction of text, except that a body or a comment may have tabs, line feeds, and a carriage return directly before a line feed. The private-use characters U+10FE80 to U+10FEFF are refused too. A title or a body can't be blank, and a blank comment counts as no comment. A refusal is a `bad_request` that names the field and the first of these that applies: it's too long (with the limit), it holds a forbidden character (the first, as in `U+001B`), or it's `blank`.
 
 Text is blank if it has nothing but white space and these: U+00AD, U+034F, U+115F, U+1160, U+200B to U+200D, U+2060 to U+2064, U+3164, U+FE00 to U+FE0F, U+FEFF, U+FFA0 and U+E0100 to U+E01EF. They're accepted beside visible text. Other characters that look empty aren't caught.
 
 **Limits.** The server keeps 2,000 notices, of which 50 may be incomplete. A household that's away for long keeps its notices incomplete until it's excused from them, and `households` shows who's away. A notice lists up to 500 households. A title takes up to 300 bytes, a body 16,000, a comment 1,000 and a label 100.
 
-## What's proved, and what's tested
-These are proved of a notice's round (src/round.stet and src/folder.stet), whatever is done to it:
-- It's complete exactly when every listed household has confirmed it or been excused.
-- Each listed household either has one mark or is on exactly one copy, and nobody else has either.
-- Only confirming marks a household as having read it, and only that household. Skips, absences and splits change no mark, and no mark is ever changed or lost.
-- No copy is held by a household that the round has down as away, or lies idle while it has one down as at home.
+## What's proved, and what's only tested
+`stet prove --thorough` checks the proofs, which hold for every input. `stet test --thorough --scripts` runs the tests, which try many inputs but not all.
 
-These are proved of a notice's answers (src/sheet.stet and src/state/answers.stet), after any run of changes:
-- Each answer is one of the notice's choices, and no choice has more households than places.
-- A listed household that has yet to answer always has a choice with room.
-- If a notice has choices, a confirmed household has exactly one answer, an excused one at most one, and an unread one none.
+### The three promises
+SPEC.md makes three promises, and each is proved for anything that can be done to a notice.
 
-These are proved of every change that a request or a timer makes (src/state/rules.stet and src/state/authors.stet). They're also checked as it runs, and a change that broke one wouldn't be saved:
-- Until a notice is removed, it keeps its text, its choices, its households, its deadline, its marks and its comments, and a household that has an answer goes on having one.
-- Only a household itself adds its confirmation or its comment, or changes its saved reading delays and absence, which new notices are planned from. An organizer of the same name can't.
-- Only a confirmed household itself gives or changes its answer, and only an organizer does so for an excused one.
-- Only an organizer posts, excuses or removes.
+1. **A notice is complete only when every listed household has confirmed it or been excused.** A report says `complete` exactly when it shows nobody as unread. That it shows the right households as excused, and that the `status` in a list agrees, are only tested.
+2. **Splitting a round puts each remaining household on exactly one copy.** Every listed household either has one mark or waits on one copy, and a report shows it just once. When a round is split, and that this meets the deadline, are only tested.
+3. **Being skipped never counts as having read it.** Only a household's own `confirm` marks it as having read a notice. Skips, absences, splits and lists change no mark.
 
-These are proved of a wrong clock (src/state/absences.stet and src/state/changes.stet):
-- The step that recovers from one leaves no notice overdue before its deadline, and none held by a household that's away. It changes no mark, comment, answer or reading delay. That it runs within a minute, and that it also restores the absences of those who hold no copy, are only tested.
-- If a notice has its posting time, confirming it never teaches a delay that's longer than the time since then, or than a millisecond if that's longer. That new notices have that time, and that every other delay is learned, are only tested.
+### What else is proved
+**What's recorded stays, and can't be forged.** Until a notice is removed, it keeps its text, choices, households, deadline, marks and comments, and a household that has an answer goes on having one. Only a household itself comments, or changes its saved absence and its learned delays. Only an organizer posts, excuses or removes. A confirmed household's answer is its own to change, and an excused one's is an organizer's. These rules are also checked before each change is saved. That an acknowledged change survives a crash is only tested.
 
-These are proved of requests and their replies (src/requests.stet and src/views.stet):
-- A household that has been offered a notice, and has no mark, isn't refused when it confirms it, provided that it picks a choice with room, or none if there are no choices. Its confirmation is recorded, with its comment unless that's blank. No other request counts as a confirmation. Saving it may still fail.
-- `choose` is accepted exactly when the household has confirmed, the deadline is still ahead, and the choice has room or is already its own. `assign` is accepted exactly when the household is excused, and the choice has room or is already its own. Neither changes anything but answers.
-- The answer that was sent is the one recorded, and every other stays as it was until its notice is removed.
-- A report has each listed household just once, as confirmed, excused or unread. It lists as confirmed exactly those that did confirm, and says `complete` exactly when it shows nobody as unread. Each choice in it has just the listed households that picked it.
-- A household's list has exactly the notices that it has been offered or has a mark on, and so all that it can confirm. Each is there just once, in order of number, with its true mark and answer.
-- A `list` saves no change, so it marks nobody and moves nobody's turn.
-- A household can't read a report or the typical delays, and an organizer can't read an inbox or a household's view of a notice.
+**A household can have its turn.** One that a round has down as away holds no copy, and no copy lies idle while one of its households is down as at home. A household that has been offered a notice and has no mark isn't refused when it confirms, provided that it picks a choice with room if there are choices, and none otherwise. Its comment is recorded unless it's blank. That the rounds have the right households down as away and as offered, even after a skip or a split, is only tested.
 
-These are proved of every reply, refusal and event that a household is sent (src/privacy.stet):
-- Until it has been offered a notice or excused from it, it learns nothing of the title, body, organizer, comments, choices or answers. It can tell that the notice exists. That the deadline and the notice's progress stay hidden is only tested.
-- After that, it learns nothing of its neighbors' answers but the places left in the limited choices.
+**Answers fit their places.** No choice has more households than places, and a household that has yet to answer always has a choice with room. If there are choices, each confirmed household has exactly one answer, and an unread one has none. `choose` and `assign` are accepted just when the protocol says, record the answer that was sent, and change nothing else. Which refusal comes first is only tested, and so are the `left` and `my_choice` in `read` and `offer`.
 
-This is proved of signing in (src/roster.stet): no token under 16 bytes is accepted. That the server refuses to start with one is only tested.
+**Reports and lists are true.** A report lists as confirmed exactly the households that did confirm, and under each choice exactly those that picked it. A household's list has exactly the notices that it has been offered or has a mark on, in order, each with its true mark and answer. Their other fields, including the comments, are only tested, and so is that a report is of the right notice.
 
-This is proved of the list of signed-in connections (src/sessions.stet): it has at most 8 for each caller. A sign-in is always added, and takes off only that caller's earliest, and only if it had 8. Taking off a connection that has closed leaves all the others.
+**Secrets are kept.** Until a household has been offered a notice or excused from it, no reply or event tells it anything of the title, body, organizer, comments, choices or answers. It can tell that the notice exists. After that, it learns nothing of its neighbors' answers but the places left. A household can't read a report or the typical delays. That the deadline and the notice's progress stay hidden is only tested, and nothing checks what a reply's timing gives away.
 
-**Where the proofs stop.** Those of requests begin with a caller and a decoded request, and end with a reply that has yet to be encoded. Those of a report cover only making it, and not picking the notice or sending it. "Offered" means that the round has the household down as offered now. Nothing checks what the timing of a reply gives away. The proofs cover calls that don't panic, and trust the store's library to keep rows and indexes as it says, and to change none in its own upkeep.
+**A wrong clock does limited harm.** Recovery leaves no notice overdue before its deadline, and none held by a household that's away. It changes no mark, comment, answer or learned delay. If a notice has its posting time, it never teaches a delay that's longer than it has been posted, or than a millisecond if that's longer. It's only tested that new notices have that time, that recovery runs within a minute, and that it restores the absences of those who hold no copy.
 
-The rest is only tested:
-- That a token gives the right caller, that each role is let through to its own requests, and that a connection passes on that caller's requests and sends their replies and events.
-- That a connection is on that list from its sign-in until it ends, and that one which was replaced is told and closed, and finishes a change that it had begun.
-- That a household is down as offered only once it has held a copy, and stays so after a skip, an absence or a split. So it's only tested that a skipped household still has the notice in its list, and can read and confirm it.
-- That a report is of the right notice, and shows as excused just those that were. That a report, a `read` and an `offer` show all of the saved comments.
-- When skips, returns and splits happen, that readers who keep their pace meet the deadline, and the learning of delays.
-- That an absence reaches every incomplete notice and outlasts a confirmation, that a notice has a household down as away only if it said so, the `away_until` in `households`, the limits on notices, text and wrong tokens, and which limits `full` names.
-- Which text is blank or forbidden, what a refusal of it says, and that accepted text comes back byte for byte.
-- The limits on choices and labels, which refusal comes first, that a refused `confirm` saves nothing, and the `left` and `my_choice` in `read` and `offer`.
-- The `title`, `deadline`, `status` and `is_holding` in a household's list, and what's in an organizer's.
-- That `post`, `excuse`, `remove`, `away` and `back` do what was asked, that a read which should be answered is, the rest of what replies say, and when events are sent.
-- That acknowledged changes survive a crash, and that a caller's requests are carried out one at a time.
+**Signing in is limited.** No token under 16 bytes is accepted. The list of signed-in connections has at most 8 for each caller, and a sign-in takes off only that caller's earliest, and only if it had 8. That a token gives the right caller, and that a replaced connection is really closed, are only tested.
 
-src/views.tests plays random steps on several notices, and compares what everyone is shown with a plain record. src/main.tests sets the clock ahead and behind at random, and starts the server on the data in test/old_data/no_posting_time. test/largest_rounds.py runs the built server at its limits, and checks that a change costs time in proportion to its households. test/largest_sheet.py has 500 households race for the places of 12 choices. test/largest_list.py has a household list 2,000 notices. test/crowding.py has one household sign in thousands of times, and be refused hundreds, on a server that may open 1,024 files. test/old_blank_text.py and test/old_notice_without_choices.py start it on data that earlier builds saved.
+### Where the proofs stop
+The proofs of a request begin once it has been decoded and its caller is known, and end before its reply is encoded. A change that's proved to be accepted may still fail to be saved. The proofs cover calls that don't panic, and they trust the store's library to keep rows and indexes as it says.
+
+Everything else is only tested. That includes the connections, when skips and events happen, how delays are learned, and the limits on text and notices. It also includes that each role is let through to its own requests, that a read which should be answered is, and that `post`, `excuse`, `remove`, `away` and `back` do what was asked.
+
+## Finding your way in the code
+
+| To see | Read |
+|-|-|
+| How a connection is served and closed | src/talk.stet, src/sessions.stet and src/closing.stet |
+| What each request does and shows | src/requests.stet and src/views.stet, with the proofs of secrecy in src/privacy.stet |
+| What's saved, and the rules for changing it | src/state.stet and src/state/ |
+| How a notice goes round | src/round.stet, src/folder.stet and src/plan.stet |
+| Tests of the whole server, on a simulated network, disk and clock | src/scenes/, and src/main.tests for its settings |
+| Random steps that are compared with a plain record | src/round.tests and src/views.tests |
+| Tests of the built server at its limits, and on data from earlier builds | test/ |
+
+NOTES.md has the rules that must always hold, and some finer points that this page leaves out.
