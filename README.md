@@ -58,6 +58,7 @@ Now the organizer posts a notice, 101 confirms it with a comment, 102 reads it, 
 - **Learning.** A household's typical delay is the median time for which it held its last seven notices before it confirmed them. Until it has seven, the first guess counts as one. Nothing is learned from a delay that's longer than the time from the notice's posting to its confirmation, since only a wrong clock can cause that. Other clock errors can still be learned, such as a confirmation that's made while the clock is ahead. So can any delay on a notice that an earlier build saved without its posting time.
 - **Skipping.** A household that has said it's away is skipped at once. A silent one is skipped after twice its typical delay, or the shortest turn if that's longer, provided that another on its copy is at home. Either goes to the back of its copy's queue, and may still read and confirm the notice if it was ever offered it.
 - **Splitting.** Whenever the typical delays of those at home on a copy add up to more than the time left, its queue is cut into the fewest runs that fit, and each becomes a copy. So by the deadline, every unread household that's at home has one.
+- **Excusing.** An organizer can excuse a household, which may then read the notice but can't confirm it, comment or choose. An absence never excuses one, however long it is.
 - **The deadline.** A notice that's incomplete at its deadline becomes `overdue`, and stays open until everyone has confirmed it or been excused.
 - **A wrong clock.** Within a minute of a fast clock being put right, or of the next start, an incomplete notice whose deadline is still ahead is `circulating` again, and is reported again at that deadline. An absence whose end is still ahead applies again, unless the household has since ended or replaced it. Copies, skips and marks made meanwhile stay, and a household that was offered the notice can still read and confirm it. A turn that began while the clock was ahead doesn't start again, so a silent holder may keep the notice longer by the size of the jump. The round is still split to meet the deadline.
 
