@@ -7,7 +7,7 @@ None.
 1. A notice is complete only when every listed household has confirmed it or been excused.
 2. Each household that has yet to read a notice is on exactly one copy, however often the round is split.
 3. Only a household itself can confirm. Being skipped never counts as having read a notice, and nor does listing, which changes nothing.
-4. A mark, a comment or an answer that the server has acknowledged is never lost, altered or counted twice, even by a crash, a replaced connection or a wrong clock. A refused request changes nothing.
+4. A mark, a comment or an answer that the server has acknowledged is never lost or counted twice, even through a crash, a replaced connection or a wrong clock. Marks and comments never change, and an answer does only on request. A refused request changes nothing.
 5. An absent household never holds up its neighbors, and the notice comes back to it.
 6. If everyone reads at their usual pace, and the slowest has time to, the notice meets its deadline. It isn't split if one round would do, reckoning a whole typical delay for a household that gets it back.
 7. Only organizers and the households that a notice has reached can see it, its choices and its comments. A household learns nothing of its neighbors' answers but the places left.
